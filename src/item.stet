@@ -1,0 +1,70 @@
+// The things that stand along a wall.
+import ./inches { Length, Width, inch }
+
+// A wall has three rows, as seen from the front. Two items in one row can't overlap.
+pub table Row | title: Str {
+  upper       | "upper row"
+  base        | "base row"
+  pipes       | "pipe row"
+}
+
+// The rows that an item takes up.
+pub table Level | in_upper: Bool | in_base: Bool | in_pipes: Bool {
+  upper         | true           | false         | false
+  base          | false          | true          | false
+  tall          | true           | true          | false
+  behind        | false          | false         | true
+}
+
+// What an item counts as when a wall is added up.
+pub type Role = cabinet | appliance | filler | gap | pipe
+
+// `depth` is how many inches it stands out from the wall, with its door and handle. A stove is tall
+// because the space over it is kept for a hood.
+pub table Kind | title: Str      | level: Level | role: Role | depth: u8 | is_fixed: Bool {
+  base         | "base cabinet"  | :base        | :cabinet   | 26        | false
+  drawers      | "drawer base"   | :base        | :cabinet   | 26        | false
+  sink         | "sink base"     | :base        | :cabinet   | 26        | false
+  upper        | "upper cabinet" | :upper       | :cabinet   | 14        | false
+  pantry       | "pantry"        | :tall        | :cabinet   | 26        | false
+  stove        | "stove"         | :tall        | :appliance | 28        | false
+  refrigerator | "refrigerator"  | :tall        | :appliance | 33        | false
+  dishwasher   | "dishwasher"    | :base        | :appliance | 27        | false
+  base_filler  | "base filler"   | :base        | :filler    | 24        | false
+  upper_filler | "upper filler"  | :upper       | :filler    | 12        | false
+  base_gap     | "base gap"      | :base        | :gap       | 0         | false
+  upper_gap    | "upper gap"     | :upper       | :gap       | 0         | false
+  window       | "window"        | :upper       | :gap       | 0         | true
+  doorway      | "doorway"       | :tall        | :gap       | 0         | true
+  pipe         | "pipe"          | :behind      | :pipe      | 0         | true
+}
+
+// `start` is measured from the wall's left end, as you face it.
+pub data Item { kind: Kind, start: Length, width: Width, depth: Length, is_pinned: Bool }
+
+pub fn Item.new(kind: Kind, start: Length, width: Width) -> Item {
+  Item { kind, start, width, depth: Int(kind.depth) * inch, is_pinned: false }
+}
+
+pub fn Item.end(self) -> Int { @start + @width }
+
+pub fn Item.middle(self) -> Int { @start + @width / 2 }
+
+// Returns whether a push has to leave this item where it is.
+pub fn Item.stays(self) -> Bool { @is_pinned or @kind.is_fixed }
+
+pub fn Item.is_in(self, row: Row) -> Bool {
+  match row {
+    :upper => @kind.level.in_upper
+    :base => @kind.level.in_base
+    :pipes => @kind.level.in_pipes
+  }
+}
+
+pub fn Item.shares_row(self, other: Item) -> Bool {
+  claim result == any row: Row { @is_in(row) and other.is_in(row) }
+
+  (@is_in(:upper) and other.is_in(:upper))
+    or (@is_in(:base) and other.is_in(:base))
+    or (@is_in(:pipes) and other.is_in(:pipes))
+}

@@ -1,0 +1,173 @@
+// One wall and the items along it. Only this module moves an item.
+import ./inches { Length, Width }
+import ./item { Item }
+
+// What stopped an item from going where it was sent.
+pub type Obstacle = end_of_wall | item(Item)
+
+// A tall item links two rows, so all rows share one list. Within each row, the list runs from left
+// to right.
+pub type Wall { pub readonly length: Width, pub readonly items: List<Item> }
+  // Nothing sticks out past the wall's end.
+  claim fit_within(@items, @length)
+  // Nothing overlaps.
+  claim are_in_order(@items)
+
+pub spec fn fit_within(items: [Item], length: Int) -> Bool {
+  every item in items { item.end() <= length }
+}
+
+pub spec fn are_in_order(items: [Item]) -> Bool {
+  every j in 0..items.size {
+    every i in 0..j { precedes(items[i], items[j]) }
+  }
+}
+
+// The same, apart from the item at `at`, which may overlap its neighbors.
+spec fn are_in_order_without(items: [Item], at: Int) -> Bool {
+  every j in 0..items.size {
+    every i in 0..j { i == at or j == at or precedes(items[i], items[j]) }
+  }
+}
+
+spec fn precedes(left: Item, right: Item) -> Bool {
+  not left.shares_row(right) or left.end() <= right.start
+}
+
+// An item has only slid along the wall, and not even that if it's pinned or fixed.
+spec fn only_slid(before: Item, after: Item) -> Bool {
+  after == Item { ..before, start: after.start }
+    and (after.start == before.start or not (before.is_pinned or before.kind.is_fixed))
+}
+
+pub fn Wall.new(length: Width) -> Wall { Wall { length, items: [] } }
+
+// Adds an item exactly where it says, and pushes its neighbors aside. Returns its index.
+pub fn Wall.place(edit self, item: Item) -> Size {
+  claim @length == old @length
+  claim if fails { @items == old @items }
+  claim if succeeds {
+    @items.size == (old @items).size + 1 and @items[result] == item
+  }
+
+  claim every other in old @items {
+    if other.is_pinned or other.kind.is_fixed { @items.has(other) }
+  }
+
+  if item.end() > @length { fail Obstacle.end_of_wall }
+
+  // What it lands on parts to both sides if it can. Otherwise all of that goes to one side.
+  (items, at) = inserted(@items, item, item.middle(), @length) catch first {
+    inserted(@items, item, item.start, @length) catch _ {
+      inserted(@items, item, item.end(), @length) catch _ { fail first }
+    }
+  }
+
+  @items = items
+  at
+}
+
+pub fn Wall.remove(edit self, at: Size) -> Item {
+  require at < @items.size
+
+  @items.remove(at)
+}
+
+pub fn Wall.set_pinned(edit self, at: Size, is_pinned: Bool) {
+  require at < @items.size
+
+  @items[at].is_pinned = is_pinned
+}
+
+// Returns the items with a new one among them, and its index. Those whose middles are before
+// `pivot` end up on its left.
+fn inserted(items: [Item], item: Item, pivot: Int, length: Width) -> (List<Item>, Size) {
+  proved require fit_within(items, length) and are_in_order(items) and item.end() <= length
+  claim if succeeds { fit_within(result.0, length) and are_in_order(result.0) }
+  claim if succeeds {
+    result.0.size == items.size + 1 and result.0[result.1] == item
+  }
+
+  claim if succeeds {
+    every other in items {
+      if other.is_pinned or other.kind.is_fixed { result.0.has(other) }
+    }
+  }
+
+  var all = items.filter(other => other.middle() < pivot)
+  at = all.size
+  all.push(item)
+  all.append(items.filter(other => other.middle() >= pivot))
+  make_room(edit all, at, length)
+  (all, at)
+}
+
+// Pushes the other items away from the one at `at`, each as little as it has to go.
+fn make_room(edit items: List<Item>, at: Size, length: Width) {
+  require at < items.size
+  proved require fit_within(items, length) and are_in_order_without(items, at)
+  claim items.size == (old items).size and items[at] == (old items)[at]
+  claim every i in 0..items.size { only_slid((old items)[i], items[i]) }
+  claim if succeeds { fit_within(items, length) and are_in_order(items) }
+
+  for next in at + 1..items.size {
+    invariant every i in 0..items.size {
+      if at < i < next {
+        items[i].start >= (old items)[i].start
+      } else {
+        items[i] == (old items)[i]
+      }
+    }
+
+    invariant every j in at..next {
+      every i in at..j { precedes(items[i], items[j]) }
+    }
+
+    items[next] = pushed_right(items[next], items[at..next], length)
+  }
+
+  spec halfway = items
+  for next in reverse 0..at {
+    invariant every i in 0..items.size {
+      if next <= i < at { items[i].start <= halfway[i].start } else { items[i] == halfway[i] }
+    }
+
+    invariant every j in next..at + 1 {
+      every i in next..j { precedes(items[i], items[j]) }
+    }
+
+    items[next] = pushed_left(items[next], items[next + 1..at + 1])
+  }
+}
+
+fn pushed_right(item: Item, pushers: [Item], length: Width) -> Item {
+  claim if succeeds { only_slid(item, result) and result.start >= item.start }
+  claim if succeeds {
+    result.end() <= length and every pusher in pushers { precedes(pusher, result) }
+  }
+
+  var start: Int = item.start
+  for pusher in pushers {
+    if pusher.shares_row(item) { start = max(start, pusher.end()) }
+  }
+
+  if start != item.start and item.stays() { fail Obstacle.item(item) }
+  if start + item.width > length { fail Obstacle.end_of_wall }
+  Item { ..item, start }
+}
+
+fn pushed_left(item: Item, pushers: [Item]) -> Item {
+  claim if succeeds { only_slid(item, result) and result.start <= item.start }
+  claim if succeeds {
+    every pusher in pushers { precedes(result, pusher) }
+  }
+
+  var start: Int = item.start
+  for pusher in pushers {
+    if pusher.shares_row(item) { start = min(start, pusher.start - item.width) }
+  }
+
+  if start != item.start and item.stays() { fail Obstacle.item(item) }
+  if start < 0 { fail Obstacle.end_of_wall }
+  Item { ..item, start }
+}
