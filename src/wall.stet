@@ -5,6 +5,14 @@ import ./item { Item }
 // What stopped an item from going where it was sent.
 pub type Obstacle = end_of_wall | item(Item)
 
+pub table Direction | sign: Int {
+  left              | -1
+  right             | 1
+}
+
+// How far a push went, and what stopped it if that's less than was asked.
+pub data Pushed { distance: Length, stopped_by: Obstacle? }
+
 // A tall item links two rows, so all rows share one list. Within each row, the list runs from left
 // to right.
 pub type Wall { pub readonly length: Width, pub readonly items: List<Item> }
@@ -67,6 +75,70 @@ pub fn Wall.place(edit self, item: Item) -> Size {
   at
 }
 
+// Slides an item up to this distance, along with whatever it runs into.
+pub fn Wall.push(edit self, at: Size, direction: Direction, distance: Length) -> Pushed {
+  require at < @items.size
+  claim @length == old @length and @items.size == (old @items).size
+  claim @items[at].start == (old @items)[at].start + direction.sign * result.distance
+  claim result.distance <= distance
+  claim (result.stopped_by is none) == (result.distance == distance)
+
+  // Nothing is lost or resized, and a pinned item never moves.
+  claim every i in 0..@items.size { only_slid((old @items)[i], @items[i]) }
+
+  // No upper cabinet ends up over a window, or on its other side.
+  claim every i, cabinet in old @items {
+    every window in old @items {
+      if cabinet.kind is :upper and window.kind is :window {
+        if cabinet.start < window.start {
+          @items[i].end() <= window.start
+        } else {
+          @items[i].start >= window.end()
+        }
+      }
+    }
+  }
+
+  // Whatever stops a push also stops any longer one, so a binary search finds the longest.
+  var items = copy @items, reached: Length = 0, too_far = distance + 1, stopped_by: Obstacle? = none
+  while reached + 1 < too_far {
+    attempt = (reached + too_far) / 2
+    items = slid(@items, at, direction.sign * attempt, @length) catch obstacle {
+      (too_far, stopped_by) = (attempt, obstacle)
+      continue
+    }
+
+    reached = attempt
+  }
+
+  @items = items
+  Pushed { distance: reached, stopped_by }
+}
+
+// Returns how far an item can slide before it touches another, or the end of the wall.
+pub fn Wall.free_space(self, at: Size, direction: Direction) -> Length {
+  require at < @items.size
+
+  item = @items[at]
+  match direction {
+    :left => {
+      neighbor = @items[..at].filter(other => other.shares_row(item)).max_by(other => other.end())
+      item.start - (neighbor?.end() else 0)
+    }
+    :right => {
+      neighbor =
+        @items[at + 1..].filter(other => other.shares_row(item)).min_by(other => other.start)
+      (neighbor?.start else @length) - item.end()
+    }
+  }
+}
+
+// Slides an item until it touches something. If it already does, it pushes that as far as it goes.
+pub fn Wall.snap(edit self, at: Size, direction: Direction) -> Pushed {
+  space = @free_space(at, direction)
+  @push(at, direction, if space > 0 { space } else { @length })
+}
+
 pub fn Wall.remove(edit self, at: Size) -> Item {
   require at < @items.size
 
@@ -100,6 +172,30 @@ fn inserted(items: [Item], item: Item, pivot: Int, length: Width) -> (List<Item>
   all.append(items.filter(other => other.middle() >= pivot))
   make_room(edit all, at, length)
   (all, at)
+}
+
+// Returns the items after one has slid by exactly this offset.
+fn slid(items: [Item], at: Size, offset: Int, length: Width) -> List<Item> {
+  require at < items.size
+  proved require fit_within(items, length) and are_in_order(items)
+  claim if succeeds {
+    result.size == items.size and result[at].start == items[at].start + offset
+  }
+
+  claim if succeeds {
+    every i in 0..items.size { only_slid(items[i], result[i]) }
+  }
+
+  claim if succeeds { fit_within(result, length) and are_in_order(result) }
+
+  item = items[at]
+  if item.stays() { fail Obstacle.item(item) }
+  if item.start + offset < 0 or item.end() + offset > length { fail Obstacle.end_of_wall }
+
+  var all = copy items
+  all[at].start += offset
+  make_room(edit all, at, length)
+  all
 }
 
 // Pushes the other items away from the one at `at`, each as little as it has to go.

@@ -1,4 +1,5 @@
-import ./item { Kind }
+import ./inches { inch }
+import ./item { Kind, Row }
 import ./samples { layout, loose, pinned, wall_of }
 
 test "a new item parts the ones that it lands on" {
@@ -37,4 +38,132 @@ test "nothing tall or upper goes in front of a window" {
   var wall = wall_of(96, [loose(:window, 30, 36)])
   expect wall.place(loose(each(Kind.upper, Kind.stove, Kind.refrigerator), 10, 30)) fails :item(_)
   _ = wall.place(loose(:sink, 30, 36))
+}
+
+test "a push takes up slack first, and then carries the neighbors" {
+  var wall = wall_of(96, [loose(:base, 0, 12), loose(:drawers, 14, 12), loose(:sink, 60, 30)])
+  expect wall.push(0, :right, 5 * inch) == Pushed { distance: 5 * inch, stopped_by: none }
+  expect layout(wall) == "base@5 drawers@17 sink@60"
+
+  // Neighbors aren't pulled back.
+  _ = wall.push(0, :left, inch)
+  expect layout(wall) == "base@4 drawers@17 sink@60"
+}
+
+test "a push stops at a pinned item, which can't be slid itself" {
+  var wall = wall_of(96, [loose(:base, 0, 12), loose(:drawers, 14, 12), pinned(:sink, 30, 30)])
+  expect wall.push(0, :right, 50 * inch).stopped_by == :item(pinned(:sink, 30, 30))
+  expect wall.push(2, :right, inch).distance == 0
+  expect layout(wall) == "base@6 drawers@18 sink@30"
+
+  wall.set_pinned(2, false)
+  expect wall.push(0, :right, 50 * inch).stopped_by == :end_of_wall
+  expect layout(wall) == "base@42 drawers@54 sink@66"
+}
+
+test "a push that reaches the upper row through a refrigerator stops at the window" {
+  var wall = wall_of(200, [
+    loose(:base, 0, 12),
+    loose(:refrigerator, 12, 36),
+    loose(:upper, 50, 12),
+    loose(:window, 70, 10),
+  ])
+  expect wall.push(0, :right, 100 * inch).stopped_by == :item(loose(:window, 70, 10))
+  expect layout(wall) == "base@10 refrigerator@22 upper@58 window@70"
+}
+
+test "snapping closes the space, and then pushes the whole group" {
+  var wall = wall_of(96, [loose(:base, 10, 12), loose(:drawers, 40, 12)])
+  _ = wall.snap(1, :left)
+  expect layout(wall) == "base@10 drawers@22"
+  _ = wall.snap(1, :left)
+  expect layout(wall) == "base@0 drawers@12"
+  _ = wall.snap(1, :right)
+  expect layout(wall) == "base@0 drawers@84"
+}
+
+// Generated walls are tiny, so that their items meet.
+const small_wall = 40
+
+type SmallKind = base | upper | tall | window | pipe
+type Spot = Int where 0 <= it < small_wall
+type SmallWidth = Int where 1 <= it <= 8
+
+data SmallItem { kind: SmallKind, start: Spot, width: SmallWidth, pin: Spot }
+
+fn SmallItem.item(self) -> Item {
+  kind: Kind = match @kind {
+    :base => :base
+    :upper => :upper
+    :tall => :pantry
+    :window => :window
+    :pipe => :pipe
+  }
+
+  Item { ..Item(kind, @start, @width), is_pinned: @pin % 5 == 4 }
+}
+
+// The model of a push: move by one sixteenth, with all that touches in front, unless one of those
+// is pinned or at the end of the wall.
+fn nudge(edit items: List<Item>, at: Size, step: Int) -> Bool {
+  var group = [at].map(i => i), done = 0
+  while done < group.size {
+    item = items[group[done]]
+    if item.is_pinned or item.kind is :window | :pipe { return false }
+    if item.start + step < 0 or item.start + item.width + step > small_wall { return false }
+
+    for i, other in items {
+      touches = if step > 0 {
+        other.start == item.start + item.width
+      } else {
+        other.start + other.width == item.start
+      }
+
+      if touches and Row.all.any(row => item.is_in(row) and other.is_in(row)) {
+        group.push_unique(i)
+      }
+    }
+
+    done += 1
+  }
+
+  for i in group { items[i].start += step }
+  true
+}
+
+test "a push goes as far as single steps would" (
+  small: List<SmallItem>,
+  pushes: List<(u8, Direction, Spot)>,
+) {
+  var wall = Wall(small_wall)
+  for each_item in small {
+    _ = wall.place(each_item.item()) catch _ { 0 }
+  }
+
+  if wall.items.is_empty() { return }
+
+  var model = copy wall.items
+  for (choice, direction, distance) in pushes {
+    at = choice % model.size
+    var steps = 0
+    while steps < distance and nudge(edit model, at, if direction is :left { -1 } else { 1 }) {
+      steps += 1
+    }
+
+    expect wall.push(at, direction, distance).distance == steps
+    expect wall.items == model
+  }
+}
+
+test "making room for an item takes no upper cabinet past a window" (small: List<SmallItem>) {
+  var wall = Wall(small_wall)
+  for each_item in small {
+    before = copy wall.items
+    at = wall.place(each_item.item()) catch _ { continue }
+    after = wall.items[..at] + wall.items[at + 1..]
+    for window in before.filter(item => item.kind is :window) {
+      expect after.count(item => item.kind is :upper and item.start < window.start)
+        == before.count(item => item.kind is :upper and item.start < window.start)
+    }
+  }
 }
