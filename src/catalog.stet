@@ -1,5 +1,6 @@
 // The widths that cabinets come in, and the best way to fill a gap with them.
 import ./inches { Length, inch, longest }
+import ./item { Row }
 
 // A narrower cabinet than this is a slip of the keys, such as "1 2" for "12".
 pub const narrowest = 3 * inch
@@ -14,6 +15,15 @@ pub fn Catalog.standard() -> Catalog {
   Catalog {
     base: [9, 12, 15, 18, 21, 24, 27, 30, 33, 36].map(width => stock(width)),
     upper: [12, 15, 18, 21, 24, 27, 30, 33, 36].map(width => stock(width)),
+  }
+}
+
+// Returns the widths that gaps in this row are filled with.
+pub fn Catalog.for_row(self, row: Row) -> [StockWidth] {
+  match row {
+    :base => @base
+    :upper => @upper
+    :pipes => []
   }
 }
 

@@ -8,6 +8,8 @@ pub table Row | title: Str {
   pipes       | "pipe row"
 }
 
+pub const cabinet_rows = [Row.base, Row.upper]
+
 // The rows that an item takes up.
 pub table Level | in_upper: Bool | in_base: Bool | in_pipes: Bool {
   upper         | true           | false         | false
