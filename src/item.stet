@@ -23,22 +23,33 @@ pub type Role = cabinet | appliance | filler | gap | pipe
 
 // `depth` is how many inches it stands out from the wall, with its door and handle. A stove is tall
 // because the space over it is kept for a hood.
-pub table Kind | title: Str      | level: Level | role: Role | depth: u8 | is_fixed: Bool {
-  base         | "base cabinet"  | :base        | :cabinet   | 26        | false
-  drawers      | "drawer base"   | :base        | :cabinet   | 26        | false
-  sink         | "sink base"     | :base        | :cabinet   | 26        | false
-  upper        | "upper cabinet" | :upper       | :cabinet   | 14        | false
-  pantry       | "pantry"        | :tall        | :cabinet   | 26        | false
-  stove        | "stove"         | :tall        | :appliance | 28        | false
-  refrigerator | "refrigerator"  | :tall        | :appliance | 33        | false
-  dishwasher   | "dishwasher"    | :base        | :appliance | 27        | false
-  base_filler  | "base filler"   | :base        | :filler    | 24        | false
-  upper_filler | "upper filler"  | :upper       | :filler    | 12        | false
-  base_gap     | "base gap"      | :base        | :gap       | 0         | false
-  upper_gap    | "upper gap"     | :upper       | :gap       | 0         | false
-  window       | "window"        | :upper       | :gap       | 0         | true
-  doorway      | "doorway"       | :tall        | :gap       | 0         | true
-  pipe         | "pipe"          | :behind      | :pipe      | 0         | true
+pub table Kind | title: Str             | level: Level | role: Role | depth: u8 | is_fixed: Bool {
+  base         | "base cabinet"         | :base        | :cabinet   | 26        | false
+  drawers      | "drawer base"          | :base        | :cabinet   | 26        | false
+  sink         | "sink base"            | :base        | :cabinet   | 26        | false
+  upper        | "upper cabinet"        | :upper       | :cabinet   | 14        | false
+  pantry       | "pantry"               | :tall        | :cabinet   | 26        | false
+  stove        | "stove"                | :tall        | :appliance | 28        | false
+  refrigerator | "refrigerator"         | :tall        | :appliance | 33        | false
+  dishwasher   | "dishwasher"           | :base        | :appliance | 27        | false
+  base_filler  | "base filler"          | :base        | :filler    | 24        | false
+  upper_filler | "upper filler"         | :upper       | :filler    | 12        | false
+  base_gap     | "base gap"             | :base        | :gap       | 0         | false
+  upper_gap    | "upper gap"            | :upper       | :gap       | 0         | false
+  window       | "window"               | :upper       | :gap       | 0         | true
+  doorway      | "doorway"              | :tall        | :gap       | 0         | true
+  pipe         | "pipe"                 | :behind      | :pipe      | 0         | true
+  base_corner  | "base corner cabinet"  | :base        | :cabinet   | 26        | true
+  upper_corner | "upper corner cabinet" | :upper       | :cabinet   | 14        | true
+  base_void    | "dead corner"          | :base        | :gap       | 24        | true
+  upper_void   | "dead corner"          | :upper       | :gap       | 12        | true
+  base_strip   | "corner filler"        | :base        | :filler    | 24        | true
+  upper_strip  | "corner filler"        | :upper       | :filler    | 12        | true
+}
+
+// A corner's fitting puts these on both of its walls. They come and go only with that fitting.
+pub fn Kind.is_corner_part(self) -> Bool {
+  self is :base_corner | :upper_corner | :base_void | :upper_void | :base_strip | :upper_strip
 }
 
 // `start` is measured from the wall's left end, as you face it.

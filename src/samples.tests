@@ -1,6 +1,8 @@
 // Short ways to build things in tests. All lengths here are whole inches.
+import ./corner { Corner }
 import ./inches { inch }
 import ./item { Item, Kind }
+import ./kitchen { Kitchen }
 import ./wall { Wall }
 
 pub fn loose(kind: Kind, start: Int, width: Int) -> Item { Item(kind, start * inch, width * inch) }
@@ -11,11 +13,27 @@ pub fn pinned(kind: Kind, start: Int, width: Int) -> Item {
 
 pub fn wall_of(length: Int, items: [Item]) -> Wall {
   var wall = Wall(length * inch)
+  put(edit wall, items)
+  wall
+}
+
+pub const corner_cabinets = Corner { base: :cabinet, upper: :cabinet }
+pub const dead_corner = Corner { base: :dead, upper: :dead }
+
+// Returns empty walls of these lengths, with the same corner between each two.
+pub fn kitchen_of(lengths: [Int], corner: Corner = Corner {}) -> Kitchen {
+  var made = Kitchen(lengths[0] * inch)
+  for length in lengths[1..] {
+    made.add_wall(length * inch, corner) catch _ { panic("a sample corner doesn't fit") }
+  }
+
+  made
+}
+
+pub fn put(edit wall: Wall, items: [Item]) {
   for item in items {
     _ = wall.place(item) catch _ { panic("a sample item doesn't fit") }
   }
-
-  wall
 }
 
 // Lists the items from left to right, as in "base@0 stove@24".

@@ -1,4 +1,5 @@
 // One wall and the items along it. Only this module moves an item.
+import ./corner { Corner }
 import ./inches { Length, Width }
 import ./item { Item }
 
@@ -14,8 +15,8 @@ pub table Direction | sign: Int {
 pub data Pushed { distance: Length, stopped_by: Obstacle? }
 
 // A tall item links two rows, so all rows share one list. Within each row, the list runs from left
-// to right.
-pub type Wall { pub readonly length: Width, pub readonly items: List<Item> }
+// to right. `corner` is the one at the wall's left end.
+pub type Wall { pub readonly length: Width, pub readonly items: List<Item>, pub corner: Corner }
   // Nothing sticks out past the wall's end.
   claim fit_within(@items, @length)
   // Nothing overlaps.
@@ -48,7 +49,23 @@ spec fn only_slid(before: Item, after: Item) -> Bool {
     and (after.start == before.start or not (before.is_pinned or before.kind.is_fixed))
 }
 
-pub fn Wall.new(length: Width) -> Wall { Wall { length, items: [] } }
+pub fn Wall.new(length: Width, corner: Corner = Corner {}) -> Wall {
+  Wall { length, items: [], corner }
+}
+
+// Moves the wall's right end. If that comes in, it pushes the items ahead of it.
+pub fn Wall.set_length(edit self, length: Width) {
+  claim @length == if succeeds { length } else { old @length }
+  claim @items.size == (old @items).size
+  claim every i in 0..@items.size { only_slid((old @items)[i], @items[i]) }
+
+  var items = copy @items
+  while items.find_last_where(item => item.end() > length) is some(at) {
+    items = slid(items, at, length - items[at].end(), @length)
+  }
+
+  (@length, @items) = (length, items)
+}
 
 // Adds an item exactly where it says, and pushes its neighbors aside. Returns its index.
 pub fn Wall.place(edit self, item: Item) -> Size {
@@ -144,6 +161,8 @@ pub fn Wall.remove(edit self, at: Size) -> Item {
 
   @items.remove(at)
 }
+
+pub fn Wall.remove_corner_parts(edit self) { @items.retain(item => not item.kind.is_corner_part()) }
 
 pub fn Wall.set_pinned(edit self, at: Size, is_pinned: Bool) {
   require at < @items.size

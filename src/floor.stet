@@ -1,0 +1,68 @@
+// Where the walls are, as seen from above. x grows to the right and y grows down. The first wall
+// runs to the right from (0, 0), and the rest follow it clockwise around the room.
+import ./wall { Wall }
+
+pub data Point { x: Int, y: Int }
+
+// A wall's rectangle has no thickness.
+pub data Rect { left: Int, top: Int, right: Int, bottom: Int }
+
+pub table Heading | x: Int | y: Int {
+  east            | 1      | 0
+  south           | 0      | 1
+  west            | -1     | 0
+  north           | 0      | -1
+}
+
+fn Heading.turned(self, quarters: Int) -> Heading {
+  Heading.all[(Int(self) + quarters).floor_mod(4)]
+}
+
+pub data Line { origin: Point, heading: Heading, length: Int }
+
+// Returns the point that's so far along the wall, and so far out into the room.
+pub fn Line.point(self, along: Int, out: Int) -> Point {
+  inward = @heading.turned(1)
+  Point {
+    x: @origin.x + @heading.x * along + inward.x * out,
+    y: @origin.y + @heading.y * along + inward.y * out,
+  }
+}
+
+pub fn Line.rect(self, start: Int, end: Int, near: Int, far: Int) -> Rect {
+  (a, b) = (@point(start, near), @point(end, far))
+  Rect { left: min(a.x, b.x), top: min(a.y, b.y), right: max(a.x, b.x), bottom: max(a.y, b.y) }
+}
+
+pub fn Line.whole(self) -> Rect { @rect(0, @length, 0, 0) }
+
+pub fn lay_out(walls: [Wall]) -> List<Line> {
+  claim result.size == walls.size
+
+  var lines = List<Line>()
+  for wall in walls {
+    lines.push(
+      if lines.last() is some(previous) {
+        heading = previous.heading.turned(if wall.corner.turn is :inside { 1 } else { -1 })
+        Line { origin: previous.point(previous.length, 0), heading, length: wall.length }
+      } else {
+        Line { origin: Point { x: 0, y: 0 }, heading: :east, length: wall.length }
+      }
+    )
+  }
+
+  lines
+}
+
+// Returns the wall that meets this one's right end at an inside corner. For the last wall that's
+// the first, if the room is closed.
+pub fn right_neighbor(lines: [Line], at: Size) -> Size? {
+  next = (at + 1) % lines.size
+  meets = lines[at].point(lines[at].length, 0) == lines[next].origin
+  if meets and lines[next].heading == lines[at].heading.turned(1) { next } else { none }
+}
+
+pub fn left_neighbor(lines: [Line], at: Size) -> Size? {
+  previous = (at - 1).floor_mod(lines.size)
+  if right_neighbor(lines, previous) == at { previous } else { none }
+}

@@ -1,0 +1,56 @@
+// The whole plan: a chain of walls, and the catalog that they're filled from.
+import ./catalog { Catalog }
+import ./corner { Corner }
+import ./floor
+import ./inches { Length, Width }
+import ./item { Item }
+import ./wall { Obstacle, Wall }
+
+pub type Walls = List<Wall> where it.size > 0
+
+pub data Kitchen { walls: Walls, catalog: Catalog }
+
+pub data NoRoom { wall: Size, obstacle: Obstacle }
+
+pub fn Kitchen.new(first_length: Width) -> Kitchen {
+  Kitchen { walls: [Wall(first_length)], catalog: Catalog.standard() }
+}
+
+// Each of these three leaves the kitchen as it was if it fails.
+pub fn Kitchen.add_wall(edit self, length: Width, corner: Corner) {
+  @walls = with_corners((copy @walls) + [Wall(length, corner)])
+}
+
+pub fn Kitchen.change_wall(edit self, at: Size, length: Width, corner: Corner) {
+  var walls = copy @walls
+  walls[at].remove_corner_parts()
+  walls[at].set_length(length) catch obstacle { fail NoRoom { wall: at, obstacle } }
+  walls[at].corner = corner
+  @walls = with_corners(walls)
+}
+
+pub fn Kitchen.remove_wall(edit self, at: Size) {
+  require at < @walls.size and @walls.size > 1
+
+  @walls = with_corners(@walls[..at] + @walls[at + 1..])
+}
+
+// Returns the walls with the fittings of just those corners that exist now.
+pub fn with_corners(take walls: List<Wall>) -> List<Wall> {
+  for edit wall in walls { wall.remove_corner_parts() }
+
+  lines = floor.lay_out(walls)
+  for at in 0..walls.size {
+    next = floor.right_neighbor(lines, at) else continue
+    for part in walls[next].corner.items() {
+      _ = walls[next].place(part) catch obstacle { fail NoRoom { wall: next, obstacle } }
+      start = Length.of(walls[at].length - part.end())
+        else fail NoRoom { wall: at, obstacle: :end_of_wall }
+      _ = walls[at].place(Item { ..part, start }) catch obstacle {
+        fail NoRoom { wall: at, obstacle }
+      }
+    }
+  }
+
+  walls
+}
