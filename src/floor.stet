@@ -7,6 +7,13 @@ pub data Point { x: Int, y: Int }
 // A wall's rectangle has no thickness.
 pub data Rect { left: Int, top: Int, right: Int, bottom: Int }
 
+// Returns how far one of two rectangles has to move to clear the other. It's 0 if they only touch.
+pub fn Rect.overlap(self, other: Rect) -> Int {
+  across = min(@right - other.left, other.right - @left)
+  down = min(@bottom - other.top, other.bottom - @top)
+  max(min(across, down), 0)
+}
+
 pub table Heading | x: Int | y: Int {
   east            | 1      | 0
   south           | 0      | 1

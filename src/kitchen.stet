@@ -10,11 +10,16 @@ pub type Walls = List<Wall> where it.size > 0
 
 pub data Kitchen { walls: Walls, catalog: Catalog }
 
+// An item's wall, and its index there.
+pub data Spot { wall: Size, at: Size }
+
 pub data NoRoom { wall: Size, obstacle: Obstacle }
 
 pub fn Kitchen.new(first_length: Width) -> Kitchen {
   Kitchen { walls: [Wall(first_length)], catalog: Catalog.standard() }
 }
+
+pub fn Kitchen.item(self, spot: Spot) -> Item { @walls[spot.wall].items[spot.at] }
 
 // Each of these three leaves the kitchen as it was if it fails.
 pub fn Kitchen.add_wall(edit self, length: Width, corner: Corner) {

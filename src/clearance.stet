@@ -1,0 +1,92 @@
+// Finds the items that stand in each other's way, or can't open, across different walls.
+import ./floor { Rect }
+import ./inches { inch }
+import ./item { Item }
+import ./kitchen { Kitchen, Spot }
+
+const drawer_travel = 21 * inch
+const oven_door = 22 * inch
+const dishwasher_door = 27 * inch
+
+// A wider cabinet has a pair of doors.
+const widest_door = 24 * inch
+
+pub type Blocker = item(Spot) | wall(Size)
+
+// Unless `only_when_open`, the item can't even stand where it is.
+pub data Clash { spot: Spot, blocker: Blocker, overlap: Int, only_when_open: Bool }
+
+// Returns how far past its closed front an item reaches when it's fully open.
+pub fn reach(item: Item) -> Int {
+  door = if item.width <= widest_door { item.width } else { item.width.ceil_div(2) }
+  match item.kind {
+    :base => max(drawer_travel, door)
+    :drawers => drawer_travel
+    :sink | :upper | :pantry => door
+    :stove => oven_door
+    :refrigerator => item.width
+    :dishwasher => dishwasher_door
+    // A corner cabinet's doors fold within its own corner.
+    :base_corner | :upper_corner => 0
+    :base_filler | :upper_filler | :base_strip | :upper_strip => 0
+    :base_gap | :upper_gap | :base_void | :upper_void | :window | :doorway | :pipe => 0
+  }
+}
+
+// The floor that an item covers when it's closed, and the floor in front that it needs to open.
+data Footprint { spot: Spot, item: Item, body: Rect, opening: Rect }
+
+// Returns the worst clash of each item that has one.
+pub fn clashes(kitchen: Kitchen) -> List<Clash> {
+  lines = floor.lay_out(kitchen.walls)
+  var footprints = List<Footprint>()
+  for wall, line in lines {
+    for at, item in kitchen.walls[wall].items {
+      if item.depth == 0 { continue }
+      footprints.push(Footprint {
+        spot: Spot { wall, at },
+        item,
+        body: line.rect(item.start, item.end(), 0, item.depth),
+        opening: line.rect(item.start, item.end(), item.depth, item.depth + reach(item)),
+      })
+    }
+  }
+
+  footprints.filter_map(own => {
+    worst_clash(own, false, footprints, lines) else worst_clash(own, true, footprints, lines)
+  })
+}
+
+fn worst_clash(
+  own: Footprint,
+  is_open: Bool,
+  footprints: [Footprint],
+  lines: [floor.Line],
+) -> Clash? {
+  if is_open and reach(own.item) == 0 { return none }
+
+  area = if is_open { own.opening } else { own.body }
+  var worst: Blocker? = none, overlap = 0
+  for other in footprints {
+    amount = area.overlap(other.body)
+    if amount > overlap and can_meet(own, other, lines) {
+      (worst, overlap) = (:item(other.spot), amount)
+    }
+  }
+
+  for wall, line in lines {
+    amount = area.overlap(line.whole())
+    if amount > overlap { (worst, overlap) = (:wall(wall), amount) }
+  }
+
+  Clash { spot: own.spot, blocker: try worst, overlap, only_when_open: is_open }
+}
+
+// The two halves of a corner's fitting are one thing, so they may cover the same floor.
+fn can_meet(a: Footprint, b: Footprint, lines: [floor.Line]) -> Bool {
+  are_one_fitting = a.item.kind.is_corner_part()
+    and b.item.kind.is_corner_part()
+    and (floor.right_neighbor(lines, a.spot.wall) == b.spot.wall
+      or floor.left_neighbor(lines, a.spot.wall) == b.spot.wall)
+  a.spot.wall != b.spot.wall and a.item.shares_row(b.item) and not are_one_fitting
+}

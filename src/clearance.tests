@@ -1,0 +1,77 @@
+import ./corner { Corner, Fitting }
+import ./item { Kind }
+import ./run
+import ./samples { dead_corner, kitchen_of, loose, put }
+
+test "a filled room has no clashes, whatever fits its corners" {
+  corner = Corner {
+    base: each(Fitting.cabinet, Fitting.dead),
+    upper: each(Fitting.cabinet, Fitting.dead),
+  }
+
+  var room = kitchen_of([144, 120, 144, 120], corner)
+  room.change_wall(0, 144 * inch, corner)
+  for edit wall in room.walls { run.fill_all(edit wall, room.catalog) }
+  expect clashes(room).is_empty()
+}
+
+test "a drawer hits a stove that stands out past the corner's filler" {
+  var room = kitchen_of([120, 96], dead_corner)
+  put(edit room.walls[0], [loose(:drawers, 75, 18)])
+  put(edit room.walls[1], [loose(:stove, 27, 30)])
+  [clash] = clashes(room) else panic("there should be one clash")
+  expect room.item(clash.spot).kind == :drawers and clash.only_when_open and clash.overlap == inch
+  expect clash.blocker is :item(spot) and room.item(spot).kind == :stove
+
+  _ = room.walls[0].push(clash.spot.at, :left, inch - 1)
+  expect clashes(room).size == 1
+  _ = room.walls[0].push(clash.spot.at, :left, 1)
+  expect clashes(room).is_empty()
+}
+
+test "an upper door swings over a base cabinet" {
+  var room = kitchen_of([120, 96])
+  put(edit room.walls[0], [loose(:upper, 96, 24)])
+  put(edit room.walls[1], [loose(:base, 0, 24)])
+  expect clashes(room).is_empty()
+}
+
+test "a narrow galley stops a dishwasher's door" {
+  var room = kitchen_of([120, 50, 120])
+  put(edit room.walls[0], [loose(:dishwasher, 30, 24)])
+  expect clashes(room) == [
+    Clash {
+      spot: Spot { wall: 0, at: 0 },
+      blocker: :wall(2),
+      overlap: 4 * inch,
+      only_when_open: true,
+    },
+  ]
+}
+
+type Offset = Int where 0 <= it <= 60
+type Depth = Int where 20 <= it <= 40
+
+// This is worked out from the corner with a tape measure, and with no floor plan. `a` and `b` are
+// how far each item is from the corner.
+test "each corner of a room agrees with a tape measure" (
+  a: Offset,
+  b: Offset,
+  depth: Depth,
+  is_before: Bool,
+) {
+  for wall in 0..4 {
+    var room = kitchen_of([200, 200, 200, 200])
+    (own, other) = if is_before { (wall, (wall + 1) % 4) } else { ((wall + 1) % 4, wall) }
+    put(edit room.walls[own], [loose(:drawers, if is_before { 200 - a - 18 } else { a }, 18)])
+    stove = loose(:stove, if is_before { b } else { 200 - b - 30 }, 30)
+    put(edit room.walls[other], [Item { ..stove, depth: depth * inch }])
+
+    found = clashes(room).first_where(clash => clash.spot.wall == own)
+    if a >= depth or b >= 26 + 21 {
+      expect found is none
+    } else {
+      expect found?.only_when_open == (b >= 26)
+    }
+  }
+}
