@@ -14,6 +14,10 @@ pub fn Rect.overlap(self, other: Rect) -> Int {
   max(min(across, down), 0)
 }
 
+pub fn Rect.touches(self, other: Rect) -> Bool {
+  @left <= other.right and other.left <= @right and @top <= other.bottom and other.top <= @bottom
+}
+
 pub table Heading | x: Int | y: Int {
   east            | 1      | 0
   south           | 0      | 1

@@ -1,5 +1,5 @@
 // The things that stand along a wall.
-import ./inches { Length, Width, inch }
+import ./inches { Length, Width, inch, show }
 
 // A wall has three rows, as seen from the front. Two items in one row can't overlap.
 pub table Row | title: Str {
@@ -52,6 +52,17 @@ pub fn Kind.is_corner_part(self) -> Bool {
   self is :base_corner | :upper_corner | :base_void | :upper_void | :base_strip | :upper_strip
 }
 
+// Returns the row of the catalog that this kind's width has to come from, if any.
+pub fn Kind.stock_row(self) -> Row? {
+  if @role is not :cabinet or @is_corner_part() {
+    none
+  } else if self is :upper {
+    :upper
+  } else {
+    :base
+  }
+}
+
 // `start` is measured from the wall's left end, as you face it.
 pub data Item { kind: Kind, start: Length, width: Width, depth: Length, is_pinned: Bool }
 
@@ -73,6 +84,14 @@ pub fn Item.is_in(self, row: Row) -> Bool {
     :pipes => @kind.level.in_pipes
   }
 }
+
+// Returns whether the two cover some of the same stretch of wall, in any rows.
+pub fn Item.lines_up_with(self, other: Item) -> Bool {
+  @start < other.end() and other.start < @end()
+}
+
+// Such as `18" drawer base at 75"`.
+pub fn Item.label(self) -> Text { "{show(@width)} {@kind.title} at {show(@start)}" }
 
 pub fn Item.shares_row(self, other: Item) -> Bool {
   claim result == any row: Row { @is_in(row) and other.is_in(row) }

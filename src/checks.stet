@@ -1,0 +1,108 @@
+// Everything that's wrong with a plan, in the user's words.
+import ./clearance { Clash }
+import ./floor
+import ./inches { show }
+import ./item { Item, cabinet_rows }
+import ./kitchen { Kitchen, Spot }
+import ./run
+
+// A plan with an error or an unfinished run gets no order. A warning is printed on the order.
+pub type Severity = error | unfinished | warning
+
+// `spot` is the item at fault, if there's one.
+pub data Problem { severity: Severity, message: Text, spot: Spot? = none }
+
+pub fn Problem.stops_order(self) -> Bool { @severity is not :warning }
+
+// Returns errors first, then warnings, and then the runs that are still to be filled.
+pub fn problems(kitchen: Kitchen) -> List<Problem> {
+  var found =
+    crossed_walls(kitchen) + clearance.clashes(kitchen).map(clash => describe(kitchen, clash))
+  found.sort_by(problem => Int(problem.severity))
+  for wall in 0..kitchen.walls.size {
+    for at in 0..kitchen.walls[wall].items.size {
+      check_item(kitchen, Spot { wall, at }, edit found)
+    }
+  }
+
+  found + open_runs(kitchen)
+}
+
+fn crossed_walls(kitchen: Kitchen) -> List<Problem> {
+  lines = floor.lay_out(kitchen.walls)
+  var found = List<Problem>()
+  for second, line in lines {
+    for first in 0..second - 1 {
+      closes_room = floor.right_neighbor(lines, second) == first
+      if line.whole().touches(lines[first].whole()) and not closes_room {
+        found.push(Problem {
+          severity: :error,
+          message: "Wall {second + 1} runs into wall {first + 1}.",
+        })
+      }
+    }
+  }
+
+  found
+}
+
+fn describe(kitchen: Kitchen, clash: Clash) -> Problem {
+  blocker = match clash.blocker {
+    :item(spot) => "the {kitchen.item(spot).kind.title} on wall {spot.wall + 1}"
+    :wall(wall) => "wall {wall + 1}"
+  }
+
+  if clash.only_when_open {
+    about(kitchen, clash.spot, :warning, "can't open: it hits {blocker} by {show(clash.overlap)}")
+  } else {
+    about(kitchen, clash.spot, :error, "overlaps {blocker} by {show(clash.overlap)}")
+  }
+}
+
+fn check_item(kitchen: Kitchen, spot: Spot, edit found: List<Problem>) {
+  item = kitchen.item(spot)
+  if item.kind.stock_row() is some(row)
+      and not kitchen.catalog.for_row(row).any(width => width == item.width) {
+    found.push(about(kitchen, spot, :warning, "isn't a width in the catalog"))
+  }
+
+  if item.kind is :drawers | :dishwasher and has_pipe_behind(kitchen, spot.wall, item) {
+    found.push(about(kitchen, spot, :warning, "has no room for the pipe behind it"))
+  }
+
+  // A plan with no pipes at all says nothing about the plumbing.
+  if item.kind is :sink
+      and not has_pipe_behind(kitchen, spot.wall, item)
+      and kitchen.walls.any(wall => wall.items.any(other => other.kind is :pipe)) {
+    found.push(about(kitchen, spot, :warning, "isn't in front of a pipe"))
+  }
+}
+
+fn has_pipe_behind(kitchen: Kitchen, wall: Size, item: Item) -> Bool {
+  kitchen.walls[wall].items.any(other => other.kind is :pipe and other.lines_up_with(item))
+}
+
+fn about(kitchen: Kitchen, spot: Spot, severity: Severity, complaint: Str) -> Problem {
+  Problem {
+    severity,
+    message: "Wall {spot.wall + 1}: the {kitchen.item(spot).label()} {complaint}.",
+    spot,
+  }
+}
+
+fn open_runs(kitchen: Kitchen) -> List<Problem> {
+  var found = List<Problem>()
+  for at, wall in kitchen.walls {
+    for row in cabinet_rows {
+      open = run.tally(wall, row, kitchen.catalog).open
+      if open > 0 {
+        found.push(Problem {
+          severity: :unfinished,
+          message: "Wall {at + 1}: {show(open)} of the {row.title} is open.",
+        })
+      }
+    }
+  }
+
+  found
+}

@@ -1,0 +1,57 @@
+import ./corner { Corner }
+import ./inches { inch }
+import ./samples { dead_corner, kitchen_of, loose, put }
+
+fn messages(kitchen: Kitchen, severity: Severity) -> List<Text> {
+  problems(kitchen).filter(problem => problem.severity == severity).map(problem => problem.message)
+}
+
+test "a run is unfinished until it's filled or declared a gap" {
+  var room = kitchen_of([100])
+  put(edit room.walls[0], [loose(:base, 0, 24), loose(:upper_gap, 0, 100)])
+  expect messages(room, :unfinished) == [`Wall 1: 76" of the base row is open.`]
+  run.fill_all(edit room.walls[0], room.catalog)
+  expect problems(room).is_empty()
+}
+
+test "a blocked drawer is a warning" {
+  var room = kitchen_of([120, 96], dead_corner)
+  put(edit room.walls[0], [loose(:drawers, 75, 18)])
+  put(edit room.walls[1], [loose(:refrigerator, 27, 36)])
+  expect messages(room, :warning)
+    == [`Wall 1: the 18" drawer base at 75" can't open: it hits the refrigerator on wall 2 by 6".`]
+}
+
+test "two cabinets in one corner are an error" {
+  var room = kitchen_of([120, 96])
+  put(edit room.walls[0], [loose(:base, 96, 24)])
+  put(edit room.walls[1], [loose(:sink, 20, 30)])
+  expect messages(room, :error)[0]
+    == `Wall 1: the 24" base cabinet at 96" overlaps the sink base on wall 2 by 6".`
+}
+
+test "walls may close a room, but not cross" {
+  expect messages(kitchen_of([120, 96, 120, 96]), :error).is_empty()
+  expect messages(kitchen_of([120, 96, 100, each(96, 110)]), :error) == ["Wall 4 runs into wall 1."]
+  expect messages(kitchen_of([120, 96, 120, 96, 50]), :error).has("Wall 5 runs into wall 1.")
+}
+
+test "pipes belong behind the sink, and not behind drawers" {
+  var room = kitchen_of([120])
+  put(edit room.walls[0], [loose(:sink, 0, 30), loose(:drawers, 30, 18), loose(:stove, 48, 30)])
+  expect messages(room, :warning).is_empty()
+
+  put(edit room.walls[0], [loose(:pipe, 30, 2), loose(:pipe, 60, 1)])
+  expect messages(room, :warning) == [
+    `Wall 1: the 30" sink base at 0" isn't in front of a pipe.`,
+    `Wall 1: the 18" drawer base at 30" has no room for the pipe behind it.`,
+  ]
+}
+
+test "a cabinet that's dropped from the catalog is pointed out" {
+  var room = kitchen_of([120, 96], Corner { base: :cabinet })
+  put(edit room.walls[0], [loose(:base, 0, 24), loose(:upper, 0, 24), loose(:stove, 24, 30)])
+  room.catalog.base = [12 * inch]
+  expect messages(room, :warning)
+    == [`Wall 1: the 24" base cabinet at 0" isn't a width in the catalog.`]
+}
