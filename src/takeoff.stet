@@ -1,0 +1,100 @@
+// The parts that follow from the layout: end panels, filler strips and countertops.
+import ./floor
+import ./inches { inch }
+import ./item { Kind, Row, cabinet_rows }
+import ./kitchen { Kitchen }
+import ./run { Piece }
+import ./wall { Direction }
+
+pub const counter_depth = 25 * inch + inch / 2
+
+// A panel covers the `side` of an item that's at `position` along the wall.
+pub data Panel { wall: Size, kind: Kind, side: Direction, position: Int }
+
+pub data Span { wall: Size, row: Row, start: Int, end: Int }
+
+pub fn Span.length(self) -> Int { @end - @start }
+
+pub fn panels(kitchen: Kitchen) -> List<Panel> {
+  lines = floor.lay_out(kitchen.walls)
+  var found = List<Panel>()
+  for at, wall in kitchen.walls {
+    for row in cabinet_rows {
+      // A filler is only a face, so what matters is the neighbor beyond it.
+      solid = run.pieces(wall, row, kitchen.catalog).filter(piece => piece.role() != :filler)
+      for index, piece in solid {
+        kind = piece.kind() else continue
+        if not takes_panels(kind) or (kind.level is :tall and row is :upper) { continue }
+
+        for side in Direction.all {
+          is_hidden = if solid.get(index + side.sign) is some(neighbor) {
+            neighbor.kind() is some(other) and hides(other, kind)
+          } else if side is :left {
+            floor.left_neighbor(lines, at) is not none
+          } else {
+            floor.right_neighbor(lines, at) is not none
+          }
+
+          position = if side is :left { piece.start } else { piece.end() }
+          if not is_hidden { found.push(Panel { wall: at, kind, side, position }) }
+        }
+      }
+    }
+  }
+
+  found
+}
+
+// A dishwasher has no sides of its own, so a panel holds up the countertop beside it.
+fn takes_panels(kind: Kind) -> Bool { kind.role is :cabinet or kind is :dishwasher }
+
+// Returns whether a neighbor in the same row covers the whole side of an item.
+fn hides(neighbor: Kind, kind: Kind) -> Bool {
+  if kind.level is :tall { return neighbor is :pantry | :refrigerator }
+  if neighbor.role is :cabinet or neighbor is :base_void | :upper_void { return true }
+  neighbor.role is :appliance and kind.level is :base and kind.role is :cabinet
+}
+
+// Fillers that are side by side are cut as one strip.
+pub fn filler_strips(kitchen: Kitchen) -> List<Span> {
+  var found = List<Span>()
+  for at, wall in kitchen.walls {
+    for row in cabinet_rows {
+      for group in run.pieces(wall, row, kitchen.catalog)
+          .split_where(piece => piece.role() != :filler) {
+        if not group.is_empty() { found.push(span_of(at, row, group)) }
+      }
+    }
+  }
+
+  found
+}
+
+// At a fitted corner, one top runs to the wall, and the next wall's top butts against its front.
+pub fn countertops(kitchen: Kitchen) -> List<Span> {
+  lines = floor.lay_out(kitchen.walls)
+  var found = List<Span>()
+  for at, wall in kitchen.walls {
+    has_joint = floor.left_neighbor(lines, at) is not none and wall.corner.base is not :nothing
+    for group in run.pieces(wall, :base, kitchen.catalog)
+        .split_where(piece => not is_under_counter(piece)) {
+      if group.all(piece => piece.role() == :filler) { continue }
+
+      top = span_of(at, :base, group)
+      found.push(
+        if has_joint and top.start == 0 { Span { ..top, start: counter_depth } } else { top }
+      )
+    }
+  }
+
+  found
+}
+
+fn is_under_counter(piece: Piece) -> Bool {
+  kind = piece.kind() else return piece.content is :leftover
+  kind.level is :base and kind is not :base_gap
+}
+
+fn span_of(wall: Size, row: Row, group: [Piece]) -> Span {
+  Span { wall, row, start: group[0].start, end: group[group.size - 1].end() }
+}
