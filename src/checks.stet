@@ -91,11 +91,16 @@ fn about(kitchen: Kitchen, spot: Spot, severity: Severity, complaint: Str) -> Pr
 }
 
 fn open_runs(kitchen: Kitchen) -> List<Problem> {
+  claim every problem in result { problem.stops_order() }
+  claim if result.is_empty() {
+    every wall in kitchen.walls { run.adds_up(wall, kitchen.catalog) }
+  }
+
   var found = List<Problem>()
   for at, wall in kitchen.walls {
     for row in cabinet_rows {
       open = run.tally(wall, row, kitchen.catalog).open
-      if open > 0 {
+      if open != 0 {
         found.push(Problem {
           severity: :unfinished,
           message: "Wall {at + 1}: {show(open)} of the {row.title} is open.",

@@ -116,6 +116,16 @@ pub fn tally(wall: Wall, row: Row, catalog: Catalog) -> Tally {
   total
 }
 
+// In both rows, the cabinets, appliances, fillers and declared gaps add up to the wall's length.
+pub spec fn adds_up(wall: Wall, catalog: Catalog) -> Bool {
+  closed_length(tally(wall, :base, catalog)) == wall.length
+    and closed_length(tally(wall, :upper, catalog)) == wall.length
+}
+
+spec fn closed_length(total: Tally) -> Int {
+  total.cabinets + total.appliances + total.fillers + total.gaps
+}
+
 // Puts the suggested cabinets in an open space. The filler goes at the end that's nearer a corner,
 // where it gives doors and drawers room.
 pub fn fill(edit wall: Wall, row: Row, space: Piece, catalog: Catalog) {

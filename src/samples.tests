@@ -3,6 +3,7 @@ import ./corner { Corner }
 import ./inches { inch }
 import ./item { Item, Kind }
 import ./kitchen { Kitchen }
+import ./run
 import ./wall { Wall }
 
 pub fn loose(kind: Kind, start: Int, width: Int) -> Item { Item(kind, start * inch, width * inch) }
@@ -34,6 +35,24 @@ pub fn put(edit wall: Wall, items: [Item]) {
   for item in items {
     _ = wall.place(item) catch _ { panic("a sample item doesn't fit") }
   }
+}
+
+// An L with its appliances pinned, and nothing filled yet.
+pub fn l_shape() -> Kitchen {
+  var made = kitchen_of([145, 110], Corner { base: :dead, upper: :cabinet })
+  put(edit made.walls[0], [
+    loose(:window, 40, 36),
+    loose(:pipe, 56, 3),
+    pinned(:sink, 40, 36),
+    loose(:dishwasher, 76, 24),
+  ])
+  put(edit made.walls[1], [pinned(:stove, 27, 30), pinned(:refrigerator, 74, 36)])
+  made
+}
+
+pub fn filled(take made: Kitchen) -> Kitchen {
+  for edit wall in made.walls { run.fill_all(edit wall, made.catalog) }
+  made
 }
 
 // Lists the items from left to right, as in "base@0 stove@24".

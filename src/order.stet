@@ -1,0 +1,143 @@
+// The printed order.
+import unicode
+import ./checks { Problem }
+import ./floor
+import ./inches { show }
+import ./item { Item, Kind, Row, cabinet_rows }
+import ./kitchen { Kitchen }
+import ./run
+import ./takeoff
+
+pub data NotReady { reasons: List<Text> }
+
+// Returns the order as text, unless the plan is unfinished or can't be built.
+pub fn write(kitchen: Kitchen) -> Text {
+  // An order is only given when each run adds up to its wall, with nothing left open.
+  claim if succeeds {
+    every wall in kitchen.walls { run.adds_up(wall, kitchen.catalog) }
+  }
+
+  problems = checks.problems(kitchen)
+  reasons = problems.filter(problem => problem.stops_order()).map(problem => problem.message)
+  if not reasons.is_empty() { fail NotReady { reasons } }
+
+  [
+    "KITCHEN ORDER\n",
+    section("Warnings", problems.map(problem => List.filled(1, problem.message))),
+    section("Cabinets", cabinet_lines(kitchen)),
+    section("End panels", panel_lines(kitchen)),
+    section("Filler strips", filler_lines(kitchen)),
+    section("Countertops, {show(takeoff.counter_depth)} deep", countertop_lines(kitchen)),
+    section("Cut-outs for pipes", cut_out_lines(kitchen)),
+    section("Appliances, not part of this order", appliance_lines(kitchen)),
+    section("Walls: cabinets + appliances + fillers + gaps", sum_lines(kitchen)),
+  ].join("")
+}
+
+type Lines = List<List<Text>>
+
+fn section(title: Str, lines: Lines) -> Text {
+  if lines.is_empty() { return "" }
+  body = unicode.format_table(lines, []).lines().map(line => "  {line}\n").join("")
+  "\n{title}\n{body}"
+}
+
+fn cabinet_lines(kitchen: Kitchen) -> Lines {
+  lines = floor.lay_out(kitchen.walls)
+  var counts = Map<(Kind, Int), Int>()
+  for at, wall in kitchen.walls {
+    for item in wall.items {
+      if item.kind.stock_row() is not none { counts.increment((item.kind, item.width)) }
+    }
+
+    // A corner cabinet stands on two walls, so it's counted by its corner.
+    if floor.left_neighbor(lines, at) is none { continue }
+    for part in wall.corner.items() {
+      if part.kind.role is :cabinet { counts.increment((part.kind, part.width)) }
+    }
+  }
+
+  counts.keys()
+    .sorted_by(((kind, width)) => (Int(kind), width))
+    .map(((kind, width)) => ["{counts[(kind, width)]} x", show(width), "{kind.title}"])
+}
+
+fn panel_lines(kitchen: Kitchen) -> Lines {
+  takeoff.panels(kitchen).map(panel => [
+    "{panel.kind.level.name} panel",
+    "wall {panel.wall + 1} at {show(panel.position)}",
+    "{panel.side.name} of the {panel.kind.title}",
+  ])
+}
+
+fn filler_lines(kitchen: Kitchen) -> Lines {
+  takeoff.filler_strips(kitchen).map(strip => [
+    show(strip.length()),
+    "{strip.row.name} filler",
+    "wall {strip.wall + 1} at {show(strip.start)}",
+  ])
+}
+
+fn countertop_lines(kitchen: Kitchen) -> Lines {
+  tops = takeoff.countertops(kitchen)
+  var lines: Lines = tops.map(top => {
+    has_sink = kitchen.walls[top.wall].items.any(
+      item => item.kind is :sink and top.start <= item.start < top.end
+    )
+    [
+      show(top.length()),
+      "wall {top.wall + 1}, from {show(top.start)} to {show(top.end)}",
+      if has_sink { "with a sink" } else { "" },
+    ]
+  })
+
+  if tops.size > 1 { lines.push([show(tops.sum(top => top.length())), "in all"]) }
+  lines
+}
+
+fn cut_out_lines(kitchen: Kitchen) -> Lines {
+  var lines = Lines()
+  for at, wall in kitchen.walls {
+    for pipe in wall.items.filter(item => item.kind is :pipe) {
+      for item in wall.items {
+        if item.kind.role is :cabinet and item.is_in(:base) and item.lines_up_with(pipe) {
+          from = max(pipe.start, item.start) - item.start
+          to = min(pipe.end(), item.end()) - item.start
+          lines.push([
+            "wall {at + 1}",
+            item.label(),
+            "{show(from)} to {show(to)} from its left side",
+          ])
+        }
+      }
+    }
+  }
+
+  lines
+}
+
+fn appliance_lines(kitchen: Kitchen) -> Lines {
+  var lines = Lines()
+  for at, wall in kitchen.walls {
+    for item in wall.items {
+      if item.kind.role is :appliance {
+        lines.push(["wall {at + 1}", item.label(), "{show(item.depth)} deep"])
+      }
+    }
+  }
+
+  lines
+}
+
+fn sum_lines(kitchen: Kitchen) -> Lines {
+  var lines = Lines()
+  for at, wall in kitchen.walls {
+    for row in cabinet_rows {
+      tally = run.tally(wall, row, kitchen.catalog)
+      terms = [tally.cabinets, tally.appliances, tally.fillers, tally.gaps].map(term => show(term))
+      lines.push(["wall {at + 1} {row.name}", terms.join(" + "), "= {show(wall.length)}"])
+    }
+  }
+
+  lines
+}

@@ -1,0 +1,125 @@
+import ./corner { Corner }
+import ./inches { inch }
+import ./samples { corner_cabinets, filled, kitchen_of, l_shape, loose, put }
+
+test "the whole order for an L" {
+  var room = l_shape()
+  room.change_wall(1, 110 * inch, Corner { base: :dead, upper: :dead })
+  _ = room.walls[0].place(loose(:upper_gap, 100, 30))
+  expect write(filled(room)) == """
+    KITCHEN ORDER
+
+    Warnings
+      Wall 1: the 18" base cabinet at 100" can't open: it hits the stove on wall 2 by 1".
+
+    Cabinets
+      1 x  15"  base cabinet
+      2 x  18"  base cabinet
+      1 x  21"  base cabinet
+      1 x  36"  sink base
+      1 x  12"  upper cabinet
+      1 x  15"  upper cabinet
+      1 x  18"  upper cabinet
+      1 x  21"  upper cabinet
+      1 x  24"  upper cabinet
+
+    End panels
+      base panel   wall 1 at 1"    left of the base cabinet
+      upper panel  wall 1 at 1"    left of the upper cabinet
+      upper panel  wall 1 at 40"   right of the upper cabinet
+      upper panel  wall 1 at 76"   left of the upper cabinet
+      upper panel  wall 1 at 100"  right of the upper cabinet
+      upper panel  wall 2 at 27"   right of the upper cabinet
+      upper panel  wall 2 at 57"   left of the upper cabinet
+      upper panel  wall 2 at 72"   right of the upper cabinet
+
+    Filler strips
+      1"  base filler   wall 1 at 0"
+      3"  base filler   wall 1 at 118"
+      1"  upper filler  wall 1 at 0"
+      3"  upper filler  wall 1 at 130"
+      3"  base filler   wall 2 at 24"
+      2"  base filler   wall 2 at 72"
+      3"  upper filler  wall 2 at 12"
+      2"  upper filler  wall 2 at 72"
+
+    Countertops, 25 1/2" deep
+      145"      wall 1, from 0" to 145"      with a sink
+      1 1/2"    wall 2, from 25 1/2" to 27"
+      17"       wall 2, from 57" to 74"
+      163 1/2"  in all
+
+    Cut-outs for pipes
+      wall 1  36" sink base at 40"  16" to 19" from its left side
+
+    Appliances, not part of this order
+      wall 1  24" dishwasher at 76"    27" deep
+      wall 2  30" stove at 27"         28" deep
+      wall 2  36" refrigerator at 74"  33" deep
+
+    Walls: cabinets + appliances + fillers + gaps
+      wall 1 base   93" + 24" + 4" + 24"  = 145"
+      wall 1 upper  63" + 0" + 4" + 78"   = 145"
+      wall 2 base   15" + 66" + 5" + 24"  = 110"
+      wall 2 upper  27" + 66" + 5" + 12"  = 110"
+
+    """
+}
+
+test "a plan with open space or an overlap gets no order" {
+  expect write(l_shape()) fails NotReady { .. }
+  expect write(filled(kitchen_of([96, 96]))) fails NotReady { .. }
+}
+
+test "a corner cabinet is ordered once, and so is a pantry" {
+  var room = kitchen_of([54, 72, 36], corner_cabinets)
+  put(edit room.walls[0], [loose(:pantry, 0, 18)])
+  order = write(filled(room))
+  expect order.contains(`1 x  18"  pantry`)
+    and order.contains(`2 x  36"  base corner cabinet`)
+    and order.contains(`2 x  24"  upper corner cabinet`)
+}
+
+test "a pipe between two cabinets is cut out of both" {
+  var room = kitchen_of([48])
+  put(edit room.walls[0], [loose(:base, 0, 24), loose(:base, 24, 24), loose(:pipe, 23, 3)])
+  expect cut_out_lines(room).map(line => line[2])
+    == [`23" to 24" from its left side`, `0" to 2" from its left side`]
+}
+
+type Place = Int where 0 <= it <= 150
+type SomeWidth = Int where 1 <= it <= 40
+
+// The lines of a section that's in the order, each split into its columns.
+fn read_section(order: Str, title: Str) -> List<List<Text>> {
+  (_, some(rest)) = order.cut_text("\n{title}\n") else return []
+  rest.cut_text("\n\n").0.lines().map(line => line.split_text("  ").filter_map(cell => {
+    if cell.is_blank() { none } else { "{cell.trim()}" }
+  }))
+}
+
+test "the printed parts add up to the wall" (items: List<(Kind, Place, SomeWidth)>) {
+  var room = kitchen_of([151])
+  for (kind, start, width) in items {
+    if not kind.is_corner_part() {
+      _ = room.walls[0].place(loose(kind, start, width)) catch _ { 0 }
+    }
+  }
+
+  order = write(filled(room))
+  cabinets = read_section(order, "Cabinets")
+  var total = 0
+  for cells in cabinets {
+    count = cells[0].trim_suffix(" x").to_int() else panic("a line starts with its count")
+    total += count * inches.parse(cells[1]) * if cells[2] == "pantry" { 2 } else { 1 }
+  }
+
+  for cells in read_section(order, "Filler strips") { total += inches.parse(cells[0]) }
+  for item in room.walls[0].items {
+    if item.kind.role is :appliance | :gap {
+      total += item.width * if item.kind.level is :tall { 2 } else { 1 }
+    }
+  }
+
+  expect total == 2 * 151 * inch
+}
