@@ -7,6 +7,7 @@ import ./kitchen { Kitchen, Spot }
 const drawer_travel = 21 * inch
 const oven_door = 22 * inch
 const dishwasher_door = 27 * inch
+const hood_depth = 20 * inch
 
 // A wider cabinet has a pair of doors.
 const widest_door = 24 * inch
@@ -34,7 +35,8 @@ pub fn reach(item: Item) -> Int {
 }
 
 // The floor that an item covers when it's closed, and the floor in front that it needs to open.
-data Footprint { spot: Spot, item: Item, body: Rect, opening: Rect }
+// `upper_body` is what an upper cabinet would meet, which over a stove is only the hood.
+data Footprint { spot: Spot, item: Item, body: Rect, upper_body: Rect, opening: Rect }
 
 // Returns the worst clash of each item that has one.
 pub fn clashes(kitchen: Kitchen) -> List<Clash> {
@@ -43,10 +45,13 @@ pub fn clashes(kitchen: Kitchen) -> List<Clash> {
   for wall, line in lines {
     for at, item in kitchen.walls[wall].items {
       if item.depth == 0 { continue }
+
+      upper_depth = if item.kind is :stove { min(hood_depth, item.depth) } else { item.depth }
       footprints.push(Footprint {
         spot: Spot { wall, at },
         item,
         body: line.rect(item.start, item.end(), 0, item.depth),
+        upper_body: line.rect(item.start, item.end(), 0, upper_depth),
         opening: line.rect(item.start, item.end(), item.depth, item.depth + reach(item)),
       })
     }
@@ -65,21 +70,31 @@ fn worst_clash(
 ) -> Clash? {
   if is_open and reach(own.item) == 0 { return none }
 
-  area = if is_open { own.opening } else { own.body }
   var worst: Blocker? = none, overlap = 0
   for other in footprints {
-    amount = area.overlap(other.body)
+    amount = overlap_between(own, is_open, other)
     if amount > overlap and can_meet(own, other, lines) {
       (worst, overlap) = (:item(other.spot), amount)
     }
   }
 
+  area = if is_open { own.opening } else { own.body }
   for wall, line in lines {
     amount = area.overlap(line.whole())
     if amount > overlap { (worst, overlap) = (:wall(wall), amount) }
   }
 
   Clash { spot: own.spot, blocker: try worst, overlap, only_when_open: is_open }
+}
+
+fn overlap_between(own: Footprint, is_open: Bool, other: Footprint) -> Int {
+  if own.item.is_in(:base) and other.item.is_in(:base) {
+    return (if is_open { own.opening } else { own.body }).overlap(other.body)
+  }
+
+  // An oven's door is below the upper cabinets.
+  if is_open and own.item.kind is :stove { return 0 }
+  (if is_open { own.opening } else { own.upper_body }).overlap(other.upper_body)
 }
 
 // The two halves of a corner's fitting are one thing, so they may cover the same floor.

@@ -36,6 +36,16 @@ test "an upper door swings over a base cabinet" {
   expect clashes(room).is_empty()
 }
 
+test "an upper door only has to clear a stove's hood" {
+  var room = kitchen_of([120, 96])
+  put(edit room.walls[0], [loose(:upper, 76, 24)])
+  put(edit room.walls[1], [loose(:stove, 27, 30)])
+  expect clashes(room).is_empty()
+
+  _ = room.walls[0].push(0, :right, inch)
+  expect clashes(room).map(clash => (clash.spot.wall, clash.overlap)) == [(0, inch)]
+}
+
 test "a narrow galley stops a dishwasher's door" {
   var room = kitchen_of([120, 50, 120])
   put(edit room.walls[0], [loose(:dishwasher, 30, 24)])
