@@ -1,0 +1,90 @@
+// Keeps a plan in a JSON file. Lengths in it are in sixteenths of an inch.
+import io
+import json { Json }
+import ./catalog { Catalog }
+import ./corner { Corner }
+import ./inches { Width }
+import ./item { Item }
+import ./kitchen { Kitchen }
+import ./wall { Wall }
+
+// A corner's parts aren't saved, since they follow from `corner`.
+data SavedWall { length: Width, corner: Corner, items: List<Item> }
+data SavedPlan { catalog: Catalog, walls: List<SavedWall> } where walls.size > 0, "it has no walls"
+
+SavedPlan is Json { is_saved = true }
+
+pub data Damaged { reason: Text }
+
+// Another program has written to the file since this one last did.
+pub data ChangedElsewhere {}
+
+pub fn encode(plan: Kitchen) -> Text {
+  walls = plan.walls.map(wall => SavedWall {
+    length: wall.length,
+    corner: wall.corner,
+    items: own_items(wall),
+  })
+
+  json.encode(SavedPlan { catalog: plan.catalog, walls }) + "\n"
+}
+
+fn own_items(wall: Wall) -> List<Item> {
+  left_to_right(wall.items.filter(item => not item.kind.is_corner_part()))
+}
+
+fn left_to_right(items: [Item]) -> List<Item> {
+  items.sorted_by(item => (item.start, Int(item.kind)))
+}
+
+pub fn decode(contents: [u8]) -> Kitchen {
+  saved = json.decode_saved<SavedPlan>(contents) catch e { fail Damaged { reason: "{e}" } }
+  var walls = List<Wall>()
+  for at, saved_wall in saved.walls {
+    var wall = Wall(saved_wall.length, saved_wall.corner)
+    for item in saved_wall.items {
+      _ = wall.place(item) catch _ { fail overfull(at) }
+    }
+
+    walls.push(wall)
+  }
+
+  walls = kitchen.with_corners(walls) catch e { fail overfull(e.wall) }
+
+  // Placing an item pushes its neighbors, which would quietly change a plan whose items overlap.
+  for at, saved_wall in saved.walls {
+    if own_items(walls[at]) != left_to_right(saved_wall.items) { fail overfull(at) }
+  }
+
+  Kitchen { walls, catalog: saved.catalog }
+}
+
+fn overfull(wall: Size) -> Damaged {
+  Damaged { reason: "the items on wall {wall + 1} don't fit as they're given" }
+}
+
+// `contents` is what the file held when it was last read or written, or none if it wasn't there.
+pub type PlanFile { path: Path, contents: List<u8>? }
+
+// Returns the file, and its plan if it exists.
+pub fn open(path: Path) -> (PlanFile, Kitchen?) {
+  contents = io.read(path) catch io.Error { reason: :missing, .. } {
+    return (PlanFile { path, contents: none }, none)
+  }
+
+  plan = decode(contents)
+  (PlanFile { path, contents }, plan)
+}
+
+pub fn PlanFile.save(edit self, plan: Kitchen) {
+  encoded = encode(plan).into_bytes()
+  io.update(@path, wait: 2s, found => {
+    if found is some(bytes) and @contents != (copy bytes) and bytes != encoded {
+      fail ChangedElsewhere {}
+    }
+
+    copy encoded
+  })
+
+  @contents = encoded
+}

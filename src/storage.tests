@@ -1,0 +1,58 @@
+import system { FakeDisk }
+import ./item { Kind }
+import ./samples { filled, kitchen_of, l_shape, layout, loose, put }
+
+with Fs, Disk, FileInfo, FileControl = FakeDisk.new()
+
+test "a plan reads back with its corners, pins and catalog" {
+  var room = filled(l_shape())
+  room.catalog.upper = [200, 300]
+  again = decode(encode(room))
+  expect again.catalog == room.catalog and again.walls.size == 2
+  for at, wall in room.walls {
+    expect layout(again.walls[at]) == layout(wall) and again.walls[at].corner == wall.corner
+    expect wall.items.all(item => again.walls[at].items.has(item))
+  }
+}
+
+type Place = Int where 0 <= it <= 100
+type SomeWidth = Int where 1 <= it <= 40
+
+test "any plan that can be drawn reads back" (
+  corner: Corner,
+  items: List<(Bool, Kind, Place, SomeWidth)>,
+) {
+  var room = kitchen_of([120, 100], corner)
+  for (is_first, kind, start, width) in items {
+    if kind.is_corner_part() { continue }
+    _ = room.walls[if is_first { 0 } else { 1 }].place(loose(kind, start, width)) catch _ { 0 }
+  }
+
+  expect decode(encode(room)).walls.map(wall => layout(wall))
+    == room.walls.map(wall => layout(wall))
+}
+
+test "a file that breaks a rule is refused, and not mended" {
+  var room = kitchen_of([96])
+  put(edit room.walls[0], [loose(:base, 10, 20), loose(:base, 30, 20)])
+  (from, to) = each(
+    (`"start":480`, `"start":400`),
+    (`"start":480`, `"start":160`),
+    (`"length":1536`, `"length":700`),
+    (`"length":1536`, `"length":99999999`),
+    (`"kind":"base"`, `"kind":"base_corner"`),
+    (`"walls"`, `"newer":1,"walls"`),
+    (`[144,`, `[0,`),
+  )
+  expect encode(room).contains(from)
+  expect decode(encode(room).replace(from, to)) fails Damaged { .. }
+}
+
+test "a second copy of the program doesn't overwrite the first one's work" {
+  run_as_written()
+  var first = open("plan.json").0, second = open("plan.json").0
+  first.save(kitchen_of([50]))
+  first.save(kitchen_of([60]))
+  expect second.save(kitchen_of([70])) fails ChangedElsewhere {}
+  expect open("plan.json").1 == kitchen_of([60])
+}
