@@ -88,3 +88,7 @@ pub fn PlanFile.save(edit self, plan: Kitchen) {
 
   @contents = encoded
 }
+
+pub ChangedElsewhere is Shown {
+  fn text(self) -> LogLine { "another program has changed the file" }
+}
