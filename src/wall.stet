@@ -150,6 +150,19 @@ pub fn Wall.free_space(self, at: Size, direction: Direction) -> Length {
   }
 }
 
+// Returns the start that's nearest to this item's own, at which it would push nothing.
+pub fn Wall.nearest_free_start(self, item: Item) -> Length? {
+  others = @items.filter(other => other.shares_row(item))
+  var starts: List<Int> = [item.start, 0, @length - item.width]
+  for other in others { starts.extend([other.end(), other.start - item.width]) }
+
+  starts.retain(
+    start => 0 <= start <= @length - item.width
+      and not others.any(other => other.lines_up_with(Item { ..item, start }))
+  )
+  Length.of(try starts.min_by(start => (start - item.start).abs()))
+}
+
 // Slides an item until it touches something. If it already does, it pushes that as far as it goes.
 pub fn Wall.snap(edit self, at: Size, direction: Direction) -> Pushed {
   space = @free_space(at, direction)

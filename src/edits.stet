@@ -1,0 +1,163 @@
+// The changes that the user can make to what's selected. Each is one step of undo, and one that
+// fails with a Refusal has changed nothing.
+import ./app { App, Refusal }
+import ./inches { Length, Width, inch, show }
+import ./item { Item, Kind }
+import ./kitchen { Spot }
+import ./run
+import ./wall { Direction, Obstacle, Pushed, Wall }
+
+pub fn refusal(message: Str) -> Refusal { Refusal { message } }
+
+// Such as "the pinned stove".
+pub fn name_of(obstacle: Obstacle) -> Text {
+  :item(item) = obstacle else return "the end of the wall"
+  if item.is_pinned { "the pinned {item.kind.title}" } else { "the {item.kind.title}" }
+}
+
+// Returns the selected item, if it's one that the user may change.
+pub fn own_item(app: App) -> (Spot, Item) {
+  spot = app.selected() else fail refusal("Select a cabinet, an appliance or a fixture first.")
+  item = app.plan.item(spot)
+  if item.kind.is_corner_part() {
+    fail refusal("That's part of the corner. Press c to change the corner.")
+  }
+
+  (spot, item)
+}
+
+pub fn slide(edit app: App, direction: Direction, distance: Length) {
+  push_with(edit app, (edit wall, at) => wall.push(at, direction, distance))
+}
+
+pub fn snap(edit app: App, direction: Direction) {
+  push_with(edit app, (edit wall, at) => wall.snap(at, direction))
+}
+
+fn push_with(edit app: App, push: fn(edit Wall, Size) -> Pushed) {
+  (spot, item) = own_item(app)
+  if item.kind.is_fixed {
+    fail refusal("A {item.kind.title} doesn't slide. Press e to say where it is.")
+  }
+
+  if item.is_pinned {
+    fail refusal("The {item.kind.title} is pinned. Press p to unpin it.")
+  }
+
+  var plan = copy app.plan.value
+  pushed = push(edit plan.walls[spot.wall], spot.at)
+  if pushed.distance == 0 and pushed.stopped_by is some(obstacle) {
+    fail refusal("Stopped by {name_of(obstacle)}.")
+  }
+
+  cursor = app.cursor_on(spot.wall, plan.item(spot))
+  app.commit(plan, cursor)
+}
+
+pub fn toggle_pin(edit app: App) {
+  (spot, item) = own_item(app)
+  if item.kind.is_fixed {
+    fail refusal("A {item.kind.title} always stays where it is.")
+  }
+
+  var plan = copy app.plan.value
+  plan.walls[spot.wall].set_pinned(spot.at, not item.is_pinned)
+  app.commit(plan, app.cursor)
+}
+
+pub fn remove(edit app: App) {
+  (spot, _) = own_item(app)
+  var plan = copy app.plan.value
+  _ = plan.walls[spot.wall].remove(spot.at)
+  app.commit(plan, app.cursor)
+}
+
+// Puts an item on a wall and selects it. If it's `replacing` another, that one goes first.
+pub fn put(edit app: App, wall: Size, item: Item, replacing: Spot? = none) {
+  var plan = copy app.plan.value
+  if replacing is some(spot) { _ = plan.walls[spot.wall].remove(spot.at) }
+  _ = plan.walls[wall].place(item) catch obstacle {
+    fail refusal("No room: {name_of(obstacle)} is in the way.")
+  }
+
+  app.commit(plan, app.cursor_on(wall, item))
+}
+
+// A cabinet takes the catalog's next width, and anything else changes by an inch.
+pub fn resize(edit app: App, step: Int) {
+  (spot, item) = own_item(app)
+  width: Width = if item.kind.stock_row() is some(row) {
+    beyond = app.plan.catalog.for_row(row).filter(stock => (stock - item.width).sign() == step)
+    beyond.min_by(stock => (stock - item.width).abs())
+      else fail refusal("The catalog has no more widths that way.")
+  } else {
+    Width.of(item.width + step * inch) else fail refusal("That's as far as it goes.")
+  }
+
+  // It grows to the right if it can, and otherwise to the left.
+  put(edit app, spot.wall, Item { ..item, width }, spot) catch no_room {
+    if item.stays() { fail no_room }
+    start = Length.of(item.end() - width) else fail no_room
+    put(edit app, spot.wall, Item { ..item, start, width }, spot)
+  }
+}
+
+pub fn toggle_drawers(edit app: App) {
+  (spot, item) = own_item(app)
+  kind: Kind = match item.kind {
+    :base => :drawers
+    :drawers => :base
+    else => fail refusal("Only a base cabinet can have drawers.")
+  }
+
+  put(edit app, spot.wall, Item { ..item, kind }, spot)
+}
+
+// Carries the item to the first free place on the next wall that has one.
+pub fn move_to_next_wall(edit app: App) {
+  (spot, item) = own_item(app)
+  if item.is_pinned {
+    fail refusal("The {item.kind.title} is pinned. Press p to unpin it.")
+  }
+
+  count = app.plan.walls.size
+  for step in 1..count {
+    wall = (spot.wall + step) % count
+    start = app.plan.walls[wall].nearest_free_start(Item { ..item, start: 0 }) else continue
+    return put(edit app, wall, Item { ..item, start }, spot)
+  }
+
+  fail refusal("No other wall has {show(item.width)} free.")
+}
+
+pub fn declare_gap(edit app: App) {
+  piece = app.piece()
+  if piece.content is :item(_, _) or app.cursor.row is :pipes {
+    fail refusal("Select a space in the base or upper row first.")
+  }
+
+  gap = Item(
+    if app.cursor.row is :upper { :upper_gap } else { :base_gap },
+    piece.start,
+    piece.width,
+  )
+  put(edit app, app.cursor.wall, Item { ..gap, is_pinned: true })
+}
+
+pub fn fill(edit app: App) {
+  piece = app.piece()
+  if piece.content is not :open or app.cursor.row is :pipes {
+    fail refusal("Select an open space in the base or upper row first.")
+  }
+
+  var plan = copy app.plan.value
+  run.fill(edit plan.walls[app.cursor.wall], app.cursor.row, piece, plan.catalog)
+  app.commit(plan, app.cursor)
+}
+
+pub fn fill_all(edit app: App) {
+  var plan = copy app.plan.value
+  for edit wall in plan.walls { run.fill_all(edit wall, plan.catalog) }
+  if plan == app.plan.value { fail refusal("There's no open space to fill.") }
+  app.commit(plan, app.cursor)
+}
