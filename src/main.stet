@@ -12,7 +12,7 @@ import ./inches { inch }
 import ./kitchen { Kitchen }
 import ./order
 import ./storage { PlanFile }
-import ./view
+import ./view { Screen }
 
 // Plans the cabinets along a kitchen's walls, and prints an order for them.
 data Options {
@@ -30,13 +30,18 @@ const first_wall = 120 * inch
 type Failure { message: LogLine }
 
 // The file holds the plan as it was at `saved_revision`.
-type State { app: App, file: PlanFile, saved_revision: Int = 0 }
+type State { screen: Screen, file: PlanFile, saved_revision: Int = 0 }
 
 fn State.save_changes(edit self) {
-  if @app.revision == @saved_revision { return }
+  if @screen.app.revision == @saved_revision { return }
 
-  @file.save(@app.plan.value)
-  @saved_revision = @app.revision
+  @file.save(@screen.app.plan.value)
+  @saved_revision = @screen.app.revision
+}
+
+fn State.autosave(edit self) {
+  @screen.save_error = none
+  @save_changes() catch e { @screen.save_error = "Not saved: {e}" }
 }
 
 fn open(path: Path) -> (PlanFile, Kitchen?) {
@@ -60,15 +65,13 @@ fn print_order(plan: Kitchen) {
 }
 
 fn plan_on_screen(take file: PlanFile, take saved: Kitchen?) -> u8 {
-  var state = State { app: App(saved else Kitchen(first_wall)), file }
-  outcome = terminal.full_screen(time_to_stop, screen => with ScreenIo = screen.io() {
+  var state = State { screen: Screen { app: App(saved else Kitchen(first_wall)) }, file }
+  outcome = terminal.full_screen(time_to_stop, display => with ScreenIo = display.io() {
     ui.run(edit state, (edit draft, edit provider) => with ui.View = edit provider {
-      view.show(edit draft.app)
+      view.show_screen(edit draft.screen)
 
-      // A save that fails is tried again, and reported at the end.
-      if ui.every("save", save_interval) {
-        draft.save_changes() catch _ {}
-      }
+      // A save that fails is tried again.
+      if ui.every("save", save_interval) { draft.autosave() }
     })
   }) catch e {
     fail Failure { message: "can't use the terminal: {e}" }
@@ -79,7 +82,7 @@ fn plan_on_screen(take file: PlanFile, take saved: Kitchen?) -> u8 {
   if received is some(signal) { Signals.exit_with_signal(signal) }
 
   state.save_changes() catch e {
-    Console.print(storage.encode(state.app.plan.value).trim_end())
+    Console.print(storage.encode(state.screen.app.plan.value).trim_end())
     fail Failure { message: "can't save the plan, so it's printed above: {e}" }
   }
 

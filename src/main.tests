@@ -61,3 +61,25 @@ test "--order prints a finished plan's order, and says what's wrong with any oth
   store(filled(l_shape()))
   expect main() == 0 and Stdout.out == order.write(filled(l_shape()))
 }
+
+fn stored() -> Kitchen { storage.decode(Fs.files["kitchen.json"]) }
+
+test "a change is saved however the program ends" {
+  run_as_written()
+  store(l_shape())
+  Stdin.after(1s, "F")
+  if each(true, false) { Signals.after(1001ms, :hup) } else { Stdin.after(1001ms, "\x03") }
+  _ = main()
+  expect order.write(stored()) == order.write(filled(l_shape()))
+}
+
+test "a plan that can't be saved is printed at the end" {
+  run_as_written()
+  store(l_shape())
+  Fs.free_bytes = 0
+  Stdin.after(1s, "F")
+  Stdin.after(3s, "q")
+  expect main() == 1 and has_logged("can't save the plan") and Stdout.out.contains("saved:")
+  expect Stdout.out.ends_with(storage.encode(filled(l_shape())))
+  expect storage.encode(stored()) == storage.encode(l_shape())
+}

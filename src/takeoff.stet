@@ -11,7 +11,8 @@ pub const counter_depth = 25 * inch + inch / 2
 // A panel covers the `side` of an item that's at `position` along the wall.
 pub data Panel { wall: Size, kind: Kind, side: Direction, position: Int }
 
-pub data Span { wall: Size, row: Row, start: Int, end: Int }
+// A countertop `is_butted` if it starts at the front of another wall's.
+pub data Span { wall: Size, row: Row, start: Int, end: Int, is_butted: Bool = false }
 
 pub fn Span.length(self) -> Int { @end - @start }
 
@@ -82,7 +83,11 @@ pub fn countertops(kitchen: Kitchen) -> List<Span> {
 
       top = span_of(at, :base, group)
       found.push(
-        if has_joint and top.start == 0 { Span { ..top, start: counter_depth } } else { top }
+        if has_joint and top.start == 0 {
+          Span { ..top, start: counter_depth, is_butted: true }
+        } else {
+          top
+        }
       )
     }
   }

@@ -1,17 +1,77 @@
-// What the screen shows, and what each key does.
+// What the screen shows.
 import extra/term_ui as ui
+import extra/tui { Style }
 import ./app { App }
-import ./inches
+import ./catalog { suggest }
+import ./front
+import ./inches { show }
+import ./item { Row }
+import ./keys
+import ./run
+
+const alert = Style { color: :red, bold: true }
+
+// `notice` says why the last key did nothing.
+pub data Screen { app: App, notice: Text = "", save_error: Text? = none }
 
 // This runs again after every key or timer, so change the state only inside a handler.
-pub fn show(edit app: App) {
-  ui.label(
-    "Wall {app.cursor.wall + 1}, {app.cursor.row.title}, at {inches.show(app.piece().start)}"
-  )
-  if ui.is_pressed(:left) { app.select_next(:left) }
-  if ui.is_pressed(:right) { app.select_next(:right) }
-  if ui.is_pressed(:up) { app.select_row(-1) }
-  if ui.is_pressed(:down) { app.select_row(1) }
-  if ui.is_pressed(:char('q'), help: "quit") { ui.quit() }
-  ui.key_help()
+pub fn show_screen(edit screen: Screen) {
+  front_panel(screen.app, :fill)
+  ui.label(selection_line(screen.app), style: Style { bold: true })
+  if not screen.notice.is_empty() {
+    ui.label(screen.notice, style: alert)
+  } else if screen.save_error is some(message) {
+    ui.label(message, style: alert)
+  } else {
+    ui.label(tally_line(screen.app), style: Style { dim: true })
+  }
+
+  ui.label(keys.hints(screen.app))
+  keys.listen(edit screen)
+}
+
+fn front_panel(app: App, height: ui.Length) {
+  title =
+    "Wall {app.cursor.wall + 1} of {app.plan.walls.size} from the front, {show(app.wall().length)}"
+  ui.panel(title, height: height, () => ui.canvas((edit frame) => front.draw(edit frame, app)))
+}
+
+fn selection_line(app: App) -> Text {
+  piece = app.piece()
+  place = "from {show(piece.start)} to {show(piece.end())}"
+  match piece.content {
+    :item(at, kind) => "{show(piece.width)} {kind.title} {place}{if app.wall().items[at].is_pinned { ", pinned" } else { "" }}"
+    :leftover => "{show(piece.width)} filler {place}"
+    :open if app.cursor.row is :pipes => "No pipes {place}"
+    :open => {
+      widths = suggest(piece.width, app.plan.catalog.for_row(app.cursor.row))
+      left = piece.width - widths.sum()
+      filler = if left == 0 { "no filler" } else { "{show(left)} of filler" }
+      terms = widths.chunks_by(width => width).map(same => {
+        if same.size > 2 {
+          "{same.size} x {show(same[0])}"
+        } else {
+          same.map(width => show(width)).join(" + ")
+        }
+      })
+
+      "{show(piece.width)} open. Suggested: {terms.join(" + ")}, with {filler}"
+    }
+  }
+}
+
+fn tally_line(app: App) -> Text {
+  row: Row = if app.cursor.row is :upper { :upper } else { :base }
+  tally = run.tally(app.wall(), row, app.plan.catalog)
+  terms = [
+    (tally.cabinets, "cabinets"),
+    (tally.appliances, "appliances"),
+    (tally.fillers, "filler"),
+    (tally.gaps, "gaps"),
+    (tally.open, "open"),
+  ]
+    .filter(((length, _)) => length > 0)
+    .map(((length, name)) => "{show(length)} {name}")
+
+  "{row.name}: {terms.join(" + ")} = {show(app.wall().length)}"
 }

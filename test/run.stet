@@ -29,9 +29,9 @@ fn main() {
   :started(child) = exec.start(program, options) else panic("it didn't start")
   terminal = Exec.stream(child, :input) else panic("it has no terminal")
   var screen = tui.Pane.new(80, 24, 0)
-  wait_for(terminal, edit screen, "base row")
-  terminal.add("\x1b[A".bytes)
-  wait_for(terminal, edit screen, "upper row")
+  wait_for(terminal, edit screen, "open. Suggested")
+  terminal.add("F".bytes)
+  wait_for(terminal, edit screen, "base cabinet")
   terminal.add("q".bytes)
 
   // Read to the end, since it can't end while the terminal's buffer is full.
