@@ -4,7 +4,7 @@ import extra/tui { Key, Mods }
 import ./app { App }
 import ./edits
 import ./inches { inch }
-import ./view { Screen }
+import ./view { Layout, Screen }
 
 pub fn listen(edit screen: Screen) {
   ui.intercept_keys(event => {
@@ -44,6 +44,7 @@ fn press(edit screen: Screen, key: Key, mods: Mods) -> Bool {
     (:char('F'), :plain) => edits.fill_all(edit app)
     (:char('u'), :plain) => app.undo()
     (:char('r'), :plain) => app.redo()
+    (:char('v'), :plain) => screen.layout = Layout.all[(Int(screen.layout) + 1) % Layout.all.size]
     (:char('q'), :plain) => ui.quit()
     else => return false
   }

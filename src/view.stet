@@ -1,6 +1,7 @@
 // What the screen shows.
 import extra/term_ui as ui
 import extra/tui { Style }
+import ./above
 import ./app { App }
 import ./catalog { suggest }
 import ./front
@@ -9,14 +10,27 @@ import ./item { Row }
 import ./keys
 import ./run
 
+// More than any panel has rows for.
+const most_problems_shown = 100
 const alert = Style { color: :red, bold: true }
 
+// Which drawings are shown. A small terminal gives more detail to one at a time.
+pub type Layout = both | above | front
+
 // `notice` says why the last key did nothing.
-pub data Screen { app: App, notice: Text = "", save_error: Text? = none }
+pub data Screen { app: App, layout: Layout = :both, notice: Text = "", save_error: Text? = none }
 
 // This runs again after every key or timer, so change the state only inside a handler.
 pub fn show_screen(edit screen: Screen) {
-  front_panel(screen.app, :fill)
+  ui.with_size((_, rows) => match screen.layout {
+    :both => {
+      room_panels(screen.app)
+      front_panel(screen.app, :fixed((rows * 2 / 5).clamp(12, 20)))
+    }
+    :above => room_panels(screen.app)
+    :front => front_panel(screen.app, :fill)
+  })
+
   ui.label(selection_line(screen.app), style: Style { bold: true })
   if not screen.notice.is_empty() {
     ui.label(screen.notice, style: alert)
@@ -28,6 +42,41 @@ pub fn show_screen(edit screen: Screen) {
 
   ui.label(keys.hints(screen.app))
   keys.listen(edit screen)
+}
+
+fn room_panels(app: App) {
+  ui.row(height: :fill, () => {
+    title = if app.cursor.row is :upper { "From above, upper row" } else { "From above" }
+    ui.panel(
+      title,
+      width: :weighted(3),
+      () => ui.canvas((edit frame) => above.draw(edit frame, app)),
+    )
+    checks_panel(app)
+  })
+}
+
+fn checks_panel(app: App) {
+  problems = app.problems.value
+  ui.panel(
+    if problems.is_empty() { "Checks" } else { "Checks ({problems.size})" },
+    width: :weighted(2),
+    () => {
+      if problems.is_empty() {
+        ui.text("Every wall adds up, and everything opens.", style: Style { color: :green })
+      }
+
+      // The selected item's problems come first, since the rest may not fit.
+      selected = app.selected()
+      ordered = problems.sorted_by(problem => selected is none or problem.spot != selected)
+      for problem in ordered.first_items(most_problems_shown) {
+        ui.text(
+          problem.message,
+          style: if problem.severity is :unfinished { Style {} } else { Style { color: :red } },
+        )
+      }
+    },
+  )
 }
 
 fn front_panel(app: App, height: ui.Length) {

@@ -18,7 +18,7 @@ test "an open space shows its suggestion, and f takes it" {
 }
 
 test "the front shows each piece to scale" {
-  screen = screen_after(filled(l_shape()), right, (80, 15))
+  screen = screen_after(filled(l_shape()), right)
   expect screen.contains(
     "│▒│   21    ││   18   │║     window      ║│    24     ││   21    ││    24     ││"
   )
@@ -45,6 +45,21 @@ test "a long wall scrolls to the selection" {
 
 test "any size of terminal can be drawn" {
   for size in [(1, 1), (3, 6), (10, 8), (40, 12), (300, 100)] {
-    expect not screen_after(filled(l_shape()), each("", "\t"), size).is_empty()
+    expect not screen_after(filled(l_shape()), each("", "\t", "v", "vv"), size).is_empty()
   }
+}
+
+test "the room is drawn from above, with the selected drawer pulled out" {
+  screen = screen_after(filled(l_shape()), right.repeat(5))
+  expect screen.contains("━━━1━━━═══════━━━━━━━━━━━━")
+  expect screen.contains("▓▓▓▓▒▒▒▓sink▓▓▒DW▒███▓░░░░┃")
+  expect screen.contains("╎╎╎stove2")
+  expect screen.contains(`at 100" can't open: it hits`)
+}
+
+test "v shows one drawing at a time" {
+  expect screen_after(l_shape(), "").contains("From above")
+    and screen_after(l_shape(), "").contains("the front")
+  expect not screen_after(l_shape(), "v").contains("the front")
+  expect not screen_after(l_shape(), "vv").contains("From above")
 }

@@ -1,0 +1,154 @@
+// What the user types into a dialog, and what that does to the plan. A length that's left blank
+// keeps the value that's offered for it.
+import ./app { App, Cursor, Refusal }
+import ./catalog { Catalog, StockWidth, Widths, narrowest }
+import ./corner { Corner }
+import ./edits { name_of, refusal }
+import ./inches { Length, Width, inch, plain, show }
+import ./item { Item, Kind }
+import ./kitchen { NoRoom, Spot }
+
+fn read_length(name: Str, typed: Str, offered: Length) -> Length {
+  if typed.is_blank() { return offered }
+  inches.parse(typed) catch e { fail refusal("{name}: {e.message}.") }
+}
+
+fn read_width(name: Str, typed: Str, offered: Width) -> Width {
+  if typed.is_blank() { return offered }
+  inches.parse_width(typed) catch e { fail refusal("{name}: {e.message}.") }
+}
+
+// `item` is what's offered. It's a new one unless it's `replacing` another.
+pub data ItemForm {
+  item: Item,
+  replacing: Spot?,
+  width: Text = "",
+  start: Text = "",
+  depth: Text = "",
+}
+
+table usual_inches(kind: Kind) -> Int {
+  :sink or :refrigerator or :window => 36
+  :stove                            => 30
+  :doorway                          => 32
+  :pipe                             => 2
+  :base_filler or :upper_filler     => 3
+  else                              => 24
+}
+
+pub fn ItemForm.adding(app: App, kind: Kind) -> ItemForm {
+  usual = usual_inches(kind) * inch
+  width = if kind.stock_row() is some(row) {
+    app.plan.catalog.for_row(row).min_by(stock => (stock - usual).abs())
+      else panic("a catalog has widths")
+  } else {
+    usual
+  }
+
+  item = Item { ..Item(kind, app.piece().start, width), is_pinned: kind is :base_gap | :upper_gap }
+  ItemForm { item, replacing: none }
+}
+
+pub fn ItemForm.changing(app: App) -> ItemForm {
+  (spot, item) = edits.own_item(app)
+  ItemForm { item, replacing: spot }
+}
+
+// A new item snaps to the free place that's nearest the selection, for the width that's typed.
+pub fn ItemForm.offered_start(self, app: App) -> Length {
+  if @replacing is not none { return @item.start }
+
+  width = read_width("Width", @width, @item.width) catch _ { @item.width }
+  app.wall().nearest_free_start(Item { ..@item, width }) else @item.start
+}
+
+pub fn ItemForm.submit(self, edit app: App) {
+  width = read_width("Width", @width, @item.width)
+  start = read_length("From the left", @start, @offered_start(app))
+  depth = if @item.kind.role is :appliance {
+    read_width("Depth", @depth, @item.depth)
+  } else {
+    @item.depth
+  }
+
+  if @item.kind.stock_row() is some(row) and width != @item.width {
+    stock = app.plan.catalog.for_row(row)
+    if not stock.any(each_width => each_width == width) {
+      fail refusal("The catalog has {list_widths(stock)}.")
+    }
+  }
+
+  edits.put(edit app, app.cursor.wall, Item { ..@item, start, width, depth }, @replacing)
+}
+
+// `at` is none for a new wall. `corner` is the one at the wall's left end.
+pub data WallForm { at: Size?, offered: Width, corner: Corner, length: Text = "" }
+
+pub fn WallForm.adding() -> WallForm {
+  WallForm { at: none, offered: 120 * inch, corner: Corner { base: :cabinet, upper: :cabinet } }
+}
+
+pub fn WallForm.changing(app: App, at: Size) -> WallForm {
+  WallForm { at, offered: app.plan.walls[at].length, corner: app.plan.walls[at].corner }
+}
+
+pub fn WallForm.submit(self, edit app: App) {
+  length = read_width("Length", @length, @offered)
+  var plan = copy app.plan.value, cursor = app.cursor
+  if @at is some(at) {
+    plan.change_wall(at, length, @corner) catch e { fail explain(e) }
+  } else {
+    plan.add_wall(length, @corner) catch e { fail explain(e) }
+    cursor = Cursor { wall: plan.walls.size - 1, row: :base, position: length / 2 }
+  }
+
+  app.commit(plan, cursor)
+}
+
+pub fn remove_wall(edit app: App) {
+  if app.plan.walls.size == 1 { fail refusal("A kitchen needs at least one wall.") }
+
+  var plan = copy app.plan.value
+  plan.remove_wall(app.cursor.wall) catch e {
+    fail refusal("The walls on either side can't meet: {name_of(e.obstacle)} is in the way.")
+  }
+
+  app.commit(plan, app.cursor)
+}
+
+fn explain(no_room: NoRoom) -> Refusal {
+  refusal("No room on wall {no_room.wall + 1}: {name_of(no_room.obstacle)} is in the way.")
+}
+
+pub data CatalogForm { base: Text, upper: Text }
+
+pub fn CatalogForm.new(catalog: Catalog) -> CatalogForm {
+  CatalogForm { base: list_widths(catalog.base), upper: list_widths(catalog.upper) }
+}
+
+pub fn CatalogForm.submit(self, edit app: App) {
+  var plan = copy app.plan.value
+  plan.catalog = Catalog { base: read_widths("Base", @base), upper: read_widths("Upper", @upper) }
+  app.commit(plan, app.cursor)
+}
+
+fn list_widths(widths: [StockWidth]) -> Text { widths.map(width => plain(width)).join(", ") }
+
+fn read_widths(name: Str, typed: Str) -> Widths {
+  var widths = List<StockWidth>()
+  for part in typed.split(',') {
+    if part.is_blank() { continue }
+
+    width = inches.parse(part) catch e {
+      fail refusal("{name}, at \"{part.trim()}\": {e.message}.")
+    }
+
+    widths.push(
+      StockWidth.of(width) else fail refusal("{name}: the narrowest cabinet is {show(narrowest)}.")
+    )
+  }
+
+  widths.sort()
+  widths.dedup()
+  Widths.of(widths) else fail refusal("{name}: give at least one width.")
+}

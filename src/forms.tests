@@ -1,0 +1,53 @@
+import ./samples { dead_corner, filled, kitchen_of, l_shape, layout }
+
+test "a new item snaps to the nearest free place, unless it's told where to go" {
+  var app = App(kitchen_of([120]))
+  ItemForm.adding(app, :base).submit(edit app)
+  ItemForm.adding(app, :stove).submit(edit app)
+  ItemForm { ..ItemForm.adding(app, :window), width: "30", start: "60 1/2" }.submit(edit app)
+  ItemForm { ..ItemForm.adding(app, :upper), width: "12" }.submit(edit app)
+  expect layout(app.wall()) == "base@0 stove@24 window@60 1/2 upper@90 1/2"
+}
+
+test "an appliance takes any size, and a cabinet only the catalog's" {
+  var app = App(kitchen_of([120]))
+  ItemForm { ..ItemForm.adding(app, :stove), width: "29 7/8", depth: "26.5" }.submit(edit app)
+  expect app.wall().items[0].width == 478 and app.wall().items[0].depth == 424
+  expect ItemForm { ..ItemForm.adding(app, :sink), width: "29 7/8" }.submit(
+    edit app
+  ) fails Refusal { message: "The catalog has 9, 12, 15, 18, 21, 24, 27, 30, 33, 36." }
+}
+
+test "an edit that's refused keeps the item" {
+  var app = App(l_shape())
+  app.select_next(:right)
+  expect ItemForm { ..ItemForm.changing(app), start: each("x", "120", "1200", "100") }.submit(
+    edit app
+  ) fails Refusal { .. }
+  expect app.plan.value == l_shape()
+}
+
+test "walls are added, changed and removed" {
+  var app = App(kitchen_of([120]))
+  WallForm { ..WallForm.adding(), length: "90" }.submit(edit app)
+  expect app.cursor.wall == 1 and app.wall().length == 90 * inch
+
+  WallForm { ..WallForm.changing(app, 1), corner: dead_corner }.submit(edit app)
+  expect app.wall().length == 90 * inch and layout(app.wall()).contains("base_void")
+  expect WallForm { ..WallForm.changing(app, 1), length: "20" }.submit(edit app) fails Refusal {
+    message: "No room on wall 2: the end of the wall is in the way.",
+  }
+
+  remove_wall(edit app)
+  expect app.plan.value == kitchen_of([120]) and app.cursor.wall == 0
+  expect remove_wall(edit app) fails Refusal { .. }
+}
+
+test "a catalog is read in any order, and has to have real widths" {
+  var app = App(filled(l_shape()))
+  CatalogForm { base: "24, 11 3/4,24,", upper: "30" }.submit(edit app)
+  expect app.plan.catalog == Catalog { base: [188, 384], upper: [480] }
+  expect CatalogForm { base: each("", "12 15", "2", "12, x"), upper: "30" }.submit(
+    edit app
+  ) fails Refusal { .. }
+}
