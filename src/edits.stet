@@ -20,7 +20,7 @@ pub fn own_item(app: App) -> (Spot, Item) {
   spot = app.selected() else fail refusal("Select a cabinet, an appliance or a fixture first.")
   item = app.plan.item(spot)
   if item.kind.is_corner_part() {
-    fail refusal("That's part of the corner. Press c to change the corner.")
+    fail refusal("That's part of the corner. Press e to change the corner.")
   }
 
   (spot, item)

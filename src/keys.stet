@@ -2,7 +2,10 @@
 import extra/term_ui as ui
 import extra/tui { Key, Mods }
 import ./app { App }
+import ./dialogs { Dialog }
 import ./edits
+import ./floor
+import ./forms { CatalogForm, ItemForm, WallForm }
 import ./inches { inch }
 import ./view { Layout, Screen }
 
@@ -42,6 +45,12 @@ fn press(edit screen: Screen, key: Key, mods: Mods) -> Bool {
     (:char('g'), :plain) => edits.declare_gap(edit app)
     (:char('f'), :plain) => edits.fill(edit app)
     (:char('F'), :plain) => edits.fill_all(edit app)
+    (:char('a'), :plain) => screen.dialog = :add
+    (:char('e') | :enter, :plain) => screen.dialog = dialog_for_selection(app)
+    (:char('w'), :plain) => screen.dialog = :wall(WallForm.adding())
+    (:char('W'), :plain) => screen.dialog = :wall(WallForm.changing(app, app.cursor.wall))
+    (:char('X'), :plain) => forms.remove_wall(edit app)
+    (:char('c'), :plain) => screen.dialog = :catalog(CatalogForm(app.plan.catalog))
     (:char('u'), :plain) => app.undo()
     (:char('r'), :plain) => app.redo()
     (:char('v'), :plain) => screen.layout = Layout.all[(Int(screen.layout) + 1) % Layout.all.size]
@@ -52,12 +61,28 @@ fn press(edit screen: Screen, key: Key, mods: Mods) -> Bool {
   true
 }
 
+// A corner is set in the dialog of the wall that it's at the left end of.
+fn dialog_for_selection(app: App) -> Dialog {
+  piece = app.piece()
+  kind = piece.kind() else return :add
+  if not kind.is_corner_part() { return :item(ItemForm.changing(app)) }
+
+  lines = floor.lay_out(app.plan.walls)
+  is_own = floor.left_neighbor(lines, app.cursor.wall) is not none
+    and app.wall().corner.items().any(part => part.kind == kind and part.start == piece.start)
+  owner = if is_own { app.cursor.wall } else { (app.cursor.wall + 1) % lines.size }
+  :wall(WallForm.changing(app, owner))
+}
+
 // The keys that are most useful for what's selected.
 pub fn hints(app: App) -> Text {
   own = match app.piece().content {
-    :item(_, kind) if kind.is_fixed => "arrows select"
-    :item(_, _) => ",. slide  [] snap  p pin  +- width  x remove"
-    :leftover | :open => "f fill  F fill all  g declare a gap"
+    :item(_, kind) if kind.is_corner_part() => "e change the corner  a add  w new wall"
+    :item(_, kind) if kind.is_fixed => "e edit  x remove  a add  w new wall"
+    :item(_, _) => ",. slide  [] snap  p pin  e edit  x remove  a add"
+    _ if app.cursor.row is :pipes => "a add  w new wall"
+    :leftover => "g declare a gap  a add  w new wall"
+    :open => "a add  f fill  F fill all  g gap  w new wall"
   }
 
   "{own}  q quit"

@@ -8,6 +8,7 @@ import system
 import terminal
 import extra/term_ui as ui
 import ./app { App }
+import ./forms { WallForm }
 import ./inches { inch }
 import ./kitchen { Kitchen }
 import ./order
@@ -65,7 +66,11 @@ fn print_order(plan: Kitchen) {
 }
 
 fn plan_on_screen(take file: PlanFile, take saved: Kitchen?) -> u8 {
-  var state = State { screen: Screen { app: App(saved else Kitchen(first_wall)) }, file }
+  is_new = saved is none
+  var screen = Screen { app: App(saved else Kitchen(first_wall)) }
+  if is_new { screen.dialog = :wall(WallForm.changing(screen.app, 0)) }
+
+  var state = State { screen, file }
   outcome = terminal.full_screen(time_to_stop, display => with ScreenIo = display.io() {
     ui.run(edit state, (edit draft, edit provider) => with ui.View = edit provider {
       view.show_screen(edit draft.screen)

@@ -4,6 +4,7 @@ import extra/tui { Style }
 import ./above
 import ./app { App }
 import ./catalog { suggest }
+import ./dialogs { Dialog }
 import ./front
 import ./inches { show }
 import ./item { Row }
@@ -18,7 +19,13 @@ const alert = Style { color: :red, bold: true }
 pub type Layout = both | above | front
 
 // `notice` says why the last key did nothing.
-pub data Screen { app: App, layout: Layout = :both, notice: Text = "", save_error: Text? = none }
+pub data Screen {
+  app: App,
+  dialog: Dialog? = none,
+  layout: Layout = :both,
+  notice: Text = "",
+  save_error: Text? = none,
+}
 
 // This runs again after every key or timer, so change the state only inside a handler.
 pub fn show_screen(edit screen: Screen) {
@@ -32,7 +39,7 @@ pub fn show_screen(edit screen: Screen) {
   })
 
   ui.label(selection_line(screen.app), style: Style { bold: true })
-  if not screen.notice.is_empty() {
+  if screen.dialog is none and not screen.notice.is_empty() {
     ui.label(screen.notice, style: alert)
   } else if screen.save_error is some(message) {
     ui.label(message, style: alert)
@@ -41,7 +48,7 @@ pub fn show_screen(edit screen: Screen) {
   }
 
   ui.label(keys.hints(screen.app))
-  keys.listen(edit screen)
+  if screen.dialog is none { keys.listen(edit screen) } else { dialogs.show(edit screen) }
 }
 
 fn room_panels(app: App) {

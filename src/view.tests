@@ -4,7 +4,7 @@ import ./samples { filled, kitchen_of, l_shape, loose, put }
 // Returns the text on the screen after these keys are typed.
 fn screen_after(plan: Kitchen, keys: Str, size: (Int, Int) = (80, 24)) -> Text {
   var screen = Screen { app: App(plan) }, session = ui.Session.new(size)
-  session.send_keys(keys)
+  session.send_keys(keys, uses_alt: false)
   frame =
     session.render((edit provider) => with ui.View = edit provider { show_screen(edit screen) })
   frame.text()
@@ -62,4 +62,33 @@ test "v shows one drawing at a time" {
     and screen_after(l_shape(), "").contains("the front")
   expect not screen_after(l_shape(), "v").contains("the front")
   expect not screen_after(l_shape(), "vv").contains("From above")
+}
+
+test "an item is added from the menu, and edited" {
+  expect screen_after(kitchen_of([120]), "a").contains("r  refrigerator")
+  expect screen_after(kitchen_of([120]), "ao29 7/8\t40\rp")
+    .contains(`29 7/8" stove from 40" to 69 7/8", pinned`)
+  expect screen_after(kitchen_of([120]), "aw\re\t12\r").contains(`36" window from 12" to 48"`)
+}
+
+test "a form that's refused stays open, and Esc closes it" {
+  screen = screen_after(kitchen_of([120]), "aoq\r")
+  expect screen.contains("Add the stove") and screen.contains("Width: write inches")
+  expect screen_after(kitchen_of([120]), "aoq\r\x1b") == screen_after(kitchen_of([120]), "")
+}
+
+test "a wall is added with the corner that's chosen" {
+  screen = screen_after(kitchen_of([120]), "w96\t\t{right}\r\x1b[D\x1b[D")
+  expect screen.contains(`Wall 2 of 2 from the front, 96"`)
+    and screen.contains(`24" dead corner from 0"`)
+}
+
+test "either half of a corner opens that corner" {
+  expect screen_after(l_shape(), each("\te", "\t\x1b[De")).contains("Its corner with wall 1")
+  expect screen_after(kitchen_of([120, 96, 120, 96]), "W").contains("Its corner with wall 4")
+}
+
+test "a new catalog changes the suggestion" {
+  expect screen_after(l_shape(), "c\x1510, 15\r")
+    .contains(`Suggested: 15" + 15" + 10", with no filler`)
 }

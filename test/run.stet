@@ -29,9 +29,11 @@ fn main() {
   :started(child) = exec.start(program, options) else panic("it didn't start")
   terminal = Exec.stream(child, :input) else panic("it has no terminal")
   var screen = tui.Pane.new(80, 24, 0)
-  wait_for(terminal, edit screen, "open. Suggested")
+  wait_for(terminal, edit screen, "Length")
+  terminal.add("100\r".bytes)
+  wait_for(terminal, edit screen, "100\" open. Suggested")
   terminal.add("F".bytes)
-  wait_for(terminal, edit screen, "base cabinet")
+  wait_for(terminal, edit screen, "99\" cabinets + 1\" filler")
   terminal.add("q".bytes)
 
   // Read to the end, since it can't end while the terminal's buffer is full.
