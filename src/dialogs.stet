@@ -7,13 +7,25 @@ import ./floor
 import ./forms { CatalogForm, ItemForm, WallForm }
 import ./inches { plain }
 import ./item { Kind }
+import ./keys
+import ./kitchen { Kitchen }
 import ./looks
+import ./order
 import ./view { Screen }
 
-pub type Dialog = add | item(ItemForm) | wall(WallForm) | catalog(CatalogForm)
+pub type Dialog =
+  | add
+  | item(ItemForm)
+  | wall(WallForm)
+  | catalog(CatalogForm)
+  | help
+  | order(OrderPage)
+
+// Unless it `is_ready`, the lines say why there's no order yet.
+pub data OrderPage { lines: Frozen<List<Text>>, is_ready: Bool }
 
 // What a dialog wants after this pass.
-type Outcome = stay | close | open(Dialog)
+type Outcome = stay | close | open(Dialog) | print_order
 
 const menu: [(Char, Kind)] = [
   ('b', :base),
@@ -42,12 +54,18 @@ pub fn show(edit screen: Screen) {
     :item(form) => item_dialog(edit form, edit screen.app, edit screen.notice)
     :wall(form) => wall_dialog(edit form, edit screen.app, edit screen.notice)
     :catalog(form) => catalog_dialog(edit form, edit screen.app, edit screen.notice)
+    :help => help_dialog()
+    :order(page) => order_dialog(page)
   }
 
   match outcome {
     :stay => {}
     :close => (screen.dialog, screen.notice) = (none, "")
     :open(next) => screen.dialog = next
+    :print_order => {
+      screen.wants_order = true
+      ui.quit()
+    }
   }
 }
 
@@ -125,6 +143,45 @@ fn catalog_dialog(edit form: CatalogForm, edit app: App, edit notice: Text) -> O
   })
 
   settle(answer, edit notice, () => form.submit(edit app))
+}
+
+fn help_dialog() -> Outcome {
+  var outcome = Outcome.stay
+  ui.dialog("help", "Keys", width: :fixed(76), () => {
+    ui.text(keys.help)
+    if ui.is_pressed(:escape) or ui.is_pressed(:char('?')) or ui.is_pressed(:char('q')) {
+      outcome = :close
+    }
+  })
+
+  outcome
+}
+
+pub fn OrderPage.new(plan: Kitchen) -> OrderPage {
+  text = order.write(plan) catch e {
+    return OrderPage { lines: Frozen.of(e.reasons), is_ready: false }
+  }
+
+  OrderPage { lines: Frozen.of(text.lines().map(line => "{line}")), is_ready: true }
+}
+
+fn order_dialog(page: OrderPage) -> Outcome {
+  var outcome = Outcome.stay
+  title = if page.is_ready { "Order" } else { "Not ready to order" }
+  ui.dialog("order", title, width: :percent(96), height: :percent(92), () => {
+    lines = page.lines.value
+    ui.scroll_list("lines", lines.size, at => ui.text(lines[at]))
+    ui.label(
+      "Arrows scroll  {if page.is_ready { "p print and quit  " } else { "" }}Esc back",
+      style: looks.faint,
+    )
+    if page.is_ready and ui.is_pressed(:char('p')) { outcome = :print_order }
+    if ui.is_pressed(:escape) or ui.is_pressed(:char('o')) or ui.is_pressed(:char('q')) {
+      outcome = :close
+    }
+  })
+
+  outcome
 }
 
 type Answer = waiting | accepted | canceled

@@ -2,12 +2,26 @@
 import extra/term_ui as ui
 import extra/tui { Key, Mods }
 import ./app { App }
-import ./dialogs { Dialog }
+import ./dialogs { Dialog, OrderPage }
 import ./edits
 import ./floor
 import ./forms { CatalogForm, ItemForm, WallForm }
 import ./inches { inch }
 import ./view { Layout, Screen }
+
+pub const help = """
+  Select   arrows  a piece, or a row       Tab  the next wall
+  Walls    w  add one     W  change this one     X  remove this one
+  Items    a  add a cabinet, appliance, window, doorway or pipe
+           e  edit it     x  remove it           m  carry to the next wall
+           p  pin it      + -  its width         d  doors or drawers
+  Slide    , .  an inch   < >  1/16 inch         [ ]  up to its neighbor
+  Spaces   f  fill this   F  fill them all       g  declare a gap
+  Plan     c  catalog     o  order               v  one drawing at a time
+           u  undo        r  redo                q  quit
+
+  * is pinned, ! has a problem, and ▒ is filler. Changes are saved for you.
+  """
 
 pub fn listen(edit screen: Screen) {
   ui.intercept_keys(event => {
@@ -51,6 +65,8 @@ fn press(edit screen: Screen, key: Key, mods: Mods) -> Bool {
     (:char('W'), :plain) => screen.dialog = :wall(WallForm.changing(app, app.cursor.wall))
     (:char('X'), :plain) => forms.remove_wall(edit app)
     (:char('c'), :plain) => screen.dialog = :catalog(CatalogForm(app.plan.catalog))
+    (:char('o'), :plain) => screen.dialog = :order(OrderPage(app.plan.value))
+    (:char('?'), :plain) => screen.dialog = :help
     (:char('u'), :plain) => app.undo()
     (:char('r'), :plain) => app.redo()
     (:char('v'), :plain) => screen.layout = Layout.all[(Int(screen.layout) + 1) % Layout.all.size]
@@ -85,5 +101,5 @@ pub fn hints(app: App) -> Text {
     :open => "a add  f fill  F fill all  g gap  w new wall"
   }
 
-  "{own}  q quit"
+  "{own}  o order  ? keys  q quit"
 }

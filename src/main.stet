@@ -91,6 +91,8 @@ fn plan_on_screen(take file: PlanFile, take saved: Kitchen?) -> u8 {
     fail Failure { message: "can't save the plan, so it's printed above: {e}" }
   }
 
+  if state.screen.wants_order { print_order(state.screen.app.plan.value) }
+
   match ending {
     :quit => 0
     :interrupted => 130  // as a shell reports Ctrl-C

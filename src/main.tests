@@ -83,3 +83,10 @@ test "a plan that can't be saved is printed at the end" {
   expect Stdout.out.ends_with(storage.encode(filled(l_shape())))
   expect storage.encode(stored()) == storage.encode(l_shape())
 }
+
+test "p on the order's page prints it after the screen has closed" {
+  run_as_written()
+  store(l_shape())
+  Stdin.after(1s, "Fop")
+  expect main() == 0 and Stdout.out.ends_with(order.write(stored()))
+}

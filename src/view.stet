@@ -25,6 +25,8 @@ pub data Screen {
   layout: Layout = :both,
   notice: Text = "",
   save_error: Text? = none,
+  // The user has quit in order to have the order printed.
+  wants_order: Bool = false,
 }
 
 // This runs again after every key or timer, so change the state only inside a handler.

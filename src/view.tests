@@ -1,5 +1,6 @@
 import ./kitchen { Kitchen }
 import ./samples { filled, kitchen_of, l_shape, loose, put }
+import ./storage
 
 // Returns the text on the screen after these keys are typed.
 fn screen_after(plan: Kitchen, keys: Str, size: (Int, Int) = (80, 24)) -> Text {
@@ -91,4 +92,42 @@ test "either half of a corner opens that corner" {
 test "a new catalog changes the suggestion" {
   expect screen_after(l_shape(), "c\x1510, 15\r")
     .contains(`Suggested: 15" + 15" + 10", with no filler`)
+}
+
+test "o shows the order, or what stands in its way" {
+  expect screen_after(l_shape(), "Fo").contains(`1 x  36"  sink base`)
+  screen = screen_after(l_shape(), "op")
+  expect screen.contains("Not ready to order") and not screen.contains("p print")
+}
+
+test "? lists the keys" {
+  expect screen_after(l_shape(), "?").contains("m  carry to the next wall")
+}
+
+// Keys that do something, and a few whole commands, since random keys seldom finish a dialog.
+const steps: List<Str> = [
+  "\x1b[A", "\x1b[B", "\x1b[C", "\x1b[C", "\x1b[D", "\t", "\r", "\x1b", ",", ".", "<", ">", "[",
+  "]", "+", "-", "p", "d", "m", "x", "g", "f", "F", "u", "r", "v", "X", "o", "a", "e", "c", "w",
+  "W", "1", "7", "0", "ab\r", "au\r", "at\r", "ao\r", "aw\r", "ap\r", "af\r", "w\r",
+  "w60\t\x1b[C\r", "W100\r",
+]
+
+type Choices = List<u8> where it.size <= 60
+
+test "no keys break the plan, and a push never moves what's pinned or fixed" (choices: Choices) {
+  set_time_limit(120s)
+  var screen = Screen { app: App(l_shape()) }, session = ui.Session.new((80, 24))
+  for choice in choices {
+    step = steps[choice % steps.size]
+    before = screen.app.plan
+    session.send_keys(step, uses_alt: false)
+    _ = session.render((edit provider) => with ui.View = edit provider { show_screen(edit screen) })
+
+    plan = screen.app.plan.value
+    expect storage.encode(storage.decode(storage.encode(plan))) == storage.encode(plan)
+    if not ",.<>[]".contains(step) { continue }
+    for at, wall in before.walls {
+      expect wall.items.all(item => not item.stays() or plan.walls[at].items.has(item))
+    }
+  }
 }
