@@ -130,6 +130,7 @@ fn wall_dialog(edit form: WallForm, edit app: App, edit notice: Text) -> Outcome
       choice("Upper", Fitting.all, titles, edit form.corner.upper)
     }
 
+    ui.label("Left and Right choose", style: looks.faint)
     is_entered
   })
 
@@ -229,9 +230,7 @@ fn text_field(name: Str, edit typed: Text, placeholder: Str) -> Bool {
   is_entered
 }
 
-fn choice<T: Equal + Copy>(name: Str, options: [T], titles: [Str], edit chosen: T) {
-  from options
-
+fn choice<T: Equal + Plain>(name: Str, options: [T], titles: [Str], edit chosen: T) {
   var at: Size = options.find(chosen) else panic("the options are all of the cases")
   ui.row(() => {
     field_label(name)

@@ -20,7 +20,7 @@ pub const help = """
   Plan     c  catalog     o  order               v  one drawing at a time
            u  undo        r  redo                q  quit
 
-  * is pinned, ! has a problem, and ▒ is filler. Changes are saved for you.
+  * is pinned, ! has a problem, and ▒ is filler. Changes are saved.
   """
 
 pub fn listen(edit screen: Screen) {
