@@ -108,7 +108,7 @@ fn run(options: Options) -> u8 {
   0
 }
 
-fn main() -> u8 {
+pub fn main() -> u8 {
   options = cli.read<Options>("cabinets") catch e { return cli.report(e) }
   run(options) catch failure { io.report(1, "cabinets: {failure.message}") }
 }

@@ -1,0 +1,51 @@
+// These tests run whole copies of the program on a simulated machine.
+import tasks
+import server/scenarios { becomes_true, read_file, start_command, write_file }
+import ./main
+import ./samples { filled, l_shape }
+import ./storage
+
+fn saved_text() -> Text { read_file("kitchen.json") else panic("the plan is gone") }
+
+test "of two copies that change a plan at once, one saves and the other fails" with scenarios {
+  scenarios.run(main.main, autostart: false, () => {
+    write_file("kitchen.json", storage.encode(l_shape()))
+    copies = [start_command("", has_terminal: true), start_command("", has_terminal: true)]
+    expect becomes_true(1s, () => copies.all(process => process.terminal_output().contains("quit")))
+
+    copies[0].type_text("Fq")
+    copies[1].type_text("gq")
+    codes = copies.map(process => process.wait_for_exit(10s))
+    is_filled = saved_text() == storage.encode(filled(l_shape()))
+    expect codes == if is_filled { [0, 1] } else { [1, 0] }
+    expect is_filled or saved_text().contains("base_gap")
+  })
+}
+
+test "a change survives a kill a second later" with scenarios {
+  scenarios.run(main.main, autostart: false, () => {
+    write_file("kitchen.json", storage.encode(l_shape()))
+    process = start_command("", has_terminal: true)
+    expect becomes_true(1s, () => process.terminal_output().contains("quit"))
+
+    process.type_text("F")
+    _ = tasks.sleep(1s)
+    process.signal(:kill)
+    expect saved_text() == storage.encode(filled(l_shape()))
+  })
+}
+
+test "whatever fails during a save, the file holds the old plan or the new one" with scenarios {
+  scenarios.run(main.main, autostart: false, () => {
+    write_file("kitchen.json", storage.encode(l_shape()))
+    simulate(() => {
+      process = start_command("", has_terminal: true)
+      process.type_text("F")
+      _ = tasks.sleep(2s)
+      process.signal(:kill)
+    })
+
+    expect saved_text() == storage.encode(l_shape())
+      or saved_text() == storage.encode(filled(l_shape()))
+  })
+}
