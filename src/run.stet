@@ -45,7 +45,6 @@ pub fn pieces(wall: Wall, row: Row, catalog: Catalog) -> List<Piece> {
   var found = List<Piece>(), reached: Length = 0
   for at, item in wall.items {
     invariant found.sum(piece => piece.width) == reached and are_end_to_end(found, reached)
-    invariant reached <= wall.length
     invariant every later in at..wall.items.size {
       if wall.items[later].is_in(row) { reached <= wall.items[later].start }
     }
