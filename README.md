@@ -41,7 +41,7 @@ The arrows select, `,` and `.` slide, `c` edits the catalog, `u` undoes, and `?`
 
 ## What's proved
 - Nothing on a wall overlaps another thing in its row, or passes the wall's end.
-- An order is given only if the cabinets, appliances, fillers and declared gaps of both rows add up exactly to each wall's length.
+- An order is given only if the cabinets, appliances, fillers and declared gaps of both rows add up exactly to each wall's length. Which spaces are narrow enough to count as filler is only tested.
 - A suggestion fits its gap and uses only the widths that it's given, and no other combination of them leaves less filler.
 - Sliding an item, adding one or shortening a wall never moves a pinned item, a window, a doorway or a pipe.
 - After a slide, every upper cabinet is on the same side of every window as before.
