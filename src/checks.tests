@@ -1,6 +1,8 @@
 import ./corner { Corner }
 import ./inches { inch }
-import ./samples { dead_corner, kitchen_of, loose, put }
+import ./samples {
+  dead_corner, doorway_by_corner, filled, kitchen_of, loose, put, window_by_corner,
+}
 
 fn messages(kitchen: Kitchen, severity: Severity) -> List<Text> {
   problems(kitchen).filter(problem => problem.severity == severity).map(problem => problem.message)
@@ -54,4 +56,50 @@ test "a cabinet that's dropped from the catalog is pointed out" {
   room.catalog.base = [12 * inch]
   expect messages(room, :warning)
     == [`Wall 1: the 24" base cabinet at 0" isn't a width in the catalog.`]
+}
+
+fn with_gaps_by_doorway(width: Int) -> Kitchen {
+  var room = doorway_by_corner()
+  start = 120 * inch - width
+  put(edit room.walls[0], [Item(:base_gap, start, width), Item(:upper_gap, start, width)])
+  filled(room)
+}
+
+test "a doorway needs 30 inches in front of it, in both rows" {
+  expect problems(with_gaps_by_doorway(30 * inch)).is_empty()
+  expect messages(with_gaps_by_doorway(30 * inch - 1), :warning) == [
+    `Wall 1: the 30" base cabinet at 60 1/16" blocks the doorway on wall 2 by 24".`,
+    `Wall 1: the 30" upper cabinet at 60 1/16" blocks the doorway on wall 2 by 12".`,
+  ]
+}
+
+fn with_doorway_at(start: Int) -> Kitchen {
+  var room = kitchen_of([120, 60])
+  put(edit room.walls[0], [loose(:base, 96, 24)])
+  put(edit room.walls[1], [Item(:doorway, start, 32 * inch)])
+  room
+}
+
+test "a cabinet's handles may come up to a doorway, and no further" {
+  expect messages(with_doorway_at(26 * inch), :warning).is_empty()
+  expect messages(with_doorway_at(26 * inch - 1), :warning)
+    == [`Wall 1: the 24" base cabinet at 96" blocks the doorway on wall 2 by 1/16".`]
+}
+
+test "only the upper row blocks a window" {
+  expect problems(filled(window_by_corner())).map(problem => problem.message)
+    == [`Wall 1: the 30" upper cabinet at 90" blocks the window on wall 2 by 12".`]
+}
+
+fn with_refrigerator_at(start: Int) -> Kitchen {
+  var room = kitchen_of([120, 100])
+  put(edit room.walls[0], [loose(:doorway, 86, 32)])
+  put(edit room.walls[1], [loose(:refrigerator, start, 36)])
+  room
+}
+
+test "a refrigerator blocks a doorway once, and not once for each row" {
+  expect messages(with_refrigerator_at(0), :warning)
+    == [`Wall 2: the 36" refrigerator at 0" blocks the doorway on wall 1 by 31".`]
+  expect messages(with_refrigerator_at(30), :warning).is_empty()
 }

@@ -50,6 +50,20 @@ pub fn l_shape() -> Kitchen {
   made
 }
 
+// A doorway beside a corner that has no fittings, and nothing filled yet.
+pub fn doorway_by_corner() -> Kitchen {
+  var made = kitchen_of([120, 36])
+  put(edit made.walls[1], [loose(:doorway, 2, 32)])
+  made
+}
+
+// A window beside a corner that has only a base cabinet, and nothing filled yet.
+pub fn window_by_corner() -> Kitchen {
+  var made = kitchen_of([120, 60], Corner { base: :cabinet })
+  put(edit made.walls[1], [loose(:window, 2, 36)])
+  made
+}
+
 pub fn filled(take made: Kitchen) -> Kitchen {
   for edit wall in made.walls { run.fill_all(edit wall, made.catalog) }
   made

@@ -1,5 +1,5 @@
 import ./kitchen { Kitchen }
-import ./samples { filled, kitchen_of, l_shape, loose, put }
+import ./samples { doorway_by_corner, filled, kitchen_of, l_shape, loose, put, window_by_corner }
 import ./storage
 
 // Returns the text on the screen after these keys are typed.
@@ -12,6 +12,7 @@ fn screen_after(plan: Kitchen, keys: Str, size: (Int, Int) = (80, 24)) -> Text {
 }
 
 const right = "\x1b[C"
+const up = "\x1b[A"
 
 test "an open space shows its suggestion, and f takes it" {
   expect screen_after(l_shape(), "").contains(`40" open. Suggested: 21" + 18", with 1" of filler`)
@@ -56,6 +57,23 @@ test "the room is drawn from above, with the selected drawer pulled out" {
   expect screen.contains("▓▓▓▓▒▒▒▓sink▓▓▒DW▒███▓░░░░┃")
   expect screen.contains("╎╎╎stove2")
   expect screen.contains(`at 100" can't open: it hits`)
+}
+
+test "cabinets that block a doorway are marked, and are in Checks" {
+  screen = screen_after(doorway_by_corner(), "F", (200, 24))
+  expect screen.contains("Checks (2)") and screen.count("!┐") == 2
+  expect screen.contains(`the 30" base cabinet at 90" blocks the doorway on wall 2 by 24".`)
+  expect screen.contains(`the 30" upper cabinet at 90" blocks the doorway on wall 2 by 12".`)
+}
+
+test "a slide to within 12 inches of a window is warned of, until it's undone" {
+  var room = window_by_corner()
+  put(edit room.walls[0], [loose(:upper, 78, 30)])
+  select = "{up}{right}"
+  expect not screen_after(room, select, (200, 24)).contains("blocks")
+  expect screen_after(room, "{select}>", (200, 24))
+    .contains(`the 30" upper cabinet at 78 1/16" blocks the window on wall 2 by 12".`)
+  expect screen_after(room, "{select}>u", (200, 24)) == screen_after(room, select, (200, 24))
 }
 
 test "v shows one drawing at a time" {
