@@ -5,6 +5,7 @@
 - **Do end panels take up wall?** The spec's sum leaves them out, so they're taken to be thin skins that go on a cabinet's side and use none of the wall's length.
 - **What do pipes do?** They don't stop a cabinet from sliding. They give a cut-out in the order, and a warning if they're behind drawers or an appliance that has no room for them.
 - **Should a blocked drawer stop the order?** It doesn't: it's printed as a warning at the top. Open space, overlapping items and crossing walls do stop it. Filling goes by the least filler alone, so it can leave a drawer blocked, which the check then reports.
+- **Is a corner cabinet one item or two when it blocks a doorway or a window?** It's selected and marked on each of its two walls, so each half that stands in the space gets its own warning. Both do only where an opening is across a very narrow room from the corner.
 - **Which units?** Inches, exact to 1/16, since the stock widths are American ones.
 
 ## Rules that must always hold
@@ -13,8 +14,9 @@
 3. Pushing never moves something that I pinned.
 4. Pushing never slides an upper cabinet across a window.
 5. If a drawer can't open past a corner, I'm told before I order.
-6. The order lists what I drew, with nothing missing and nothing twice.
-7. My saved plan isn't lost or overwritten by mistake.
+6. If a cabinet or appliance blocks a doorway or a window, I'm told before I order.
+7. The order lists what I drew, with nothing missing and nothing twice.
+8. My saved plan isn't lost or overwritten by mistake.
 
 ## Other rules
 - A length is at most 1200", and a catalog width at least 3". A length between sixteenths is refused, and never rounded.
@@ -25,7 +27,7 @@
 - A pantry, a refrigerator, a doorway and a stove (for its hood) take both rows, so none goes at a window.
 - A pinned item can't be slid or carried, but `e` can give it a new place, and `+` and `-` a new width. A declared gap starts out pinned. Windows, doorways and pipes never slide.
 - Cabinets come only in catalog widths. Sink bases and pantries use the base widths. One whose width leaves the catalog stays, with a warning.
-- With their handles, base cabinets stand 26" out, upper ones 14" and a hood 20". An appliance's depth can be typed.
+- With their handles, base cabinets stand 26" out, upper ones 14" and a hood 20", or as far as its stove if that's less. An appliance's depth can be typed.
 - Drawers pull out 21", an oven door 22", and a dishwasher's 27". A door needs its own width, and a cabinet over 24" has two. A refrigerator has one door. Corner cabinets' doors aren't checked.
 - If the plan has any pipe, a sink with none behind it gets a warning.
 - A cabinet's side gets an end panel unless a wall, a dead corner or a cabinet covers it, looking past any filler. An appliance covers a base cabinet's side too. Only a wall, a pantry or a refrigerator covers a pantry's. A dishwasher gets a panel where no cabinet, wall or dead corner is beside it.

@@ -39,6 +39,15 @@ Lengths are inches, such as `30`, `29 7/8` or `29.5`. For a first kitchen, type 
 
 The arrows select, `,` and `.` slide, `c` edits the catalog, `u` undoes, and `?` lists all the keys. Where you want no cabinets, as at the end of a galley, declare a gap with `g`.
 
+## Doorways and windows
+A doorway keeps the space in front of it clear for 30" out from its wall, in both rows. A window does so for 12", in the upper row only. A cabinet or appliance on any other wall blocks it if, closed and with its handles, it stands in that space. Touching the space's edge is fine. In the upper row a stove counts only as its hood. Fillers and gaps block nothing.
+
+Each item gets one warning for each doorway or window that it blocks, which says how much of the opening's width it covers:
+
+    Wall 1: the 30" base cabinet at 90" blocks the doorway on wall 2 by 24".
+
+The item is marked, and the warning is in Checks and at the top of the order, which is still given. Sliding and filling don't keep the space clear for you, so declare a gap there before you fill.
+
 ## What's proved
 - Nothing on a wall overlaps another thing in its row, or passes the wall's end.
 - An order is given only if the cabinets, appliances, fillers and declared gaps of both rows add up exactly to each wall's length. Which spaces are narrow enough to count as filler is only tested.
@@ -51,6 +60,7 @@ The arrows select, `,` and `.` slide, `c` edits the catalog, `u` undoes, and `?`
 - That making room for a new or wider item takes no upper cabinet past a window.
 - That filling a gap puts in the suggested cabinets, and that a tie goes to the fewest.
 - Clearance at corners, against a tape-measure model, and the checks on pipes.
+- The warnings about blocked doorways and windows, against a model that tiles the floor in square inches.
 - The order's lines: cabinets, end panels, filler strips, countertops and cut-outs.
 - Saving, with kills, disk faults and two copies at once. A file's contents are checked each time it's read.
 - The keys, the dialogs and both drawings.

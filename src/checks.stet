@@ -1,5 +1,5 @@
 // Everything that's wrong with a plan, in the user's words.
-import ./clearance { Clash }
+import ./clearance { Blockage, Clash }
 import ./floor
 import ./inches { show }
 import ./item { Item, cabinet_rows }
@@ -19,6 +19,7 @@ pub fn problems(kitchen: Kitchen) -> List<Problem> {
   var found =
     crossed_walls(kitchen) + clearance.clashes(kitchen).map(clash => describe(kitchen, clash))
   found.sort_by(problem => Int(problem.severity))
+  found.append(blocked_openings(kitchen))
   for wall in 0..kitchen.walls.size {
     for at in 0..kitchen.walls[wall].items.size {
       check_item(kitchen, Spot { wall, at }, edit found)
@@ -48,7 +49,7 @@ fn crossed_walls(kitchen: Kitchen) -> List<Problem> {
 
 fn describe(kitchen: Kitchen, clash: Clash) -> Problem {
   blocker = match clash.blocker {
-    :item(spot) => "the {kitchen.item(spot).kind.title} on wall {spot.wall + 1}"
+    :item(spot) => name_of(kitchen, spot)
     :wall(wall) => "wall {wall + 1}"
   }
 
@@ -57,6 +58,21 @@ fn describe(kitchen: Kitchen, clash: Clash) -> Problem {
   } else {
     about(kitchen, clash.spot, :error, "overlaps {blocker} by {show(clash.overlap)}")
   }
+}
+
+// Returns each wall's warnings from left to right, with a base cabinet's before the upper one's.
+fn blocked_openings(kitchen: Kitchen) -> List<Problem> {
+  clearance.blockages(kitchen)
+    .sorted_by(blockage => {
+      item = kitchen.item(blockage.spot)
+      (blockage.spot.wall, item.start, Int(item.kind))
+    })
+    .map(blockage => warn_of(kitchen, blockage))
+}
+
+fn warn_of(kitchen: Kitchen, blockage: Blockage) -> Problem {
+  blocked = name_of(kitchen, blockage.blocked)
+  about(kitchen, blockage.spot, :warning, "blocks {blocked} by {show(blockage.covered)}")
 }
 
 fn check_item(kitchen: Kitchen, spot: Spot, edit found: List<Problem>) {
@@ -80,6 +96,11 @@ fn check_item(kitchen: Kitchen, spot: Spot, edit found: List<Problem>) {
 
 fn has_pipe_behind(kitchen: Kitchen, wall: Size, item: Item) -> Bool {
   kitchen.walls[wall].items.any(other => other.kind is :pipe and other.lines_up_with(item))
+}
+
+// Such as "the stove on wall 2".
+fn name_of(kitchen: Kitchen, spot: Spot) -> Text {
+  "the {kitchen.item(spot).kind.title} on wall {spot.wall + 1}"
 }
 
 fn about(kitchen: Kitchen, spot: Spot, severity: Severity, complaint: Str) -> Problem {

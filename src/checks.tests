@@ -103,3 +103,33 @@ test "a refrigerator blocks a doorway once, and not once for each row" {
     == [`Wall 2: the 36" refrigerator at 0" blocks the doorway on wall 1 by 31".`]
   expect messages(with_refrigerator_at(30), :warning).is_empty()
 }
+
+test "a stove blocks a doorway with its whole depth, and a window only with its hood" {
+  var room = kitchen_of([120, 96])
+  put(edit room.walls[0], [loose(:stove, 90, 30)])
+  put(edit room.walls[1], [loose(:window, 2, 20), loose(:doorway, 24, 32)])
+  expect messages(room, :warning) == [
+    `Wall 1: the 30" stove at 90" blocks the window on wall 2 by 18".`,
+    `Wall 1: the 30" stove at 90" blocks the doorway on wall 2 by 4".`,
+  ]
+}
+
+test "an item across a galley blocks a doorway, besides its other problems" {
+  var room = kitchen_of([120, 50, 120])
+  put(edit room.walls[0], [loose(:dishwasher, 30, 24), loose(:base_filler, 54, 3)])
+  put(edit room.walls[2], [loose(:doorway, 60, 32)])
+  expect messages(room, :warning) == [
+    `Wall 1: the 24" dishwasher at 30" can't open: it hits wall 3 by 4".`,
+    `Wall 1: the 24" dishwasher at 30" blocks the doorway on wall 3 by 24".`,
+  ]
+}
+
+test "each half of a corner cabinet is warned of on its own wall" {
+  var room = kitchen_of([120, 50], Corner { base: :cabinet })
+  room.add_wall(120 * inch, Corner {})
+  put(edit room.walls[2], [loose(:doorway, 2, 32)])
+  expect messages(room, :warning) == [
+    `Wall 1: the 36" base corner cabinet at 84" blocks the doorway on wall 3 by 32".`,
+    `Wall 2: the 36" base corner cabinet at 0" blocks the doorway on wall 3 by 24".`,
+  ]
+}

@@ -1,7 +1,8 @@
-// Finds the items that stand in each other's way, or can't open, across different walls.
+// Finds the items that stand in each other's way, can't open, or block a doorway or a window,
+// across different walls.
 import ./floor { Rect }
 import ./inches { inch }
-import ./item { Item }
+import ./item { Item, Kind }
 import ./kitchen { Kitchen, Spot }
 
 const drawer_travel = 21 * inch
@@ -38,9 +39,7 @@ pub fn reach(item: Item) -> Int {
 // `upper_body` is what an upper cabinet would meet, which over a stove is only the hood.
 data Footprint { spot: Spot, item: Item, body: Rect, upper_body: Rect, opening: Rect }
 
-// Returns the worst clash of each item that has one.
-pub fn clashes(kitchen: Kitchen) -> List<Clash> {
-  lines = floor.lay_out(kitchen.walls)
+fn footprints_of(kitchen: Kitchen, lines: [floor.Line]) -> List<Footprint> {
   var footprints = List<Footprint>()
   for wall, line in lines {
     for at, item in kitchen.walls[wall].items {
@@ -57,6 +56,13 @@ pub fn clashes(kitchen: Kitchen) -> List<Clash> {
     }
   }
 
+  footprints
+}
+
+// Returns the worst clash of each item that has one.
+pub fn clashes(kitchen: Kitchen) -> List<Clash> {
+  lines = floor.lay_out(kitchen.walls)
+  footprints = footprints_of(kitchen, lines)
   footprints.filter_map(own => {
     worst_clash(own, false, footprints, lines) else worst_clash(own, true, footprints, lines)
   })
@@ -104,4 +110,43 @@ fn can_meet(a: Footprint, b: Footprint, lines: [floor.Line]) -> Bool {
     and (floor.right_neighbor(lines, a.spot.wall) == b.spot.wall
       or floor.left_neighbor(lines, a.spot.wall) == b.spot.wall)
   a.spot.wall != b.spot.wall and a.item.shares_row(b.item) and not are_one_fitting
+}
+
+// The item at `spot` covers so much of the width of the doorway or window at `blocked`.
+pub data Blockage { spot: Spot, blocked: Spot, covered: Int }
+
+// How far out from its wall this keeps the space in front of it clear, in the rows that it's in.
+table kept_clear(kind: Kind) -> Int? {
+  :doorway => 30 * inch
+  :window  => 12 * inch
+  else     => none
+}
+
+// Returns a blockage for each cabinet or appliance, and each doorway or window that it blocks.
+pub fn blockages(kitchen: Kitchen) -> List<Blockage> {
+  lines = floor.lay_out(kitchen.walls)
+  footprints = footprints_of(kitchen, lines)
+  var found = List<Blockage>()
+  for wall, line in lines {
+    for at, item in kitchen.walls[wall].items {
+      depth = kept_clear(item.kind) else continue
+      space = line.rect(item.start, item.end(), 0, depth)
+      for other in footprints {
+        if other.spot.wall == wall or not can_block(other.item, item) { continue }
+
+        // A hood stands out no further than its stove, so the stove decides for a doorway.
+        body = if item.is_in(:base) { other.body } else { other.upper_body }
+        if space.overlap(body) > 0 {
+          covered = line.shared_length(space, body)
+          found.push(Blockage { spot: other.spot, blocked: Spot { wall, at }, covered })
+        }
+      }
+    }
+  }
+
+  found
+}
+
+fn can_block(item: Item, blocked: Item) -> Bool {
+  item.kind.role is :cabinet | :appliance and item.shares_row(blocked)
 }

@@ -57,6 +57,14 @@ pub fn Line.rect(self, start: Int, end: Int, near: Int, far: Int) -> Rect {
 
 pub fn Line.whole(self) -> Rect { @rect(0, @length, 0, 0) }
 
+// Returns how far two overlapping rectangles run together, measured along this wall.
+pub fn Line.shared_length(self, a: Rect, b: Rect) -> Int {
+  match @heading {
+    :east | :west => min(a.right, b.right) - max(a.left, b.left)
+    :south | :north => min(a.bottom, b.bottom) - max(a.top, b.top)
+  }
+}
+
 pub fn lay_out(walls: [Wall]) -> List<Line> {
   claim result.size == walls.size
 
