@@ -54,6 +54,7 @@ The item is marked, and the warning is in Checks and at the top of the order, wh
 - A suggestion fits its gap and uses only the widths that it's given, and no other combination of them leaves less filler.
 - Sliding an item, adding one or shortening a wall never moves a pinned item, a window, a doorway or a pipe.
 - After a slide, every upper cabinet is on the same side of every window as before.
+- Each item that's found to block a doorway or a window has its warning among the plan's problems. Finding them, and showing them in Checks and on the order, is only tested.
 
 ## What's only tested
 - That a slide goes as far as it can, against a model that moves 1/16" at a time.

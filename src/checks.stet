@@ -16,6 +16,9 @@ pub fn Problem.stops_order(self) -> Bool { @severity is not :warning }
 
 // Returns errors first, then warnings, and then the runs that are still to be filled.
 pub fn problems(kitchen: Kitchen) -> List<Problem> {
+  // However many other problems there are, no blocked doorway or window goes unmentioned.
+  claim every blockage in clearance.blockages(kitchen) { result.has(warn_of(kitchen, blockage)) }
+
   var found =
     crossed_walls(kitchen) + clearance.clashes(kitchen).map(clash => describe(kitchen, clash))
   found.sort_by(problem => Int(problem.severity))
