@@ -1,25 +1,20 @@
 # Notes
 
 ## Open questions
-- **What does it mean for drawers to clear each other?** Two drawers that meet at a corner can hardly ever be open at once, so the check asks that each can open fully past the other wall's *closed* fronts, handles and appliances.
-- **Do end panels take up wall?** The spec's sum leaves them out, so they're taken to be thin skins that go on a cabinet's side and use none of the wall's length.
-- **What do pipes do?** They don't stop a cabinet from sliding. They give a cut-out in the order, and a warning if they're behind drawers or an appliance that has no room for them.
-- **Should a blocked drawer stop the order?** It doesn't: it's printed as a warning at the top. Open space, overlapping items and crossing walls do stop it. Filling goes by the least filler alone, so it can leave a drawer blocked, which the check then reports.
 - **Is a corner cabinet one item or two when it blocks a doorway or a window?** It's selected and marked on each of its two walls, so each half that stands in the space gets its own warning. Both do only where an opening is across a very narrow room from the corner.
-- **Which units?** Inches, exact to 1/16, since the stock widths are American ones.
 
 ## Rules that must always hold
 1. My cabinets, appliances, fillers and declared gaps add up exactly to each wall's length, and nothing overlaps.
 2. A suggested combination uses only my catalog's widths, and no other combination leaves less filler.
 3. Pushing never moves something that I pinned.
-4. Pushing never slides an upper cabinet across a window.
+4. Pushing never slides an upper cabinet across a window on its own wall.
 5. If a drawer can't open past a corner, I'm told before I order.
 6. If a cabinet or appliance blocks a doorway or a window, I'm told before I order.
 7. The order lists what I drew, with nothing missing and nothing twice.
 8. My saved plan isn't lost or overwritten by mistake.
 
 ## Other rules
-- A length is at most 1200", and a catalog width at least 3". A length between sixteenths is refused, and never rounded.
+- Lengths are inches, exact to 1/16. A length is at most 1200", and a catalog width at least 3". A length between sixteenths is refused, and never rounded.
 - Walls follow each other clockwise, and meet at right angles, inside or outside. If the last wall ends where the first begins, they meet too, and `W` on the first wall fits that corner.
 - A corner cabinet takes 36" of both walls, or 24" in the upper row. A dead corner takes 24" or 12", and a 3" filler on each wall. With nothing in a corner, both runs reach into it, and an overlap is an error.
 - A space narrower than the catalog's narrowest cabinet is filler, and changes as its neighbors slide. Windows, doorways and dead corners count as declared gaps.
@@ -28,8 +23,12 @@
 - A pinned item can't be slid or carried, but `e` can give it a new place, and `+` and `-` a new width. A declared gap starts out pinned. Windows, doorways and pipes never slide.
 - Cabinets come only in catalog widths. Sink bases and pantries use the base widths. One whose width leaves the catalog stays, with a warning.
 - With their handles, base cabinets stand 26" out, upper ones 14" and a hood 20", or as far as its stove if that's less. An appliance's depth can be typed.
+- Drawers clear each other if each can open fully past the other wall's *closed* fronts, handles and appliances.
+- A blocked drawer is a warning at the top of the order. Open space, overlapping items and crossing walls stop the order. Filling goes by the least filler alone, so it can leave a drawer blocked.
 - Drawers pull out 21", an oven door 22", and a dishwasher's 27". A door needs its own width, and a cabinet over 24" has two. A refrigerator has one door. Corner cabinets' doors aren't checked.
+- Pipes don't stop a cabinet from sliding. They give a cut-out in the order, and a warning if they're behind drawers or an appliance that has no room for them.
 - If the plan has any pipe, a sink with none behind it gets a warning.
+- End panels are thin skins that go on a cabinet's side, and use none of the wall's length.
 - A cabinet's side gets an end panel unless a wall, a dead corner or a cabinet covers it, looking past any filler. An appliance covers a base cabinet's side too. Only a wall, a pantry or a refrigerator covers a pantry's. A dishwasher gets a panel where no cabinet, wall or dead corner is beside it.
 - Countertops are 25 1/2" deep and flush at their ends. At a fitted corner, the earlier wall's top runs through and the next butts against it. A stretch of filler alone gets no top.
 - The plan is saved within a second of each change, and at exit. Undo lasts until exit.

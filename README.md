@@ -53,7 +53,7 @@ The item is marked, and the warning is in Checks and at the top of the order, wh
 - An order is given only if the cabinets, appliances, fillers and declared gaps of both rows add up exactly to each wall's length. Which spaces are narrow enough to count as filler is only tested.
 - A suggestion fits its gap and uses only the widths that it's given, and no other combination of them leaves less filler.
 - Sliding an item, adding one or shortening a wall never moves a pinned item, a window, a doorway or a pipe.
-- After a slide, every upper cabinet is on the same side of every window as before.
+- After a slide, every upper cabinet is on the same side of every window on its wall as before.
 - Each item that's found to block a doorway or a window has its warning among the plan's problems. Finding them, and showing them in Checks and on the order, is only tested.
 
 ## What's only tested
