@@ -1,7 +1,7 @@
 # Notes
 
 ## Open questions
-- **Is a corner cabinet one item or two when it blocks a doorway or a window?** It's selected and marked on each of its two walls, so each half that stands in the space gets its own warning. Both do only where an opening is across a very narrow room from the corner.
+- **Is a corner cabinet one item or two when it blocks a doorway or a window?** It's selected and marked on each of its two walls, so each half that stands in the space gets its own warning. Only in a very narrow room can both halves block the same one.
 
 ## Rules that must always hold
 1. My cabinets, appliances, fillers and declared gaps add up exactly to each wall's length, and nothing overlaps.
