@@ -21,6 +21,7 @@
 - Among suggestions with equal filler, the fewest cabinets win, and then the most even widths. The filler goes toward the nearer end of the wall.
 - A pantry, a refrigerator, a doorway and a stove (for its hood) take both rows, so none goes at a window.
 - A pinned item can't be slid or carried, but `e` can give it a new place, and `+` and `-` a new width. A declared gap starts out pinned. Windows, doorways and pipes never slide.
+- A window that's given a new width, or a new place that overlaps its old one, pushes its neighbors ahead of it, and is refused if they have no room on their own side. One that's moved clear of its old place parts what it lands on, as a new one does.
 - Cabinets come only in catalog widths. Sink bases and pantries use the base widths. One whose width leaves the catalog stays, with a warning.
 - With their handles, base cabinets stand 26" out, upper ones 14" and a hood 20", or as far as its stove if that's less. An appliance's depth can be typed.
 - Drawers clear each other if each can open fully past the other wall's *closed* fronts, handles and appliances.

@@ -3,7 +3,7 @@
 import ./app { App, Refusal }
 import ./inches { Length, Width, inch, show }
 import ./item { Item, Kind }
-import ./kitchen { Spot }
+import ./kitchen { Kitchen, Spot }
 import ./run
 import ./wall { Direction, Obstacle, Pushed, Wall }
 
@@ -75,12 +75,25 @@ pub fn remove(edit app: App) {
 // Puts an item on a wall and selects it. If it's `replacing` another, that one goes first.
 pub fn put(edit app: App, wall: Size, item: Item, replacing: Spot? = none) {
   var plan = copy app.plan.value
-  if replacing is some(spot) { _ = plan.walls[spot.wall].remove(spot.at) }
-  _ = plan.walls[wall].place(item) catch obstacle {
+  put_in(edit plan, wall, item, replacing) catch obstacle {
     fail refusal("No room: {name_of(obstacle)} is in the way.")
   }
 
   app.commit(plan, app.cursor_on(wall, item))
+}
+
+fn put_in(edit plan: Kitchen, wall: Size, item: Item, replacing: Spot?) {
+  if replacing is some(spot) {
+    // Placing a window afresh could send the cabinets beside it to its other side.
+    was = plan.item(spot)
+    if was.kind is :window and spot.wall == wall and was.lines_up_with(item) {
+      return plan.walls[wall].reshape(spot.at, item)
+    }
+
+    _ = plan.walls[spot.wall].remove(spot.at)
+  }
+
+  _ = plan.walls[wall].place(item)
 }
 
 // A cabinet takes the catalog's next width, and anything else changes by an inch.

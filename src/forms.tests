@@ -1,4 +1,4 @@
-import ./samples { dead_corner, filled, kitchen_of, l_shape, layout }
+import ./samples { dead_corner, filled, kitchen_of, l_shape, layout, loose }
 
 test "a new item snaps to the nearest free place, unless it's told where to go" {
   var app = App(kitchen_of([120]))
@@ -25,6 +25,42 @@ test "an edit that's refused keeps the item" {
     edit app
   ) fails Refusal { .. }
   expect app.plan.value == l_shape()
+}
+
+// Returns a wall with a window from 30" to 66", which is selected, and a cabinet on each side of
+// it.
+fn app_with_window(length: Int) -> App {
+  var app = App(kitchen_of([length]))
+  for item in [loose(:upper, 18, 12), loose(:upper, 66, 12), loose(:window, 30, 36)] {
+    edits.put(edit app, 0, item) catch _ { panic("a sample item doesn't fit") }
+  }
+
+  app
+}
+
+test "a window that's widened pushes the cabinets beside it ahead, and not across it" {
+  var app = app_with_window(140)
+  ItemForm { ..ItemForm.changing(app), width: "90" }.submit(edit app)
+  expect layout(app.wall()) == "upper@18 window@30 upper@120"
+
+  ItemForm { ..ItemForm.changing(app), start: "12", width: "108" }.submit(edit app)
+  expect layout(app.wall()) == "upper@0 window@12 upper@120"
+}
+
+test "a window isn't widened if the cabinet beside it only has room on its other side" {
+  var app = app_with_window(96)
+  (start, width) = each(("30", "60"), ("10", "56"))
+  expect ItemForm { ..ItemForm.changing(app), start, width }.submit(edit app) fails Refusal {
+    message: "No room: the end of the wall is in the way.",
+  }
+
+  expect layout(app.wall()) == "upper@18 window@30 upper@66"
+}
+
+test "a window that's moved clear of its old place parts the cabinets that it lands on" {
+  var app = app_with_window(140)
+  ItemForm { ..ItemForm.changing(app), start: "66" }.submit(edit app)
+  expect layout(app.wall()) == "upper@18 upper@54 window@66"
 }
 
 test "walls are added, changed and removed" {

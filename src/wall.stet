@@ -92,6 +92,18 @@ pub fn Wall.place(edit self, item: Item) -> Size {
   at
 }
 
+// Changes the item at `at`, and pushes its neighbors away on the sides that they're on.
+pub fn Wall.reshape(edit self, at: Size, item: Item) {
+  require at < @items.size
+
+  if item.end() > @length { fail Obstacle.end_of_wall }
+
+  var items = copy @items
+  items[at] = item
+  make_room(edit items, at, @length)
+  @items = items
+}
+
 // Slides an item up to this distance, along with whatever it runs into.
 pub fn Wall.push(edit self, at: Size, direction: Direction, distance: Length) -> Pushed {
   require at < @items.size
