@@ -2,6 +2,9 @@
 import ./corner { Corner }
 import ./inches { Length, Width }
 import ./item { Item }
+import ./pushing { count_left_of, count_like, is_like, keeps_sides, only_pushed }
+
+part proofs/wall
 
 // What stopped an item from going where it was sent.
 pub type Obstacle = end_of_wall | item(Item)
@@ -58,6 +61,7 @@ pub fn Wall.set_length(edit self, length: Width) {
   claim @length == if succeeds { length } else { old @length }
   claim @items.size == (old @items).size
   claim every i in 0..@items.size { only_slid((old @items)[i], @items[i]) }
+  claim only_pushed(old @items, @items) by { sliding_only_pushes(old @items, @items) }
 
   var items = copy @items
   while items.find_last_where(item => item.end() > length) is some(at) {
@@ -75,6 +79,7 @@ pub fn Wall.place(edit self, item: Item) -> Size {
     @items.size == (old @items).size + 1 and @items[result] == item
   }
 
+  claim if succeeds { only_pushed(old @items, @items.without(result)) }
   claim every other in old @items {
     if other.is_pinned or other.kind.is_fixed { @items.has(other) }
   }
@@ -95,6 +100,17 @@ pub fn Wall.place(edit self, item: Item) -> Size {
 // Changes the item at `at`, and pushes its neighbors away on the sides that they're on.
 pub fn Wall.reshape(edit self, at: Size, item: Item) {
   require at < @items.size
+  claim @length == old @length and @items.size == (old @items).size
+  claim if fails { @items == old @items } else { @items[at] == item }
+  claim only_pushed((old @items).without(at), @items.without(at)) by {
+    sliding_only_pushes((old @items).without(at), @items.without(at))
+  }
+
+  claim if succeeds and item.kind is :window and (old @items)[at].kind is :window {
+    keeps_sides((old @items).without(at), (old @items)[at], @items.without(at), item)
+  } by {
+    order_keeps_sides((old @items).without(at), (old @items)[at], @items.without(at), item)
+  }
 
   if item.end() > @length { fail Obstacle.end_of_wall }
 
@@ -114,6 +130,8 @@ pub fn Wall.push(edit self, at: Size, direction: Direction, distance: Length) ->
 
   // Nothing is lost or resized, and a pinned item never moves.
   claim every i in 0..@items.size { only_slid((old @items)[i], @items[i]) }
+
+  claim only_pushed(old @items, @items) by { sliding_only_pushes(old @items, @items) }
 
   // No upper cabinet ends up over a window, or on its other side.
   claim every i, cabinet in old @items {
@@ -177,6 +195,8 @@ pub fn Wall.nearest_free_start(self, item: Item) -> Length? {
 
 // Slides an item until it touches something. If it already does, it pushes that as far as it goes.
 pub fn Wall.snap(edit self, at: Size, direction: Direction) -> Pushed {
+  claim @length == old @length and only_pushed(old @items, @items)
+
   space = @free_space(at, direction)
   @push(at, direction, if space > 0 { space } else { @length })
 }
@@ -204,6 +224,7 @@ fn inserted(items: [Item], item: Item, pivot: Int, length: Width) -> (List<Item>
     result.0.size == items.size + 1 and result.0[result.1] == item
   }
 
+  claim if succeeds { only_pushed(items, result.0.without(result.1)) }
   claim if succeeds {
     every other in items {
       if other.is_pinned or other.kind.is_fixed { result.0.has(other) }
@@ -214,7 +235,19 @@ fn inserted(items: [Item], item: Item, pivot: Int, length: Width) -> (List<Item>
   at = all.size
   all.push(item)
   all.append(items.filter(other => other.middle() >= pivot))
+  spec parted = all.without(at)
+  prove parted
+    == items.filter(other => other.middle() < pivot)
+      + items.filter(other => other.middle() >= pivot)
+  proof permutation_partition(
+    items,
+    other => other.middle() < pivot,
+    other => other.middle() >= pivot,
+  )
+  proof pushing.order_is_ignored(items, parted)
   make_room(edit all, at, length)
+  proof sliding_only_pushes(parted, all.without(at))
+  proof pushing.pushes_add_up(items, parted, all.without(at))
   (all, at)
 }
 
