@@ -28,6 +28,8 @@ fn parts(fitting: Fitting, row: Row) -> List<(Kind, Int)> {
 // Returns the items that this corner puts on each of its walls, with starts that are measured from
 // the corner.
 pub fn Corner.items(self) -> List<Item> {
+  claim every item in result { item.kind.is_corner_part() }
+
   var items = List<Item>()
   for (fitting, row) in [(@base, Row.base), (@upper, Row.upper)] {
     var start = 0

@@ -5,6 +5,8 @@ import ./item { Item }
 // Nothing is lost, doubled or resized, nothing that's pinned or fixed has moved, and nothing has
 // crossed a window. A corner's parts are left out, since they come and go with their corner.
 pub spec fn only_pushed(before: [Item], after: [Item]) -> Bool {
+  opaque
+
   keeps_items(before, after) and keeps_pins(before, after) and every window in before {
     if window.kind is :window { keeps_sides(before, window, after, window) }
   }
@@ -42,7 +44,10 @@ pub spec fn count_left_of(items: [Item], like: Item, position: Int) -> Int {
 }
 
 pub proof fn pushes_add_up(first: [Item], second: [Item], third: [Item]) {
+  about only_pushed(first, second), only_pushed(second, third)
+
   require only_pushed(first, second) and only_pushed(second, third)
+
   claim only_pushed(first, third)
 }
 

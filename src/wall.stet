@@ -80,6 +80,7 @@ pub fn Wall.place(edit self, item: Item) -> Size {
   }
 
   claim if succeeds { only_pushed(old @items, @items.without(result)) }
+  claim if item.kind.is_corner_part() { only_pushed(old @items, @items) }
   claim every other in old @items {
     if other.is_pinned or other.kind.is_fixed { @items.has(other) }
   }
@@ -207,7 +208,11 @@ pub fn Wall.remove(edit self, at: Size) -> Item {
   @items.remove(at)
 }
 
-pub fn Wall.remove_corner_parts(edit self) { @items.retain(item => not item.kind.is_corner_part()) }
+pub fn Wall.remove_corner_parts(edit self) {
+  claim @length == old @length and only_pushed(old @items, @items)
+
+  @items.retain(item => not item.kind.is_corner_part())
+}
 
 pub fn Wall.set_pinned(edit self, at: Size, is_pinned: Bool) {
   require at < @items.size
