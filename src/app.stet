@@ -89,6 +89,8 @@ pub fn App.cursor_on(self, wall: Size, item: Item) -> Cursor {
 
 // Makes this the current plan, as one step that can be undone.
 pub fn App.commit(edit self, take plan: Kitchen, cursor: Cursor) {
+  claim @plan.value == old plan
+
   if plan == @plan.value { return }
 
   @past.push(Version { plan: @plan, cursor: @cursor })

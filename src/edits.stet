@@ -3,7 +3,8 @@
 import ./app { App, Refusal }
 import ./inches { Length, Width, inch, show }
 import ./item { Item, Kind }
-import ./kitchen { Kitchen, Spot }
+import ./kitchen { Kitchen, Spot, all_only_pushed }
+import ./pushing { keeps_sides, only_pushed }
 import ./run
 import ./wall { Direction, Obstacle, Pushed, Wall }
 
@@ -27,10 +28,14 @@ pub fn own_item(app: App) -> (Spot, Item) {
 }
 
 pub fn slide(edit app: App, direction: Direction, distance: Length) {
+  claim all_only_pushed(old app.plan.walls, app.plan.walls)
+
   push_with(edit app, (edit wall, at) => wall.push(at, direction, distance))
 }
 
 pub fn snap(edit app: App, direction: Direction) {
+  claim all_only_pushed(old app.plan.walls, app.plan.walls)
+
   push_with(edit app, (edit wall, at) => wall.snap(at, direction))
 }
 
@@ -72,8 +77,56 @@ pub fn remove(edit app: App) {
   app.commit(plan, app.cursor)
 }
 
+// `item` is on its wall just as it's given, and the one that it's `replacing` has gone. The rest of
+// that wall has been pushed at most, and nothing on another wall has moved.
+pub spec fn is_put(
+  before: Kitchen,
+  after: Kitchen,
+  wall: Size,
+  item: Item,
+  replacing: Spot?,
+) -> Bool {
+  if wall >= before.walls.size or after.walls.size != before.walls.size { return false }
+
+  every other in 0..before.walls.size {
+    other == wall or after.walls[other].items == items_left(before, other, replacing)
+  }
+    and any at, placed in after.walls[wall].items {
+      (left, pushed) = (items_left(before, wall, replacing), after.walls[wall].items.without(at))
+      placed == item
+        and only_pushed(left, pushed)
+        and if window_changed(before, wall, item, replacing) is some(was) {
+          keeps_sides(left, was, pushed, item)
+        }
+    }
+}
+
+spec fn items_left(plan: Kitchen, wall: Size, replacing: Spot?) -> [Item] {
+  require wall < plan.walls.size
+
+  items = plan.walls[wall].items
+  if replacing is some(spot) and spot.wall == wall and spot.at < items.size {
+    items.without(spot.at)
+  } else {
+    items
+  }
+}
+
+// Returns the window as it was, if `item` is that window and still covers some of its old place.
+spec fn window_changed(plan: Kitchen, wall: Size, item: Item, replacing: Spot?) -> Item? {
+  spot = try replacing
+  was = try (try plan.walls.get(spot.wall)).items.get(spot.at)
+  overlaps = spot.wall == wall and was.start < item.end() and item.start < was.end()
+  if was.kind is :window and item.kind is :window and overlaps { was } else { none }
+}
+
 // Puts an item on a wall and selects it. If it's `replacing` another, that one goes first.
 pub fn put(edit app: App, wall: Size, item: Item, replacing: Spot? = none) {
+  claim if fails { app.plan.value == old app.plan.value }
+  claim if succeeds {
+    is_put(old app.plan.value, app.plan.value, wall, item, replacing)
+  }
+
   var plan = copy app.plan.value
   put_in(edit plan, wall, item, replacing) catch obstacle {
     fail refusal("No room: {name_of(obstacle)} is in the way.")
@@ -83,6 +136,8 @@ pub fn put(edit app: App, wall: Size, item: Item, replacing: Spot? = none) {
 }
 
 fn put_in(edit plan: Kitchen, wall: Size, item: Item, replacing: Spot?) {
+  claim if succeeds { is_put(old plan, plan, wall, item, replacing) }
+
   if replacing is some(spot) {
     // Placing a window afresh could send the cabinets beside it to its other side.
     was = plan.item(spot)
@@ -96,8 +151,24 @@ fn put_in(edit plan: Kitchen, wall: Size, item: Item, replacing: Spot?) {
   _ = plan.walls[wall].place(item)
 }
 
+// Its width has changed that way, and one of its ends hasn't moved. That's the left if it's pinned.
+spec fn is_resized(was: Item, item: Item, step: Int) -> Bool {
+  item == Item { ..was, start: item.start, width: item.width }
+    and (item.width - was.width).sign() == step.sign()
+    and (item.start == was.start
+      or (item.end() == was.end() and not (was.is_pinned or was.kind.is_fixed)))
+}
+
 // A cabinet takes the catalog's next width, and anything else changes by an inch.
 pub fn resize(edit app: App, step: Int) {
+  claim if fails { app.plan.value == old app.plan.value }
+  claim if succeeds {
+    (old app).selected() is some(spot) and any resized: Item {
+      is_resized(old app.plan.item(spot), resized, step)
+        and is_put(old app.plan.value, app.plan.value, spot.wall, resized, spot)
+    }
+  }
+
   (spot, item) = own_item(app)
   width: Width = if item.kind.stock_row() is some(row) {
     beyond = app.plan.catalog.for_row(row).filter(stock => (stock - item.width).sign() == step)

@@ -3,10 +3,10 @@
 import ./app { App, Cursor, Refusal }
 import ./catalog { Catalog, StockWidth, Widths, narrowest }
 import ./corner { Corner }
-import ./edits { name_of, refusal }
+import ./edits { is_put, name_of, refusal }
 import ./inches { Length, Width, inch, plain, show }
 import ./item { Item, Kind }
-import ./kitchen { NoRoom, Spot }
+import ./kitchen { NoRoom, Spot, all_only_pushed }
 
 fn read_length(name: Str, typed: Str, offered: Length) -> Length {
   if typed.is_blank() { return offered }
@@ -63,6 +63,15 @@ pub fn ItemForm.offered_start(self, app: App) -> Length {
 }
 
 pub fn ItemForm.submit(self, edit app: App) {
+  claim if fails { app.plan.value == old app.plan.value }
+  claim if succeeds {
+    any item: Item {
+      item.kind == @item.kind
+        and item.is_pinned == @item.is_pinned
+        and is_put(old app.plan.value, app.plan.value, old app.cursor.wall, item, @replacing)
+    }
+  }
+
   width = read_width("Width", @width, @item.width)
   start = read_length("From the left", @start, @offered_start(app))
   depth = if @item.kind.role is :appliance {
@@ -93,6 +102,8 @@ pub fn WallForm.changing(app: App, at: Size) -> WallForm {
 }
 
 pub fn WallForm.submit(self, edit app: App) {
+  claim all_only_pushed(old app.plan.walls, app.plan.walls)
+
   length = read_width("Length", @length, @offered)
   var plan = copy app.plan.value, cursor = app.cursor
   if @at is some(at) {
@@ -106,6 +117,11 @@ pub fn WallForm.submit(self, edit app: App) {
 }
 
 pub fn remove_wall(edit app: App) {
+  claim if fails { app.plan.value == old app.plan.value }
+  claim if succeeds {
+    all_only_pushed((old app.plan.walls).without(old app.cursor.wall), app.plan.walls)
+  }
+
   if app.plan.walls.size == 1 { fail refusal("A kitchen needs at least one wall.") }
 
   var plan = copy app.plan.value
