@@ -1,5 +1,5 @@
 // A run is one row of one wall, from end to end: its items, and the spaces between them.
-import ./catalog { Catalog, suggest }
+import ./catalog { Catalog, StockWidth, suggest }
 import ./inches { Length, Width }
 import ./item { Item, Kind, Role, Row, cabinet_rows }
 import ./wall { Wall }
@@ -30,6 +30,28 @@ pub fn Piece.role(self) -> Role? {
   }
 }
 
+// This stretch is on the wall, and no item in the row covers any of it.
+pub spec fn is_free(wall: Wall, row: Row, start: Int, end: Int) -> Bool {
+  0 <= start and end <= wall.length and every item in wall.items {
+    not item.is_in(row) or item.end() <= start or end <= item.start
+  }
+}
+
+spec fn stock_of(catalog: Catalog, row: Row) -> [StockWidth] {
+  if row is :upper { catalog.upper } else { catalog.base }
+}
+
+// None of the catalog's cabinets would fit anywhere in the row.
+pub spec fn is_full(wall: Wall, row: Row, catalog: Catalog) -> Bool {
+  is_full_before(wall, row, catalog, wall.length)
+}
+
+spec fn is_full_before(wall: Wall, row: Row, catalog: Catalog, end: Int) -> Bool {
+  every start in 0..end {
+    every stock in stock_of(catalog, row) { not is_free(wall, row, start, start + stock) }
+  }
+}
+
 // Returns a run's pieces from left to right.
 pub fn pieces(wall: Wall, row: Row, catalog: Catalog) -> List<Piece> {
   claim result.sum(piece => piece.width) == wall.length
@@ -41,12 +63,42 @@ pub fn pieces(wall: Wall, row: Row, catalog: Catalog) -> List<Piece> {
   }
 
   claim every piece in result { is_true_to(piece, wall, row) }
+  claim every role: Role {
+    role is :filler
+      or result.sum(piece => share_of(piece, role)) == drawn_width(wall.items, row, role)
+  }
+
+  // A space is left over just if it's narrower than every cabinet. A wide one can't pass as
+  // several.
+  claim every piece in result {
+    if row is not :pipes and piece.content is :leftover | :open {
+      (piece.content is :leftover) == stock_of(catalog, row).all(stock => piece.width < stock)
+    }
+  }
+
+  claim if row is not :pipes {
+    result.all(piece => piece.content is not :open) == is_full(wall, row, catalog)
+  }
 
   var found = List<Piece>(), reached: Length = 0
   for at, item in wall.items {
     invariant found.sum(piece => piece.width) == reached and are_end_to_end(found, reached)
     invariant every later in at..wall.items.size {
       if wall.items[later].is_in(row) { reached <= wall.items[later].start }
+    }
+
+    invariant every earlier in 0..at {
+      if wall.items[earlier].is_in(row) { wall.items[earlier].end() <= reached }
+    }
+
+    invariant every piece in found { is_true_to(piece, wall, row) }
+    invariant if row is not :pipes {
+      found.all(piece => piece.content is not :open) == is_full_before(wall, row, catalog, reached)
+    }
+
+    invariant every role: Role {
+      role is :filler
+        or found.sum(piece => share_of(piece, role)) == drawn_width(wall.items[..at], row, role)
     }
 
     if not item.is_in(row) { continue }
@@ -74,8 +126,17 @@ spec fn is_true_to(piece: Piece, wall: Wall, row: Row) -> Bool {
       and piece.start == wall.items[at].start
       and piece.width == wall.items[at].width
   } else {
-    true
+    is_free(wall, row, piece.start, piece.end())
   }
+}
+
+// How much of the row is taken up by the items that have this role.
+spec fn drawn_width(items: [Item], row: Row, role: Role) -> Int {
+  items.sum(item => if item.is_in(row) and item.kind.role == role { item.width } else { 0 })
+}
+
+spec fn share_of(piece: Piece, role: Role) -> Int {
+  if piece.content is :item(_, kind) and kind.role == role { piece.width } else { 0 }
 }
 
 fn piece_of(item: Item, at: Size) -> Piece {
@@ -95,12 +156,21 @@ pub fn tally(wall: Wall, row: Row, catalog: Catalog) -> Tally {
   require row is not :pipes
   claim result.cabinets + result.appliances + result.fillers + result.gaps + result.open
     == wall.length
+  claim result.cabinets == drawn_width(wall.items, row, :cabinet)
+  claim result.appliances == drawn_width(wall.items, row, :appliance)
+  claim result.gaps == drawn_width(wall.items, row, :gap)
+  claim (result.open == 0) == is_full(wall, row, catalog)
 
   var total = Tally { cabinets: 0, appliances: 0, fillers: 0, gaps: 0, open: 0 }
   run = pieces(wall, row, catalog)
   for at, piece in run {
     invariant total.cabinets + total.appliances + total.fillers + total.gaps + total.open
       == run[..at].sum(done => done.width)
+    invariant total.cabinets == run[..at].sum(done => share_of(done, :cabinet))
+    invariant total.appliances == run[..at].sum(done => share_of(done, :appliance))
+    invariant total.gaps == run[..at].sum(done => share_of(done, :gap))
+    invariant total.open >= 0
+      and (total.open == 0) == run[..at].all(done => done.content is not :open)
 
     match piece.role() {
       some(:cabinet) => total.cabinets += piece.width
@@ -115,10 +185,13 @@ pub fn tally(wall: Wall, row: Row, catalog: Catalog) -> Tally {
   total
 }
 
-// In both rows, the cabinets, appliances, fillers and declared gaps add up to the wall's length.
+// In both rows, the cabinets, appliances, fillers and declared gaps add up to the wall's length,
+// and no space that a cabinet would fit has been counted as filler.
 pub spec fn adds_up(wall: Wall, catalog: Catalog) -> Bool {
   closed_length(tally(wall, :base, catalog)) == wall.length
     and closed_length(tally(wall, :upper, catalog)) == wall.length
+    and is_full(wall, :base, catalog)
+    and is_full(wall, :upper, catalog)
 }
 
 spec fn closed_length(total: Tally) -> Int {
