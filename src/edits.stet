@@ -1,6 +1,7 @@
 // The changes that the user can make to what's selected. Each is one step of undo, and one that
 // fails with a Refusal has changed nothing.
 import ./app { App, Refusal }
+import ./catalog { suggest }
 import ./inches { Length, Width, inch, show }
 import ./item { Item, Kind }
 import ./kitchen { Kitchen, Spot, all_only_pushed }
@@ -229,6 +230,12 @@ pub fn declare_gap(edit app: App) {
 }
 
 pub fn fill(edit app: App) {
+  claim if succeeds {
+    (plan, cursor, space) = (old app.plan.value, old app.cursor, (old app).piece())
+    widths = suggest(space.width, run.stock_of(plan.catalog, cursor.row))
+    run.is_filled(plan.walls[cursor.wall], app.plan.walls[cursor.wall], cursor.row, space, widths)
+  }
+
   piece = app.piece()
   if piece.content is not :open or app.cursor.row is :pipes {
     fail refusal("Select an open space in the base or upper row first.")
@@ -240,6 +247,13 @@ pub fn fill(edit app: App) {
 }
 
 pub fn fill_all(edit app: App) {
+  claim app.plan.walls.size == (old app.plan.walls).size
+  claim every at, wall in app.plan.walls {
+    run.only_stock_added((old app.plan.walls)[at], wall, app.plan.catalog)
+      and run.is_full(wall, :base, app.plan.catalog)
+      and run.is_full(wall, :upper, app.plan.catalog)
+  }
+
   var plan = copy app.plan.value
   for edit wall in plan.walls { run.fill_all(edit wall, plan.catalog) }
   if plan == app.plan.value { fail refusal("There's no open space to fill.") }

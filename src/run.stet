@@ -37,7 +37,7 @@ pub spec fn is_free(wall: Wall, row: Row, start: Int, end: Int) -> Bool {
   }
 }
 
-spec fn stock_of(catalog: Catalog, row: Row) -> [StockWidth] {
+pub spec fn stock_of(catalog: Catalog, row: Row) -> [StockWidth] {
   if row is :upper { catalog.upper } else { catalog.base }
 }
 
@@ -127,6 +127,7 @@ spec fn is_true_to(piece: Piece, wall: Wall, row: Row) -> Bool {
       and piece.width == wall.items[at].width
   } else {
     is_free(wall, row, piece.start, piece.end())
+      and not is_free(wall, row, piece.end(), piece.end() + 1)
   }
 }
 
@@ -198,25 +199,113 @@ spec fn closed_length(total: Tally) -> Int {
   total.cabinets + total.appliances + total.fillers + total.gaps
 }
 
+// `after` is `before` with one new cabinet of each of these widths, side by side within the space.
+pub spec fn is_filled(
+  before: Wall,
+  after: Wall,
+  row: Row,
+  space: Piece,
+  widths: [StockWidth],
+) -> Bool {
+  after.length == before.length and any added: List<Item> {
+    is_permutation(after.items, before.items + added) and are_laid_in(added, row, space, widths)
+  }
+}
+
+spec fn are_laid_in(cabinets: [Item], row: Row, space: Piece, widths: [StockWidth]) -> Bool {
+  cabinets.size == widths.size and every i, cabinet in cabinets {
+    is_plain_cabinet(cabinet, row)
+      and cabinet.width == widths[i]
+      and space.start <= cabinet.start
+      and cabinet.end() <= space.end()
+      and (i == 0 or cabinet.start == cabinets[i - 1].end())
+  }
+}
+
+spec fn is_plain_cabinet(item: Item, row: Row) -> Bool {
+  (row, item.kind) is (:base, :base) | (:upper, :upper)
+    and item == Item(item.kind, item.start, item.width)
+}
+
+// Nothing has moved or gone, and whatever is new is a cabinet of a width that its row is stocked
+// in.
+pub spec fn only_stock_added(before: Wall, after: Wall, catalog: Catalog) -> Bool {
+  after.length == before.length
+    and every item in before.items { after.items.has(item) }
+    and every item in after.items {
+      before.items.has(item) or is_stock(item, :base, catalog) or is_stock(item, :upper, catalog)
+    }
+}
+
+spec fn is_stock(item: Item, row: Row, catalog: Catalog) -> Bool {
+  is_plain_cabinet(item, row) and stock_of(catalog, row).any(stock => stock == item.width)
+}
+
 // Puts the suggested cabinets in an open space. The filler goes at the end that's nearer a corner,
 // where it gives doors and drawers room.
 pub fn fill(edit wall: Wall, row: Row, space: Piece, catalog: Catalog) {
   require row is not :pipes and space.content is :open
+  proved require is_free(wall, row, space.start, space.end())
+  claim is_filled(old wall, wall, row, space, suggest(space.width, stock_of(catalog, row)))
+  claim only_stock_added(old wall, wall, catalog)
+
+  // What's left of the space is too narrow for any cabinet.
+  claim every start in space.start..space.end() {
+    every stock in stock_of(catalog, row) {
+      start + stock > space.end() or not is_free(wall, row, start, start + stock)
+    }
+  }
+
+  // It takes no room from any other space.
+  claim every item in wall.items {
+    (old wall).items.has(item) or (space.start <= item.start and item.end() <= space.end())
+  }
 
   widths = suggest(space.width, catalog.for_row(row))
   is_nearer_left = space.start <= wall.length - space.end()
   var start: Int = if is_nearer_left { space.end() - widths.sum() } else { space.start }
-  for width in widths {
+  spec first = start
+  spec var added = List<Item>()
+  for at, width in widths {
+    invariant wall.length == (old wall).length
+      and is_permutation(wall.items, (old wall).items + added)
+    invariant start == first + widths[..at].sum() and start + widths[at..].sum() <= space.end()
+    invariant are_laid_in(added, row, space, widths[..at])
+    invariant if at == 0 { start == first } else { start == added[at - 1].end() }
+    invariant is_free(wall, row, start, space.end())
+    invariant every x in first..start { not is_free(wall, row, x, x + 1) }
+
     cabinet = Item(if row is :upper { :upper } else { :base }, start, width)
     _ = wall.place(cabinet) catch _ { panic("a suggestion fits its space") }
     start += width
+    spec added = added + [cabinet]
+  }
+
+  prove every stock in stock_of(catalog, row) { widths.sum() + stock > space.width } by {
+    prove (widths + [stock]).all(width => stock_of(catalog, row).has(width))
+    prove (widths + [stock]).sum() == widths.sum() + stock
   }
 }
 
 pub fn fill_all(edit wall: Wall, catalog: Catalog) {
-  for row in cabinet_rows {
-    for piece in pieces(wall, row, catalog) {
-      if piece.content is :open { fill(edit wall, row, piece, catalog) }
+  claim only_stock_added(old wall, wall, catalog)
+  claim is_full(wall, :base, catalog) and is_full(wall, :upper, catalog)
+
+  for row in cabinet_rows { fill_row(edit wall, row, catalog) }
+}
+
+fn fill_row(edit wall: Wall, row: Row, catalog: Catalog) {
+  require row is not :pipes
+  claim only_stock_added(old wall, wall, catalog) and is_full(wall, row, catalog)
+
+  run = pieces(wall, row, catalog)
+  for at, piece in run {
+    invariant only_stock_added(old wall, wall, catalog)
+    invariant is_full_before(wall, row, catalog, if at == 0 { 0 } else { run[at - 1].end() })
+    invariant every item in wall.items {
+      (old wall).items.has(item) or (at > 0 and item.end() <= run[at - 1].end())
     }
+
+    if piece.content is :open { fill(edit wall, row, piece, catalog) }
   }
 }

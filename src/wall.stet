@@ -46,6 +46,10 @@ spec fn precedes(left: Item, right: Item) -> Bool {
   not left.shares_row(right) or left.end() <= right.start
 }
 
+spec fn overlaps_none(items: [Item], item: Item) -> Bool {
+  every other in items { precedes(other, item) or precedes(item, other) }
+}
+
 // An item has only slid along the wall, and not even that if it's pinned or fixed.
 spec fn only_slid(before: Item, after: Item) -> Bool {
   after == Item { ..before, start: after.start }
@@ -77,6 +81,11 @@ pub fn Wall.place(edit self, item: Item) -> Size {
   claim if fails { @items == old @items }
   claim if succeeds {
     @items.size == (old @items).size + 1 and @items[result] == item
+  }
+
+  // An item that's sent to a free place is never refused, and moves nothing.
+  claim if item.end() <= @length and overlaps_none(old @items, item) {
+    succeeds and is_permutation(@items, old @items + [item])
   }
 
   claim if succeeds { only_pushed(old @items, @items.without(result)) }
@@ -229,6 +238,10 @@ fn inserted(items: [Item], item: Item, pivot: Int, length: Width) -> (List<Item>
     result.0.size == items.size + 1 and result.0[result.1] == item
   }
 
+  claim if pivot == item.middle() and overlaps_none(items, item) {
+    succeeds and is_permutation(result.0, items + [item])
+  }
+
   claim if succeeds { only_pushed(items, result.0.without(result.1)) }
   claim if succeeds {
     every other in items {
@@ -250,6 +263,8 @@ fn inserted(items: [Item], item: Item, pivot: Int, length: Width) -> (List<Item>
     other => other.middle() >= pivot,
   )
   proof pushing.order_is_ignored(items, parted)
+  prove is_permutation(all, items + [item]) by { one_more(items, all, at) }
+  prove if pivot == item.middle() and overlaps_none(items, item) { are_in_order(all) }
   make_room(edit all, at, length)
   proof sliding_only_pushes(parted, all.without(at))
   proof pushing.pushes_add_up(items, parted, all.without(at))
@@ -287,8 +302,10 @@ fn make_room(edit items: List<Item>, at: Size, length: Width) {
   claim items.size == (old items).size and items[at] == (old items)[at]
   claim every i in 0..items.size { only_slid((old items)[i], items[i]) }
   claim if succeeds { fit_within(items, length) and are_in_order(items) }
+  claim if are_in_order(old items) { succeeds and items == old items }
 
   for next in at + 1..items.size {
+    invariant if are_in_order(old items) { items == old items }
     invariant every i in 0..items.size {
       if at < i < next {
         items[i].start >= (old items)[i].start
@@ -306,6 +323,7 @@ fn make_room(edit items: List<Item>, at: Size, length: Width) {
 
   spec halfway = items
   for next in reverse 0..at {
+    invariant if are_in_order(old items) { items == old items }
     invariant every i in 0..items.size {
       if next <= i < at { items[i].start <= halfway[i].start } else { items[i] == halfway[i] }
     }
@@ -324,6 +342,10 @@ fn pushed_right(item: Item, pushers: [Item], length: Width) -> Item {
     result.end() <= length and every pusher in pushers { precedes(pusher, result) }
   }
 
+  claim if item.end() <= length and every pusher in pushers { precedes(pusher, item) } {
+    succeeds and result == item
+  }
+
   var start: Int = item.start
   for pusher in pushers {
     if pusher.shares_row(item) { start = max(start, pusher.end()) }
@@ -339,6 +361,8 @@ fn pushed_left(item: Item, pushers: [Item]) -> Item {
   claim if succeeds {
     every pusher in pushers { precedes(result, pusher) }
   }
+
+  claim if every pusher in pushers { precedes(item, pusher) } { succeeds and result == item }
 
   var start: Int = item.start
   for pusher in pushers {

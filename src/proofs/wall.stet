@@ -48,3 +48,10 @@ proof fn counts_match(a: [Item], b: [Item], in_a: fn(Item) -> Bool, in_b: fn(Ite
 
   if a.size > 0 { counts_match(a[..a.size - 1], b[..b.size - 1], in_a, in_b) }
 }
+
+proof fn one_more(items: [Item], all: [Item], at: Int) {
+  require 0 <= at < all.size and is_permutation(all.without(at), items)
+  claim is_permutation(all, items + [all[at]])
+
+  prove all == all[..at] + [all[at]] + all[at + 1..]
+}
