@@ -25,6 +25,8 @@ pub type App {
   past: List<Version> = [],
   undone: List<Version> = [],
 }
+  // The problems that are shown are never those of an earlier plan.
+  claim @problems.value == checks.problems(@plan.value)
 
 pub fn App.new(take plan: Kitchen) -> App {
   App {

@@ -16,7 +16,8 @@ pub fn Problem.stops_order(self) -> Bool { @severity is not :warning }
 
 // Returns errors first, then warnings, and then the runs that are still to be filled.
 pub fn problems(kitchen: Kitchen) -> List<Problem> {
-  // However many other problems there are, no blocked doorway or window goes unmentioned.
+  // However many other problems there are, no blocked drawer, doorway or window goes unmentioned.
+  claim every clash in clearance.clashes(kitchen) { result.has(describe(kitchen, clash)) }
   claim every blockage in clearance.blockages(kitchen) { result.has(warn_of(kitchen, blockage)) }
 
   var found =
@@ -50,7 +51,9 @@ fn crossed_walls(kitchen: Kitchen) -> List<Problem> {
   found
 }
 
-fn describe(kitchen: Kitchen, clash: Clash) -> Problem {
+pub fn describe(kitchen: Kitchen, clash: Clash) -> Problem {
+  claim result.spot == clash.spot and result.stops_order() == not clash.only_when_open
+
   blocker = match clash.blocker {
     :item(spot) => name_of(kitchen, spot)
     :wall(wall) => "wall {wall + 1}"
@@ -73,7 +76,9 @@ fn blocked_openings(kitchen: Kitchen) -> List<Problem> {
     .map(blockage => warn_of(kitchen, blockage))
 }
 
-fn warn_of(kitchen: Kitchen, blockage: Blockage) -> Problem {
+pub fn warn_of(kitchen: Kitchen, blockage: Blockage) -> Problem {
+  claim result.spot == blockage.spot and not result.stops_order()
+
   blocked = name_of(kitchen, blockage.blocked)
   about(kitchen, blockage.spot, :warning, "blocks {blocked} by {show(blockage.covered)}")
 }

@@ -1,6 +1,7 @@
 // The printed order.
 import unicode
 import ./checks { Problem }
+import ./clearance
 import ./floor
 import ./inches { show }
 import ./item { Item, Kind, Row, cabinet_rows }
@@ -17,13 +18,49 @@ pub fn write(kitchen: Kitchen) -> Text {
     every wall in kitchen.walls { run.adds_up(wall, kitchen.catalog) }
   }
 
+  claim fails == checks.problems(kitchen).any(problem => problem.severity is not :warning)
+
+  // It's never given without its warnings, nor if items on different walls overlap.
+  claim if succeeds {
+    every problem in checks.problems(kitchen) { result.contains(problem.message) }
+  }
+
+  claim if succeeds {
+    every clash in clearance.clashes(kitchen) {
+      clash.only_when_open and result.contains(checks.describe(kitchen, clash).message)
+    }
+  }
+
+  claim if succeeds {
+    every blockage in clearance.blockages(kitchen) {
+      result.contains(checks.warn_of(kitchen, blockage).message)
+    }
+  }
+
   problems = checks.problems(kitchen)
   reasons = problems.filter(problem => problem.stops_order()).map(problem => problem.message)
   if not reasons.is_empty() { fail NotReady { reasons } }
 
+  heading(problems) + parts(kitchen)
+}
+
+// This doesn't go through `section`, since nothing is proved of how a table is laid out.
+fn heading(warnings: [Problem]) -> Text {
+  claim every warning in warnings { result.contains(warning.message) }
+
+  var text = "KITCHEN ORDER\n"
+  if not warnings.is_empty() { text.add("\nWarnings\n") }
+  for at, warning in warnings {
+    invariant every done in warnings[..at] { text.contains(done.message) }
+
+    text.add("  {warning.message}\n")
+  }
+
+  text
+}
+
+fn parts(kitchen: Kitchen) -> Text {
   [
-    "KITCHEN ORDER\n",
-    section("Warnings", problems.map(problem => List.filled(1, problem.message))),
     section("Cabinets", cabinet_lines(kitchen)),
     section("End panels", panel_lines(kitchen)),
     section("Filler strips", filler_lines(kitchen)),
