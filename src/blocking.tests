@@ -2,35 +2,11 @@
 // tiles the floor in square inches, and uses neither floor nor clearance.
 import random
 import ./checks
-import ./corner { Corner, Fitting }
 import ./inches { inch }
 import ./item { Item, Kind, Row, cabinet_rows }
 import ./kitchen { Kitchen, Spot }
 import ./order
-import ./run
-import ./samples { kitchen_of, loose, put }
-
-// A tile is named by its middle, in half inches.
-type Tile = (Int, Int)
-
-// Returns the tiles in front of a wall, from `start` to `end` along it and `depth` out, in inches.
-fn tiles(room: Kitchen, wall: Size, start: Int, end: Int, depth: Int) -> List<Tile> {
-  var x = 0, y = 0, dx = 1, dy = 0
-  for at in 0..wall {
-    steps = 2 * room.walls[at].length / inch
-    (x, y) = (x + dx * steps, y + dy * steps)
-    (dx, dy) = if room.walls[at + 1].corner.turn is :inside { (-dy, dx) } else { (dy, -dx) }
-  }
-
-  var found = List<Tile>()
-  for along in 2 * start + 1..2 * end by 2 {
-    for out in 1..2 * depth by 2 {
-      found.push((x + dx * along - dy * out, y + dy * along + dx * out))
-    }
-  }
-
-  found
-}
+import ./rooms { Tile, random_room, tiles }
 
 table inches_kept_clear(kind: Kind, row: Row) -> Int {
   :doorway | :base or :upper => 30
@@ -85,62 +61,6 @@ fn expected_warnings(room: Kitchen) -> List<(Spot, Text)> {
   }
 
   warnings
-}
-
-// The walls are short, so that those across the room are within reach too.
-fn random_walls(edit rng: random.Rng) -> Kitchen {
-  var room = kitchen_of([36 + rng.below(40)])
-  for _ in 0..1 + rng.below(5) {
-    corner = Corner {
-      turn: if rng.below(4) == 0 { :outside } else { :inside },
-      base: if rng.below(2) == 0 { :nothing } else { Fitting.all[rng.below(3)] },
-      upper: if rng.below(2) == 0 { :nothing } else { Fitting.all[rng.below(3)] },
-    }
-
-    length = if room.walls.size >= 2 and rng.below(2) == 0 {
-      room.walls[room.walls.size - 2].length  // Equal opposite walls can close the room.
-    } else {
-      (20 + rng.below(56)) * inch
-    }
-
-    room.add_wall(length, corner) catch _ {}  // One whose corner doesn't fit is left out.
-  }
-
-  room
-}
-
-fn random_item(edit rng: random.Rng, wall_inches: Int) -> Item {
-  kinds: List<Kind> = if rng.below(3) == 0 {
-    [:doorway, :window]
-  } else {
-    Kind.all.filter(kind => not kind.is_corner_part())
-  }
-
-  width = 1 + rng.below(min(36, wall_inches))
-  item = loose(kinds[rng.below(kinds.size)], rng.below(wall_inches - width + 1), width)
-  if item.kind.role is :appliance {
-    Item { ..item, depth: (1 + rng.below(60)) * inch }
-  } else {
-    item
-  }
-}
-
-// What's left open is declared a gap, so that many of these rooms can be ordered.
-fn random_room(edit rng: random.Rng) -> Kitchen {
-  var room = random_walls(edit rng)
-  for edit wall in room.walls {
-    for _ in 0..rng.below(5) {
-      _ = wall.place(random_item(edit rng, wall.length / inch)) catch _ { 0 }
-    }
-
-    for row in cabinet_rows {
-      gap: Kind = if row is :upper { :upper_gap } else { :base_gap }
-      spaces = run.pieces(wall, row, room.catalog).filter(piece => piece.content is :open)
-      put(edit wall, spaces.map(piece => Item(gap, piece.start, piece.width)))
-    }
-  }
-
-  room
 }
 
 test "just the items in front of a doorway or a window are warned of, and by how much" (seed: u64) {

@@ -32,6 +32,25 @@ test "two cabinets in one corner are an error" {
     == `Wall 1: the 24" base cabinet at 96" overlaps the sink base on wall 2 by 6".`
 }
 
+fn with_opposite_corner_cabinets(side: Int) -> Kitchen {
+  var room = kitchen_of([side, side], Corner { base: :cabinet })
+  for corner in [Corner {}, Corner { base: :cabinet }] {
+    room.add_wall(side * inch, corner) catch _ { panic("a sample corner doesn't fit") }
+  }
+
+  room
+}
+
+test "the cabinets of two different corners can't share any floor" {
+  expect messages(with_opposite_corner_cabinets(62), :error).is_empty()
+
+  errors = messages(with_opposite_corner_cabinets(61), :error)
+  expect errors.size == 4
+    and errors.has(
+      `Wall 2: the 36" base corner cabinet at 0" overlaps the base corner cabinet on wall 3 by 1".`
+    )
+}
+
 test "walls may close a room, but not cross" {
   expect messages(kitchen_of([120, 96, 120, 96]), :error).is_empty()
   expect messages(kitchen_of([120, 96, 100, each(96, 110)]), :error) == ["Wall 4 runs into wall 1."]

@@ -37,7 +37,15 @@ pub fn reach(item: Item) -> Int {
 
 // The floor that an item covers when it's closed, and the floor in front that it needs to open.
 // `upper_body` is what an upper cabinet would meet, which over a stove is only the hood.
-data Footprint { spot: Spot, item: Item, body: Rect, upper_body: Rect, opening: Rect }
+// `corner` says which corner's fitting it's part of, if any.
+data Footprint {
+  spot: Spot,
+  item: Item,
+  corner: Size?,
+  body: Rect,
+  upper_body: Rect,
+  opening: Rect,
+}
 
 fn footprints_of(kitchen: Kitchen, lines: [floor.Line]) -> List<Footprint> {
   var footprints = List<Footprint>()
@@ -49,6 +57,7 @@ fn footprints_of(kitchen: Kitchen, lines: [floor.Line]) -> List<Footprint> {
       footprints.push(Footprint {
         spot: Spot { wall, at },
         item,
+        corner: kitchen.corner_of(lines, Spot { wall, at }),
         body: line.rect(item.start, item.end(), 0, item.depth),
         upper_body: line.rect(item.start, item.end(), 0, upper_depth),
         opening: line.rect(item.start, item.end(), item.depth, item.depth + reach(item)),
@@ -79,9 +88,7 @@ fn worst_clash(
   var worst: Blocker? = none, overlap = 0
   for other in footprints {
     amount = overlap_between(own, is_open, other)
-    if amount > overlap and can_meet(own, other, lines) {
-      (worst, overlap) = (:item(other.spot), amount)
-    }
+    if amount > overlap and can_meet(own, other) { (worst, overlap) = (:item(other.spot), amount) }
   }
 
   area = if is_open { own.opening } else { own.body }
@@ -104,11 +111,8 @@ fn overlap_between(own: Footprint, is_open: Bool, other: Footprint) -> Int {
 }
 
 // The two halves of a corner's fitting are one thing, so they may cover the same floor.
-fn can_meet(a: Footprint, b: Footprint, lines: [floor.Line]) -> Bool {
-  are_one_fitting = a.item.kind.is_corner_part()
-    and b.item.kind.is_corner_part()
-    and (floor.right_neighbor(lines, a.spot.wall) == b.spot.wall
-      or floor.left_neighbor(lines, a.spot.wall) == b.spot.wall)
+fn can_meet(a: Footprint, b: Footprint) -> Bool {
+  are_one_fitting = a.corner is not none and a.corner == b.corner
   a.spot.wall != b.spot.wall and a.item.shares_row(b.item) and not are_one_fitting
 }
 

@@ -79,14 +79,9 @@ fn press(edit screen: Screen, key: Key, mods: Mods) -> Bool {
 
 // A corner is set in the dialog of the wall that it's at the left end of.
 fn dialog_for_selection(app: App) -> Dialog {
-  piece = app.piece()
-  kind = piece.kind() else return :add
-  if not kind.is_corner_part() { return :item(ItemForm.changing(app)) }
-
-  lines = floor.lay_out(app.plan.walls)
-  is_own = floor.left_neighbor(lines, app.cursor.wall) is not none
-    and app.wall().corner.items().any(part => part.kind == kind and part.start == piece.start)
-  owner = if is_own { app.cursor.wall } else { (app.cursor.wall + 1) % lines.size }
+  spot = app.selected() else return :add
+  owner = app.plan.corner_of(floor.lay_out(app.plan.walls), spot)
+    else return :item(ItemForm.changing(app))
   :wall(WallForm.changing(app, owner))
 }
 

@@ -22,6 +22,16 @@ pub fn Kitchen.new(first_length: Width) -> Kitchen {
 
 pub fn Kitchen.item(self, spot: Spot) -> Item { @walls[spot.wall].items[spot.at] }
 
+// If the item is part of a corner's fitting, returns the wall that has that corner at its left end.
+pub fn Kitchen.corner_of(self, lines: [floor.Line], spot: Spot) -> Size? {
+  item = @item(spot)
+  if not item.kind.is_corner_part() { return none }
+
+  is_own =
+    floor.left_neighbor(lines, spot.wall) is not none and @walls[spot.wall].corner.items().has(item)
+  if is_own { spot.wall } else { (spot.wall + 1) % @walls.size }
+}
+
 // Each wall in `before` has had its items pushed at most, on the way to its place in `after`.
 pub spec fn all_only_pushed(before: [Wall], after: [Wall]) -> Bool {
   before.size <= after.size

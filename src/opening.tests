@@ -1,0 +1,140 @@
+// Checks which items overlap or can't open against a model, in rooms of any shape. The model takes
+// its sizes from NOTES.md, and uses neither floor nor clearance.
+import random
+import ./checks
+import ./inches { inch }
+import ./item { Item, Row, cabinet_rows }
+import ./kitchen { Kitchen, Spot }
+import ./rooms { Tile, random_room, tiles }
+
+fn inches_out(item: Item, row: Row) -> Int {
+  if not item.is_in(row) { return 0 }
+
+  match item.kind {
+    :stove if row is :upper => min(20, item.depth / inch)
+    :stove | :refrigerator | :dishwasher => item.depth / inch
+    :base | :drawers | :sink | :pantry | :base_corner => 26
+    :upper | :upper_corner => 14
+    :base_filler | :base_void | :base_strip => 24
+    :upper_filler | :upper_void | :upper_strip => 12
+    :base_gap | :upper_gap | :window | :doorway | :pipe => 0
+  }
+}
+
+fn inches_to_open(item: Item, row: Row) -> Int {
+  if not item.is_in(row) { return 0 }
+
+  width = item.width / inch
+  door = if width > 24 { (width + 1) / 2 } else { width }
+  match item.kind {
+    :drawers => 21
+    :base => max(21, door)
+    :sink | :pantry | :upper => door
+    :refrigerator => width
+    :dishwasher => 27
+    :stove if row is :base => 22
+    else => 0
+  }
+}
+
+fn tiles_of(room: Kitchen, spot: Spot, near: Int, far: Int) -> List<Tile> {
+  item = room.item(spot)
+  tiles(room, spot.wall, item.start / inch, item.end() / inch, far, near)
+}
+
+// Returns whether `a` and `b` are the halves of one fitting, on the left and right of its corner.
+fn are_halves(room: Kitchen, a: Spot, b: Spot, row: Row) -> Bool {
+  (length, corner) = (room.walls[a.wall].length / inch, room.walls[b.wall].corner)
+  b.wall == (a.wall + 1) % room.walls.size
+    and tiles(room, a.wall, length - 1, length, 1) == tiles(room, b.wall, 0, 1, 1)
+    and (if row is :base { corner.base } else { corner.upper }) is not :nothing
+    and room.item(a).end() == length * inch
+    and room.item(b).start == 0
+}
+
+// `edges` has the two tiles on either side of each inch of each wall.
+data Floor { row: Row, taken: Map<Tile, List<Spot>>, edges: List<(Size, Tile, Tile)> }
+
+fn spots_in(room: Kitchen) -> List<Spot> {
+  var spots = List<Spot>()
+  for wall in 0..room.walls.size {
+    for at in 0..room.walls[wall].items.size { spots.push(Spot { wall, at }) }
+  }
+
+  spots
+}
+
+fn Floor.new(room: Kitchen, row: Row) -> Floor {
+  var taken = Map<Tile, List<Spot>>(), edges = List<(Size, Tile, Tile)>()
+  for spot in spots_in(room) {
+    for tile in tiles_of(room, spot, 0, inches_out(room.item(spot), row)) {
+      taken.get_or_insert(tile, []).push(spot)
+    }
+  }
+
+  for wall in 0..room.walls.size {
+    for pair in tiles(room, wall, 0, room.walls[wall].length / inch, 2).chunks(2) {
+      (front, next) = (pair[0], pair[1])
+      edges.push((wall, front, (2 * front.0 - next.0, 2 * front.1 - next.1)))
+    }
+  }
+
+  Floor { row, taken, edges }
+}
+
+// Names what this item meets, between these two distances from its wall.
+fn Floor.met_by(self, room: Kitchen, spot: Spot, near: Int, far: Int) -> List<Text> {
+  area = Set.of(tiles_of(room, spot, near, far))
+  var others = Set<Spot>()
+  for tile in area {
+    if @taken.get(tile) is some(spots) { others.extend(spots) }
+  }
+
+  var names = List<Text>()
+  for other in others {
+    is_same = are_halves(room, spot, other, @row) or are_halves(room, other, spot, @row)
+    if other != spot and not is_same {
+      names.push("the {room.item(other).kind.title} on wall {other.wall + 1}")
+    }
+  }
+
+  for (wall, front, back) in @edges {
+    if area.has(front) and area.has(back) { names.push_unique("wall {wall + 1}") }
+  }
+
+  names
+}
+
+test "just the items that overlap something or can't open are reported" (seed: u64) {
+  set_time_limit(120s)
+  var rng = random.new(seed)
+  for _ in 0..3 {
+    room = random_room(edit rng)
+    floors = cabinet_rows.map(row => Floor(room, row))
+    problems = checks.problems(room)
+    for spot in spots_in(room) {
+      item = room.item(spot)
+      var closed = List<Text>(), open = List<Text>()
+      for floor in floors {
+        out = inches_out(item, floor.row)
+        closed.append(floor.met_by(room, spot, 0, out))
+        open.append(floor.met_by(room, spot, out, out + inches_to_open(item, floor.row)))
+      }
+
+      found = problems.filter(problem => {
+        problem.spot == spot
+          and (problem.message.contains(" overlaps ") or problem.message.contains(" can't open"))
+      })
+
+      expect found.size == if closed.is_empty() and open.is_empty() { 0 } else { 1 }
+      problem = found.first() else continue
+      if closed.is_empty() {
+        expect problem.severity == :warning
+        expect open.any(name => problem.message.contains(" can't open: it hits {name} by "))
+      } else {
+        expect problem.severity == :error
+        expect closed.any(name => problem.message.contains(" overlaps {name} by "))
+      }
+    }
+  }
+}
