@@ -1,9 +1,11 @@
 // Finds the items that stand in each other's way, can't open, or block a doorway or a window,
 // across different walls.
-import ./floor { Rect }
+import ./floor { Rect, is_in_front, meet_inside }
 import ./inches { inch }
 import ./item { Item, Kind }
 import ./kitchen { Kitchen, Spot }
+
+part proofs/clearance
 
 const drawer_travel = 21 * inch
 const oven_door = 22 * inch
@@ -20,6 +22,8 @@ pub data Clash { spot: Spot, blocker: Blocker, overlap: Int, only_when_open: Boo
 
 // Returns how far past its closed front an item reaches when it's fully open.
 pub fn reach(item: Item) -> Int {
+  claim result >= 0
+
   door = if item.width <= widest_door { item.width } else { item.width.ceil_div(2) }
   match item.kind {
     :base => max(drawer_travel, door)
@@ -48,9 +52,24 @@ data Footprint {
 }
 
 fn footprints_of(kitchen: Kitchen, lines: [floor.Line]) -> List<Footprint> {
+  require lines.size == kitchen.walls.size
+  claim every wall in 0..lines.size {
+    has_footprints(result, lines[wall], wall, kitchen.walls[wall].items)
+  }
+
   var footprints = List<Footprint>()
   for wall, line in lines {
+    invariant every done in 0..wall {
+      has_footprints(footprints, lines[done], done, kitchen.walls[done].items)
+    }
+
     for at, item in kitchen.walls[wall].items {
+      invariant every done in 0..wall {
+        has_footprints(footprints, lines[done], done, kitchen.walls[done].items)
+      }
+
+      invariant has_footprints(footprints, line, wall, kitchen.walls[wall].items[..at])
+
       if item.depth == 0 { continue }
 
       upper_depth = if item.kind is :stove { min(hood_depth, item.depth) } else { item.depth }
@@ -68,13 +87,69 @@ fn footprints_of(kitchen: Kitchen, lines: [floor.Line]) -> List<Footprint> {
   footprints
 }
 
+// These measure from a corner, as with a tape. Such a drawer is in line with part of the other
+// item, and that is within its 21" of travel.
+spec fn hits(drawer: Item, drawer_from_corner: Int, other: Item, other_from_corner: Int) -> Bool {
+  drawer.kind is :base | :drawers
+    and drawer.depth > 0
+    and other.is_in(:base)
+    and drawer_from_corner < other.depth
+    and other_from_corner < drawer.depth + 21 * inch
+}
+
+// Every drawer on these two walls that hits something on the other has a clash.
+spec fn has_corner_clashes(found: [Clash], kitchen: Kitchen, left: Size, right: Size) -> Bool {
+  require left < kitchen.walls.size and right < kitchen.walls.size
+
+  every i, a in kitchen.walls[left].items {
+    every j, b in kitchen.walls[right].items {
+      from_corner = kitchen.walls[left].length - a.end()
+      (not hits(a, from_corner, b, b.start) or has_clash(found, Spot { wall: left, at: i }))
+        and (not hits(b, b.start, a, from_corner) or has_clash(found, Spot { wall: right, at: j }))
+    }
+  }
+}
+
+spec fn has_clash(found: [Clash], spot: Spot) -> Bool {
+  any clash in found { clash.spot == spot }
+}
+
 // Returns the worst clash of each item that has one.
 pub fn clashes(kitchen: Kitchen) -> List<Clash> {
+  // No drawer that can't open past a corner is missed.
+  claim every at in 1..kitchen.walls.size {
+    if kitchen.walls[at].corner.turn is :inside { has_corner_clashes(result, kitchen, at - 1, at) }
+  }
+
+  // That goes for the corner that closes a room too.
+  claim if meet_inside(
+    floor.lay_out(kitchen.walls)[kitchen.walls.size - 1],
+    floor.lay_out(kitchen.walls)[0],
+  ) {
+    has_corner_clashes(result, kitchen, kitchen.walls.size - 1, 0)
+  }
+
   lines = floor.lay_out(kitchen.walls)
   footprints = footprints_of(kitchen, lines)
-  footprints.filter_map(own => {
+  found = footprints.filter_map(own => {
     worst_clash(own, false, footprints, lines) else worst_clash(own, true, footprints, lines)
   })
+
+  prove every own in footprints {
+    every other in footprints {
+      if is_ever_in_the_way(own, other) { has_clash(found, own.spot) }
+    }
+  }
+
+  prove every left in 0..lines.size {
+    every right in 0..lines.size {
+      if meet_inside(lines[left], lines[right]) { has_corner_clashes(found, kitchen, left, right) }
+    }
+  } by {
+    corner_is_checked(found, kitchen, lines, footprints, left, right)
+  }
+
+  found
 }
 
 fn worst_clash(
@@ -83,10 +158,20 @@ fn worst_clash(
   footprints: [Footprint],
   lines: [floor.Line],
 ) -> Clash? {
+  claim if result is some(clash) { clash.spot == own.spot }
+  claim every other in footprints {
+    if is_in_the_way(own, is_open, other) { result is not none }
+  }
+
   if is_open and reach(own.item) == 0 { return none }
 
   var worst: Blocker? = none, overlap = 0
-  for other in footprints {
+  for at, other in footprints {
+    invariant overlap >= 0 and (overlap > 0) == (worst is not none)
+    invariant every done in footprints[..at] {
+      if is_in_the_way(own, is_open, done) { worst is not none }
+    }
+
     amount = overlap_between(own, is_open, other)
     if amount > overlap and can_meet(own, other) { (worst, overlap) = (:item(other.spot), amount) }
   }

@@ -51,6 +51,10 @@ pub fn Line.point(self, along: Int, out: Int) -> Point {
 }
 
 pub fn Line.rect(self, start: Int, end: Int, near: Int, far: Int) -> Rect {
+  claim if start <= end and near <= far { is_in_front(result, self, start, end, near, far) } by {
+    cases @heading
+  }
+
   (a, b) = (@point(start, near), @point(end, far))
   Rect { left: min(a.x, b.x), top: min(a.y, b.y), right: max(a.x, b.x), bottom: max(a.y, b.y) }
 }
@@ -65,11 +69,43 @@ pub fn Line.shared_length(self, a: Rect, b: Rect) -> Int {
   }
 }
 
+// `right` begins where `left` ends, and turns a quarter clockwise from it.
+pub spec fn meet_inside(left: Line, right: Line) -> Bool {
+  (x, y) = (right.origin.x - left.origin.x, right.origin.y - left.origin.y)
+  match left.heading {
+    :east => right.heading is :south and x == left.length and y == 0
+    :south => right.heading is :west and x == 0 and y == left.length
+    :west => right.heading is :north and x == -left.length and y == 0
+    :north => right.heading is :east and x == 0 and y == -left.length
+  }
+}
+
+// The rectangle is from `start` to `end` along the wall, and from `near` to `far` out from it.
+pub spec fn is_in_front(rect: Rect, line: Line, start: Int, end: Int, near: Int, far: Int) -> Bool {
+  (left, right) = (rect.left - line.origin.x, rect.right - line.origin.x)
+  (top, bottom) = (rect.top - line.origin.y, rect.bottom - line.origin.y)
+  match line.heading {
+    :east => left == start and right == end and top == near and bottom == far
+    :south => top == start and bottom == end and right == -near and left == -far
+    :west => right == -start and left == -end and bottom == -near and top == -far
+    :north => bottom == -start and top == -end and left == near and right == far
+  }
+}
+
 pub fn lay_out(walls: [Wall]) -> List<Line> {
   claim result.size == walls.size
+  claim every at, line in result { line.length == walls[at].length }
+  claim every at in 1..walls.size {
+    if walls[at].corner.turn is :inside { meet_inside(result[at - 1], result[at]) }
+  }
 
   var lines = List<Line>()
-  for wall in walls {
+  for done, wall in walls {
+    invariant lines.size == done and every at, line in lines { line.length == walls[at].length }
+    invariant every at in 1..done {
+      if walls[at].corner.turn is :inside { meet_inside(lines[at - 1], lines[at]) }
+    }
+
     lines.push(
       if lines.last() is some(previous) {
         heading = previous.heading.turned(if wall.corner.turn is :inside { 1 } else { -1 })

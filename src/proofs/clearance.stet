@@ -1,0 +1,87 @@
+part of clearance
+
+spec fn has_footprints(
+  footprints: [Footprint],
+  line: floor.Line,
+  wall: Int,
+  items: [Item],
+) -> Bool {
+  every at, item in items {
+    item.depth == 0 or any footprint in footprints { is_footprint(footprint, line, wall, at, item) }
+  }
+}
+
+spec fn is_footprint(
+  footprint: Footprint,
+  line: floor.Line,
+  wall: Int,
+  at: Int,
+  item: Item,
+) -> Bool {
+  footprint.spot.wall == wall
+    and footprint.spot.at == at
+    and footprint.item == item
+    and (item.kind.is_corner_part() or footprint.corner is none)
+    and is_in_front(footprint.body, line, item.start, item.end(), 0, item.depth)
+    and is_in_front(
+      footprint.opening,
+      line,
+      item.start,
+      item.end(),
+      item.depth,
+      item.depth + reach(item),
+    )
+}
+
+// This only covers a drawer and something in the base row.
+spec fn is_in_the_way(own: Footprint, is_open: Bool, other: Footprint) -> Bool {
+  (a, b) = (if is_open { own.opening } else { own.body }, other.body)
+  own.item.kind is :base | :drawers
+    and own.corner is none
+    and other.item.is_in(:base)
+    and own.spot.wall != other.spot.wall
+    and a.left < b.right
+    and b.left < a.right
+    and a.top < b.bottom
+    and b.top < a.bottom
+}
+
+spec fn is_ever_in_the_way(own: Footprint, other: Footprint) -> Bool {
+  is_in_the_way(own, false, other) or is_in_the_way(own, true, other)
+}
+
+proof fn corner_is_checked(
+  found: [Clash],
+  kitchen: Kitchen,
+  lines: [floor.Line],
+  footprints: [Footprint],
+  left: Size,
+  right: Size,
+) {
+  require lines.size == kitchen.walls.size and left < lines.size and right < lines.size
+  require meet_inside(lines[left], lines[right])
+    and lines[left].length == kitchen.walls[left].length
+  require has_footprints(footprints, lines[left], left, kitchen.walls[left].items)
+  require has_footprints(footprints, lines[right], right, kitchen.walls[right].items)
+  require every own in footprints {
+    every other in footprints {
+      if is_ever_in_the_way(own, other) { has_clash(found, own.spot) }
+    }
+  }
+
+  claim has_corner_clashes(found, kitchen, left, right)
+
+  prove every a in footprints {
+    every b in footprints {
+      if is_footprint(a, lines[left], left, a.spot.at, a.item)
+          and is_footprint(b, lines[right], right, b.spot.at, b.item)
+          and a.item.end() <= lines[left].length {
+        from_corner = lines[left].length - a.item.end()
+        (not hits(a.item, from_corner, b.item, b.item.start) or is_ever_in_the_way(a, b))
+          and (not hits(b.item, b.item.start, a.item, from_corner) or is_ever_in_the_way(b, a))
+      }
+    }
+  } by {
+    cases lines[left].heading
+  }
+}
