@@ -1,10 +1,10 @@
 // The printed order.
 import unicode
+import ./cabinets
 import ./checks { Problem }
 import ./clearance
-import ./floor
 import ./inches { show }
-import ./item { Item, Kind, Row, cabinet_rows }
+import ./item { cabinet_rows }
 import ./kitchen { Kitchen }
 import ./run
 import ./takeoff
@@ -80,23 +80,8 @@ fn section(title: Str, lines: Lines) -> Text {
 }
 
 fn cabinet_lines(kitchen: Kitchen) -> Lines {
-  lines = floor.lay_out(kitchen.walls)
-  var counts = Map<(Kind, Int), Int>()
-  for at, wall in kitchen.walls {
-    for item in wall.items {
-      if item.kind.stock_row() is not none { counts.increment((item.kind, item.width)) }
-    }
-
-    // A corner cabinet stands on two walls, so it's counted by its corner.
-    if floor.left_neighbor(lines, at) is none { continue }
-    for part in wall.corner.items() {
-      if part.kind.role is :cabinet { counts.increment((part.kind, part.width)) }
-    }
-  }
-
-  counts.keys()
-    .sorted_by(((kind, width)) => (Int(kind), width))
-    .map(((kind, width)) => ["{counts[(kind, width)]} x", show(width), "{kind.title}"])
+  cabinets.quantities(kitchen)
+    .map((((kind, width), count)) => ["{count} x", show(width), "{kind.title}"])
 }
 
 fn panel_lines(kitchen: Kitchen) -> Lines {

@@ -1,5 +1,6 @@
 import ./corner { Corner }
 import ./inches { inch }
+import ./item { Kind }
 import ./samples { corner_cabinets, filled, kitchen_of, l_shape, loose, put }
 
 test "the whole order for an L" {
@@ -107,9 +108,8 @@ test "the printed parts add up to the wall" (items: List<(Kind, Place, SomeWidth
   }
 
   order = write(filled(room))
-  cabinets = read_section(order, "Cabinets")
   var total = 0
-  for cells in cabinets {
+  for cells in read_section(order, "Cabinets") {
     count = cells[0].trim_suffix(" x").to_int() else panic("a line starts with its count")
     total += count * inches.parse(cells[1]) * if cells[2] == "pantry" { 2 } else { 1 }
   }
