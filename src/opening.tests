@@ -5,7 +5,7 @@ import ./checks
 import ./inches { inch }
 import ./item { Item, Row, cabinet_rows }
 import ./kitchen { Kitchen, Spot }
-import ./rooms { Tile, random_room, tiles }
+import ./rooms { Tile, meets_next, random_room, tiles }
 
 fn inches_out(item: Item, row: Row) -> Int {
   if not item.is_in(row) { return 0 }
@@ -44,11 +44,11 @@ fn tiles_of(room: Kitchen, spot: Spot, near: Int, far: Int) -> List<Tile> {
 
 // Returns whether `a` and `b` are the halves of one fitting, on the left and right of its corner.
 fn are_halves(room: Kitchen, a: Spot, b: Spot, row: Row) -> Bool {
-  (length, corner) = (room.walls[a.wall].length / inch, room.walls[b.wall].corner)
+  corner = room.walls[b.wall].corner
   b.wall == (a.wall + 1) % room.walls.size
-    and tiles(room, a.wall, length - 1, length, 1) == tiles(room, b.wall, 0, 1, 1)
+    and meets_next(room, a.wall)
     and (if row is :base { corner.base } else { corner.upper }) is not :nothing
-    and room.item(a).end() == length * inch
+    and room.item(a).end() == room.walls[a.wall].length
     and room.item(b).start == 0
 }
 

@@ -59,7 +59,8 @@ fn heading(warnings: [Problem]) -> Text {
   text
 }
 
-fn parts(kitchen: Kitchen) -> Text {
+// Returns all of the order that follows its warnings.
+pub fn parts(kitchen: Kitchen) -> Text {
   [
     section("Cabinets", cabinet_lines(kitchen)),
     section("End panels", panel_lines(kitchen)),

@@ -1,7 +1,7 @@
 import ./corner { Corner }
 import ./inches { inch }
 import ./item { Kind }
-import ./samples { corner_cabinets, filled, kitchen_of, l_shape, loose, put }
+import ./samples { corner_cabinets, filled, kitchen_of, l_shape, loose, put, read_section }
 
 test "the whole order for an L" {
   var room = l_shape()
@@ -90,14 +90,6 @@ test "a pipe between two cabinets is cut out of both" {
 
 type Place = Int where 0 <= it <= 150
 type SomeWidth = Int where 1 <= it <= 40
-
-// The lines of a section that's in the order, each split into its columns.
-fn read_section(order: Str, title: Str) -> List<List<Text>> {
-  (_, some(rest)) = order.cut_text("\n{title}\n") else return []
-  rest.cut_text("\n\n").0.lines().map(line => line.split_text("  ").filter_map(cell => {
-    if cell.is_blank() { none } else { "{cell.trim()}" }
-  }))
-}
 
 test "the printed parts add up to the wall" (items: List<(Kind, Place, SomeWidth)>) {
   var room = kitchen_of([151])

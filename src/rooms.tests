@@ -38,16 +38,25 @@ pub fn tiles(
   found
 }
 
+// Returns whether the wall at `left` meets the next one at an inside corner.
+pub fn meets_next(room: Kitchen, left: Size) -> Bool {
+  end = room.walls[left].length / inch
+  tiles(room, left, end - 1, end, 2) == tiles(room, (left + 1) % room.walls.size, 0, 2, 1)
+}
+
+fn random_corner(edit rng: random.Rng) -> Corner {
+  Corner {
+    turn: if rng.below(4) == 0 { :outside } else { :inside },
+    base: if rng.below(2) == 0 { :nothing } else { Fitting.all[rng.below(3)] },
+    upper: if rng.below(2) == 0 { :nothing } else { Fitting.all[rng.below(3)] },
+  }
+}
+
 // The walls are short, so that those across the room are within reach too.
 fn random_walls(edit rng: random.Rng) -> Kitchen {
   var room = kitchen_of([36 + rng.below(40)])
   for _ in 0..1 + rng.below(5) {
-    corner = Corner {
-      turn: if rng.below(4) == 0 { :outside } else { :inside },
-      base: if rng.below(2) == 0 { :nothing } else { Fitting.all[rng.below(3)] },
-      upper: if rng.below(2) == 0 { :nothing } else { Fitting.all[rng.below(3)] },
-    }
-
+    corner = random_corner(edit rng)
     length = if room.walls.size >= 2 and rng.below(2) == 0 {
       room.walls[room.walls.size - 2].length  // Equal opposite walls can close the room.
     } else {
@@ -76,18 +85,39 @@ fn random_item(edit rng: random.Rng, wall_inches: Int) -> Item {
   }
 }
 
-// What's left open is declared a gap, so that many of these rooms can be ordered.
-pub fn random_room(edit rng: random.Rng) -> Kitchen {
+// A change that doesn't fit is left out.
+fn remodel(edit room: Kitchen, edit rng: random.Rng) {
+  at = rng.below(room.walls.size)
+  match rng.below(4) {
+    0 => room.change_wall(at, (20 + rng.below(100)) * inch, random_corner(edit rng)) catch _ {}
+    1 if room.walls.size > 1 => room.remove_wall(at) catch _ {}
+    // This fits the last corner of a closed room.
+    else => room.change_wall(0, room.walls[0].length, random_corner(edit rng)) catch _ {}
+  }
+}
+
+// What's left open is declared a gap, so that many of these rooms can be ordered. With `fills`,
+// most of it is filled instead.
+pub fn random_room(edit rng: random.Rng, fills: Bool = false) -> Kitchen {
   var room = random_walls(edit rng)
   for edit wall in room.walls {
     for _ in 0..rng.below(5) {
       _ = wall.place(random_item(edit rng, wall.length / inch)) catch _ { 0 }
     }
+  }
 
+  if rng.below(2) == 0 { remodel(edit room, edit rng) }
+  for edit wall in room.walls {
     for row in cabinet_rows {
-      gap: Kind = if row is :upper { :upper_gap } else { :base_gap }
-      spaces = run.pieces(wall, row, room.catalog).filter(piece => piece.content is :open)
-      put(edit wall, spaces.map(piece => Item(gap, piece.start, piece.width)))
+      for space in run.pieces(wall, row, room.catalog).filter(piece => piece.content is :open) {
+        if fills and rng.below(4) > 0 {
+          run.fill(edit wall, row, space, room.catalog)
+        } else {
+          put(edit wall, [
+            Item(if row is :upper { :upper_gap } else { :base_gap }, space.start, space.width),
+          ])
+        }
+      }
     }
   }
 

@@ -74,3 +74,11 @@ pub fn layout(wall: Wall) -> Text {
   items = wall.items.sorted_by(item => (item.start, Int(item.kind)))
   items.map(item => "{item.kind.name}@{inches.plain(item.start)}").join(" ")
 }
+
+// The lines of a section that's in the order, each split into its columns.
+pub fn read_section(order: Str, title: Str) -> List<List<Text>> {
+  (_, some(rest)) = order.cut_text("\n{title}\n") else return []
+  rest.cut_text("\n\n").0.lines().map(line => line.split_text("  ").filter_map(cell => {
+    if cell.is_blank() { none } else { "{cell.trim()}" }
+  }))
+}

@@ -1,0 +1,185 @@
+// Reads the printed order of random rooms back, and checks each line against what's drawn. The
+// model follows NOTES.md an inch at a time, and uses none of run, floor, takeoff or cabinets.
+import random
+import ./inches { inch, show }
+import ./item { Kind, Role, Row, cabinet_rows }
+import ./kitchen { Kitchen }
+import ./order
+import ./rooms { meets_next, random_room }
+import ./samples { read_section }
+import ./wall { Wall }
+
+// Returns what's on each inch of a row. None is filler, whether it's drawn or left over.
+fn inches_of(wall: Wall, row: Row) -> List<Kind?> {
+  var kinds = List.filled_by(wall.length / inch, _ => no_kind)
+  for item in wall.items {
+    if not item.is_in(row) or item.kind.role is :filler { continue }
+    for at in item.start / inch..item.end() / inch { kinds[at] = item.kind }
+  }
+
+  kinds
+}
+
+const no_kind: Kind? = none
+
+// Returns where each unbroken stretch of the inches that pass starts and ends.
+fn stretches(kinds: [Kind?], passes: fn(Kind?) -> Bool) -> List<(Int, Int)> {
+  var found = List<(Int, Int)>(), start = 0
+  for at in 0..=kinds.size {
+    if at < kinds.size and passes(kinds[at]) { continue }
+    if at > start { found.push((start, at)) }
+    start = at + 1
+  }
+
+  found
+}
+
+fn meets_previous(room: Kitchen, at: Size) -> Bool {
+  meets_next(room, (at + room.walls.size - 1) % room.walls.size)
+}
+
+fn expected_cabinets(room: Kitchen) -> List<Text> {
+  var halves = Map<Text, Int>()
+  for wall in room.walls {
+    for item in wall.items {
+      halves.get_or_insert("{show(item.width)} | {item.kind.title}", 0) += match item.kind {
+        :base | :drawers | :sink | :upper | :pantry => 2
+        :base_corner | :upper_corner => 1
+        else => 0
+      }
+    }
+  }
+
+  halves.retain((_, count) => count > 0)
+  halves.map((name, count) => "{F64(count) / 2.0} x | {name}")
+}
+
+// Only a wall covers a side that has no neighbor.
+table covers(neighbor: Kind, kind: Kind) -> Bool {
+  :pantry or :refrigerator               | :pantry          => true
+  _                                      | :pantry          => false
+  :base or :drawers or :sink or :pantry or :base_corner | _ => true
+  :upper or :upper_corner or :base_void or :upper_void | _  => true
+  :stove or :refrigerator or :dishwasher | :base or :drawers or :sink or :base_corner => true
+  _                                      | _                => false
+}
+
+fn expected_panels(room: Kitchen, at: Size) -> List<Text> {
+  var lines = List<Text>()
+  for item in room.walls[at].items {
+    if item.kind.role is not :cabinet and item.kind is not :dishwasher { continue }
+
+    kinds = inches_of(room.walls[at], if item.is_in(:base) { :base } else { :upper })
+    left = kinds[..item.start / inch].filter_map(kind => kind).last()
+    right = kinds[item.end() / inch..].filter_map(kind => kind).first()
+    for (side, position, neighbor, has_wall) in [
+      ("left", Int(item.start), left, meets_previous(room, at)),
+      ("right", item.end(), right, meets_next(room, at)),
+    ] {
+      is_covered = neighbor.map(kind => covers(kind, item.kind)) else has_wall
+      if is_covered { continue }
+
+      place = "wall {at + 1} at {show(position)}"
+      lines.push("{item.kind.level.name} panel | {place} | {side} of the {item.kind.title}")
+    }
+  }
+
+  lines
+}
+
+fn expected_fillers(room: Kitchen, at: Size) -> List<Text> {
+  cabinet_rows.flat_map(row => {
+    stretches(inches_of(room.walls[at], row), kind => kind is none).map(((start, end)) => {
+      "{end - start}\" | {row.name} filler | wall {at + 1} at {start}\""
+    })
+  })
+}
+
+// Each top has its length too.
+fn expected_tops(room: Kitchen, at: Size) -> List<(Text, Int)> {
+  kinds = inches_of(room.walls[at], :base)
+  covered = stretches(kinds, kind => {
+    kind is none | some(:base | :drawers | :sink | :dishwasher | :base_corner | :base_void)
+  })
+
+  var tops = List<(Text, Int)>()
+  for (start, end) in covered {
+    if kinds[start..end].all(kind => kind is none) { continue }
+
+    is_butted = start == 0 and meets_previous(room, at) and room.walls[at].corner.base != :nothing
+    (from, to) = (if is_butted { 51 * inch / 2 } else { start * inch }, end * inch)
+    sink = if kinds[start..end].has(:sink) { " | with a sink" } else { "" }
+    tops.push(
+      ("{show(to - from)} | wall {at + 1}, from {show(from)} to {show(to)}{sink}", to - from)
+    )
+  }
+
+  tops
+}
+
+fn expected_cut_outs(room: Kitchen, at: Size) -> List<Text> {
+  var lines = List<Text>()
+  for item in room.walls[at].items {
+    if item.kind is not :base | :drawers | :sink | :pantry | :base_corner { continue }
+
+    for pipe in room.walls[at].items.filter(other => other.kind is :pipe) {
+      behind = List
+        .filled_by(item.width / inch, along => along)
+        .filter(along => pipe.start <= item.start + along * inch < pipe.end())
+      if (behind.first(), behind.last()) is (some(from), some(to)) {
+        lines.push("wall {at + 1} | {item.label()} | {from}\" to {to + 1}\" from its left side")
+      }
+    }
+  }
+
+  lines
+}
+
+fn expected_appliances(room: Kitchen, at: Size) -> List<Text> {
+  room.walls[at].items
+    .filter(item => item.kind is :stove | :refrigerator | :dishwasher)
+    .map(item => "wall {at + 1} | {item.label()} | {show(item.depth)} deep")
+}
+
+fn expected_sums(room: Kitchen, at: Size) -> List<Text> {
+  cabinet_rows.map(row => {
+    roles = inches_of(room.walls[at], row).map(kind => kind?.role else :filler)
+    terms =
+      [Role.cabinet, :appliance, :filler, :gap].map(role => "{roles.count(each => each == role)}\"")
+    "wall {at + 1} {row.name} | {terms.join(" + ")} | = {roles.size}\""
+  })
+}
+
+fn on_each_wall<T: Copy>(room: Kitchen, lines_of: fn(Kitchen, Size) -> List<T>) -> List<T> {
+  var lines = List<T>()
+  for at in 0..room.walls.size { lines.append(lines_of(room, at)) }
+  lines
+}
+
+fn printed(text: Str, title: Str) -> List<Text> {
+  read_section(text, title).map(cells => cells.join(" | ")).sorted()
+}
+
+test "the order lists what's drawn, with nothing missing and nothing twice" (seed: u64) {
+  set_time_limit(120s)
+  var rng = random.new(seed)
+  for _ in 0..10 {
+    room = random_room(edit rng, fills: true)
+
+    // Many of these rooms have overlaps and get no order, but their parts are still worth checking.
+    text = order.write(room) catch _ { order.parts(room) }
+    expect printed(text, "Cabinets") == expected_cabinets(room).sorted()
+    expect printed(text, "End panels") == on_each_wall(room, expected_panels).sorted()
+    expect printed(text, "Filler strips") == on_each_wall(room, expected_fillers).sorted()
+    expect printed(text, "Cut-outs for pipes") == on_each_wall(room, expected_cut_outs).sorted()
+    expect printed(text, "Appliances, not part of this order")
+      == on_each_wall(room, expected_appliances).sorted()
+    expect printed(text, "Walls: cabinets + appliances + fillers + gaps")
+      == on_each_wall(room, expected_sums).sorted()
+
+    tops = on_each_wall(room, expected_tops)
+    var top_lines = tops.map(top => copy top.0)
+    if tops.size > 1 { top_lines.push("{show(tops.sum(top => top.1))} | in all") }
+    expect printed(text, `Countertops, 25 1/2" deep`) == top_lines.sorted()
+  }
+}
