@@ -63,30 +63,33 @@ fn overfull(wall: Size) -> Damaged {
   Damaged { reason: "the items on wall {wall + 1} don't fit as they're given" }
 }
 
-// `contents` is what the file held when it was last read or written, or none if it wasn't there.
-pub type PlanFile { path: Path, contents: List<u8>? }
+// `own_contents` is what the file may hold if no other program has changed it. That's what was last
+// read or saved, or what a save has tried to write since, for one that fails may still have
+// written.
+pub type PlanFile { path: Path, own_contents: List<List<u8>> }
 
 // Returns the file, and its plan if it exists.
 pub fn open(path: Path) -> (PlanFile, Kitchen?) {
   contents = io.read(path) catch io.Error { reason: :missing, .. } {
-    return (PlanFile { path, contents: none }, none)
+    return (PlanFile { path, own_contents: [] }, none)
   }
 
   plan = decode(contents)
-  (PlanFile { path, contents }, plan)
+  (PlanFile { path, own_contents: [contents] }, plan)
 }
 
 pub fn PlanFile.save(edit self, plan: Kitchen) {
   encoded = encode(plan).into_bytes()
   io.update(@path, wait: 2s, found => {
-    if found is some(bytes) and @contents != (copy bytes) and bytes != encoded {
+    if found is some(bytes) and not @own_contents.any(own => own == bytes) and bytes != encoded {
       fail ChangedElsewhere {}
     }
 
+    @own_contents.push_unique(encoded)
     copy encoded
   })
 
-  @contents = encoded
+  @own_contents = [encoded]
 }
 
 pub ChangedElsewhere is Shown {

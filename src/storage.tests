@@ -1,5 +1,7 @@
+import random
 import system { FakeDisk }
 import ./item { Kind }
+import ./rooms { random_room }
 import ./samples { filled, kitchen_of, l_shape, layout, loose, put }
 
 with Fs, Disk, FileInfo, FileControl = FakeDisk.new()
@@ -32,6 +34,20 @@ test "any plan that can be drawn reads back" (
     == room.walls.map(wall => layout(wall))
 }
 
+test "any room reads back with every item's size, depth and pin" (seed: u64) {
+  var rng = random.new(seed)
+  var room = random_room(edit rng, fills: true)
+  for edit wall in room.walls {
+    for at in 0..wall.items.size {
+      if not wall.items[at].kind.is_fixed { wall.set_pinned(at, rng.below(2) == 0) }
+    }
+  }
+
+  again = decode(encode(room))
+  expect again.walls.map(wall => (wall.length, wall.corner, left_to_right(wall.items)))
+    == room.walls.map(wall => (wall.length, wall.corner, left_to_right(wall.items)))
+}
+
 test "a file that breaks a rule is refused, and not mended" {
   var room = kitchen_of([96])
   put(edit room.walls[0], [loose(:base, 10, 20), loose(:base, 30, 20)])
@@ -55,4 +71,37 @@ test "a second copy of the program doesn't overwrite the first one's work" {
   first.save(kitchen_of([60]))
   expect second.save(kitchen_of([70])) fails ChangedElsewhere {}
   expect open("plan.json").1 == kitchen_of([60])
+}
+
+// Any save but the first may fail, even after it has replaced the file.
+fn file_after_disk_faults() -> PlanFile {
+  var file = open("plan.json").0
+  file.save(kitchen_of([50]))
+  simulate(() => {
+    file.save(kitchen_of([60])) catch _ {}
+    file.save(kitchen_of([70])) catch _ {}
+  })
+
+  file
+}
+
+test "once the disk works again, a later plan is saved" {
+  run_as_written()
+  var file = file_after_disk_faults()
+  file.save(kitchen_of([80]))
+  expect open("plan.json").1 == kitchen_of([80])
+}
+
+test "a save that has failed gives no right to overwrite another copy's work" {
+  run_as_written()
+  var first = file_after_disk_faults(), second = open("plan.json").0
+  second.save(kitchen_of([90]))
+  expect first.save(kitchen_of([80])) fails ChangedElsewhere {}
+
+  // Nor does a save that was refused, or one from before the last that succeeded.
+  second.save(kitchen_of([80]))
+  expect first.save(kitchen_of([85])) fails ChangedElsewhere {}
+  Fs.files["plan.json"] = encode(kitchen_of([90])).into_bytes()
+  expect second.save(kitchen_of([95])) fails ChangedElsewhere {}
+  expect open("plan.json").1 == kitchen_of([90])
 }
