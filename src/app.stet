@@ -27,6 +27,10 @@ pub type App {
 }
   // The problems that are shown are never those of an earlier plan.
   claim @problems.value == checks.problems(@plan.value)
+  // A changed plan never looks as if it had been saved already.
+  claim every method {
+    @revision > old @revision or (@revision == old @revision and @plan.value == old @plan.value)
+  }
 
 pub fn App.new(take plan: Kitchen) -> App {
   App {

@@ -200,6 +200,17 @@ pub fn toggle_drawers(edit app: App) {
 
 // Carries the item to the first free place on the next wall that has one.
 pub fn move_to_next_wall(edit app: App) {
+  claim if fails { app.plan.value == old app.plan.value }
+  claim if succeeds {
+    (old app).selected() is some(spot) and any wall: Size {
+      any start: Length {
+        item = old app.plan.item(spot)
+        not item.is_pinned
+          and is_put(old app.plan.value, app.plan.value, wall, Item { ..item, start }, spot)
+      }
+    }
+  }
+
   (spot, item) = own_item(app)
   if item.is_pinned {
     fail refusal("The {item.kind.title} is pinned. Press p to unpin it.")
