@@ -69,6 +69,13 @@ test "pipes belong behind the sink, and not behind drawers" {
   ]
 }
 
+test "a dishwasher has no room for a pipe" {
+  var room = kitchen_of([120])
+  put(edit room.walls[0], [loose(:dishwasher, 0, 24), loose(:pipe, 23, 2)])
+  expect messages(room, :warning)
+    == [`Wall 1: the 24" dishwasher at 0" has no room for the pipe behind it.`]
+}
+
 test "a cabinet that's dropped from the catalog is pointed out" {
   var room = kitchen_of([120, 96], Corner { base: :cabinet })
   put(edit room.walls[0], [loose(:base, 0, 24), loose(:upper, 0, 24), loose(:stove, 24, 30)])

@@ -1,4 +1,5 @@
 import ./corner { Corner, Fitting }
+import ./inches
 import ./item { Kind }
 import ./run
 import ./samples { dead_corner, kitchen_of, loose, put }
@@ -57,6 +58,21 @@ test "a narrow galley stops a dishwasher's door" {
       only_when_open: true,
     },
   ]
+}
+
+fn inches_reached(kind: Kind, width: Int) -> Text { inches.plain(reach(loose(kind, 0, width))) }
+
+test inches_reached {
+  :drawers, 36      => "21"
+  :base, 12         => "21"
+  :base, 24         => "24"
+  :base, 48         => "24"
+  :sink, 24         => "24"
+  :upper, 25        => "12 1/2"
+  :pantry, 36       => "18"
+  :stove, 30        => "22"
+  :dishwasher, 24   => "27"
+  :refrigerator, 36 => "36"
 }
 
 type Offset = Int where 0 <= it <= 60

@@ -57,6 +57,11 @@ test "a window isn't widened if the cabinet beside it only has room on its other
   expect layout(app.wall()) == "upper@18 window@30 upper@66"
 }
 
+test "a window isn't widened past the end of its wall" {
+  var app = app_with_window(96)
+  expect ItemForm { ..ItemForm.changing(app), width: "67" }.submit(edit app) fails Refusal { .. }
+}
+
 test "a window that's moved clear of its old place parts the cabinets that it lands on" {
   var app = app_with_window(140)
   ItemForm { ..ItemForm.changing(app), start: "66" }.submit(edit app)

@@ -9,6 +9,11 @@ test "a corner takes room from both of its walls, and pushes cabinets out of it"
   expect layout(kitchen.walls[1]) == "upper_corner@0 base_void@0 base_strip@24"
 }
 
+test "a dead corner has a 3 inch filler in each row" {
+  expect layout(kitchen_of([120, 96], dead_corner).walls[0])
+    == "base_strip@93 base_void@96 upper_strip@105 upper_void@108"
+}
+
 test "an outside corner has no fittings" {
   kitchen = kitchen_of([120, 96], Corner { ..corner_cabinets, turn: :outside })
   expect kitchen.walls.all(wall => wall.items.is_empty())

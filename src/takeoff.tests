@@ -44,6 +44,11 @@ test "a pantry has one tall panel over a base cabinet, and none beside a refrige
   expect panel_list(room) == "base@0 pantry@24"
 }
 
+test "two pantries cover each other's sides" {
+  expect panel_list(one_wall(48, [loose(:pantry, 0, 24), loose(:pantry, 24, 24)]))
+    == "pantry@0 pantry@48"
+}
+
 test "a side wall hides an end, but an outside corner doesn't" {
   var room = kitchen_of([50, 24])
   room.add_wall(50 * inch, Corner { turn: :outside })

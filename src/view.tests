@@ -1,3 +1,4 @@
+import ./inches
 import ./kitchen { Kitchen }
 import ./samples { doorway_by_corner, filled, kitchen_of, l_shape, loose, put, window_by_corner }
 import ./storage
@@ -32,6 +33,58 @@ test "the front shows each piece to scale" {
 test "keys slide a cabinet, and the screen says what stops it" {
   expect screen_after(filled(l_shape()), "{right}<<").contains(`from 7/8" to 21 7/8"`)
   expect screen_after(filled(l_shape()), "{right}.").contains("Stopped by the pinned sink base.")
+}
+
+// Types these keys with a 24" cabinet selected, which is 24" along the first of two walls. Lists
+// the items of each wall after that, with their widths, and a star on those that are pinned.
+fn plan_after(keys: Str) -> Text {
+  var room = kitchen_of([96, 96])
+  put(edit room.walls[0], [loose(:base, 24, 24)])
+  var screen = Screen { app: App(room) }, session = ui.Session.new((80, 24))
+  session.send_keys("{right}{keys}", uses_alt: false)
+  _ = session.render((edit provider) => with ui.View = edit provider { show_screen(edit screen) })
+
+  screen.app.plan.walls
+    .map(wall => {
+      items = wall.items.sorted_by(item => item.start).map(item => {
+        "{inches.plain(item.width)} {item.kind.name}@{inches.plain(item.start)}{if item.is_pinned { "*" } else { "" }}"
+      })
+
+      "[{items.join(", ")}]"
+    })
+    .join(" ")
+}
+
+test plan_after {
+  ","          => "[24 base@23] []"
+  "."          => "[24 base@25] []"
+  "\x1b[1;2D"  => "[24 base@23] []"
+  "\x1b[1;2C"  => "[24 base@25] []"
+  "<"          => "[24 base@23 15/16] []"
+  ">"          => "[24 base@24 1/16] []"
+  "["          => "[24 base@0] []"
+  "]"          => "[24 base@72] []"
+  "+"          => "[27 base@24] []"
+  "-"          => "[21 base@24] []"
+  "d"          => "[24 drawers@24] []"
+  "dd"         => "[24 base@24] []"
+  "m"          => "[] [24 base@0]"
+  "x"          => "[] []"
+  "xu"         => "[24 base@24] []"
+  "xur"        => "[] []"
+  "X"          => "[]"
+  "\tX"        => "[24 base@24]"
+
+  // A pin stops every slide, and lasts through any other change.
+  "p,.<>[]m"   => "[24 base@24*] []"
+  "p+d"        => "[27 drawers@24*] []"
+  "pe30\t50\r" => "[30 base@50*] []"
+  "pp."        => "[24 base@25] []"
+
+  // A declared gap starts out pinned.
+  "\x1b[Cg"    => "[24 base@24, 48 base_gap@48*] []"
+  "ag\t60\r"   => "[24 base@24, 24 base_gap@60*] []"
+  "aG\t60\r"   => "[24 base@24, 24 upper_gap@60*] []"
 }
 
 test "the thinnest filler shows" {
