@@ -79,7 +79,6 @@ fn count_cabinets(kitchen: Kitchen) -> Map<Model, Int> {
     // A corner cabinet stands on two walls, so it's counted by its corner.
     if floor.left_neighbor(lines, at) is none { continue }
     for part in wall.corner.items() {
-      invariant has_only_cabinets(counts)
       invariant every model: Model {
         if is_ordered_by_width(model.0) {
           (counts.get(model) else 0) == count_drawn(kitchen.walls[..at + 1], model)

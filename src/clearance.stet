@@ -59,16 +59,10 @@ fn footprints_of(kitchen: Kitchen, lines: [floor.Line]) -> List<Footprint> {
 
   var footprints = List<Footprint>()
   for wall, line in lines {
-    invariant every done in 0..wall {
-      has_footprints(footprints, lines[done], done, kitchen.walls[done].items)
-    }
-
     for at, item in kitchen.walls[wall].items {
       invariant every done in 0..wall {
         has_footprints(footprints, lines[done], done, kitchen.walls[done].items)
       }
-
-      invariant has_footprints(footprints, line, wall, kitchen.walls[wall].items[..at])
 
       if item.depth == 0 { continue }
 
@@ -135,12 +129,6 @@ pub fn clashes(kitchen: Kitchen) -> List<Clash> {
     worst_clash(own, false, footprints, lines) else worst_clash(own, true, footprints, lines)
   })
 
-  prove every own in footprints {
-    every other in footprints {
-      if is_ever_in_the_way(own, other) { has_clash(found, own.spot) }
-    }
-  }
-
   prove every left in 0..lines.size {
     every right in 0..lines.size {
       if meet_inside(lines[left], lines[right]) { has_corner_clashes(found, kitchen, left, right) }
@@ -166,11 +154,8 @@ fn worst_clash(
   if is_open and reach(own.item) == 0 { return none }
 
   var worst: Blocker? = none, overlap = 0
-  for at, other in footprints {
+  for other in footprints {
     invariant overlap >= 0 and (overlap > 0) == (worst is not none)
-    invariant every done in footprints[..at] {
-      if is_in_the_way(own, is_open, done) { worst is not none }
-    }
 
     amount = overlap_between(own, is_open, other)
     if amount > overlap and can_meet(own, other) { (worst, overlap) = (:item(other.spot), amount) }

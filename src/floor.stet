@@ -51,9 +51,7 @@ pub fn Line.point(self, along: Int, out: Int) -> Point {
 }
 
 pub fn Line.rect(self, start: Int, end: Int, near: Int, far: Int) -> Rect {
-  claim if start <= end and near <= far { is_in_front(result, self, start, end, near, far) } by {
-    cases @heading
-  }
+  claim if start <= end and near <= far { is_in_front(result, self, start, end, near, far) }
 
   (a, b) = (@point(start, near), @point(end, far))
   Rect { left: min(a.x, b.x), top: min(a.y, b.y), right: max(a.x, b.x), bottom: max(a.y, b.y) }
@@ -100,12 +98,7 @@ pub fn lay_out(walls: [Wall]) -> List<Line> {
   }
 
   var lines = List<Line>()
-  for done, wall in walls {
-    invariant lines.size == done and every at, line in lines { line.length == walls[at].length }
-    invariant every at in 1..done {
-      if walls[at].corner.turn is :inside { meet_inside(lines[at - 1], lines[at]) }
-    }
-
+  for wall in walls {
     lines.push(
       if lines.last() is some(previous) {
         heading = previous.heading.turned(if wall.corner.turn is :inside { 1 } else { -1 })

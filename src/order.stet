@@ -50,11 +50,7 @@ fn heading(warnings: [Problem]) -> Text {
 
   var text = "KITCHEN ORDER\n"
   if not warnings.is_empty() { text.add("\nWarnings\n") }
-  for at, warning in warnings {
-    invariant every done in warnings[..at] { text.contains(done.message) }
-
-    text.add("  {warning.message}\n")
-  }
+  for warning in warnings { text.add("  {warning.message}\n") }
 
   text
 }

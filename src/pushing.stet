@@ -33,13 +33,11 @@ pub spec fn keeps_sides(before: [Item], was: Item, after: [Item], window: Item) 
   }
 }
 
-pub spec fn is_like(item: Item, like: Item) -> Bool { item == Item { ..like, start: item.start } }
+spec fn is_like(item: Item, like: Item) -> Bool { item == Item { ..like, start: item.start } }
 
-pub spec fn count_like(items: [Item], like: Item) -> Int {
-  items.count(item => is_like(item, like))
-}
+spec fn count_like(items: [Item], like: Item) -> Int { items.count(item => is_like(item, like)) }
 
-pub spec fn count_left_of(items: [Item], like: Item, position: Int) -> Int {
+spec fn count_left_of(items: [Item], like: Item, position: Int) -> Int {
   items.count(item => is_like(item, like) and item.start < position)
 }
 

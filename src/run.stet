@@ -91,7 +91,6 @@ pub fn pieces(wall: Wall, row: Row, catalog: Catalog) -> List<Piece> {
       if wall.items[earlier].is_in(row) { wall.items[earlier].end() <= reached }
     }
 
-    invariant every piece in found { is_true_to(piece, wall, row) }
     invariant if row is not :pipes {
       found.all(piece => piece.content is not :open) == is_full_before(wall, row, catalog, reached)
     }

@@ -2,7 +2,7 @@
 import ./corner { Corner }
 import ./inches { Length, Width }
 import ./item { Item }
-import ./pushing { count_left_of, count_like, is_like, keeps_sides, only_pushed }
+import ./pushing { keeps_sides, only_pushed }
 
 part proofs/wall
 

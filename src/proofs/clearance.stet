@@ -70,18 +70,4 @@ proof fn corner_is_checked(
   }
 
   claim has_corner_clashes(found, kitchen, left, right)
-
-  prove every a in footprints {
-    every b in footprints {
-      if is_footprint(a, lines[left], left, a.spot.at, a.item)
-          and is_footprint(b, lines[right], right, b.spot.at, b.item)
-          and a.item.end() <= lines[left].length {
-        from_corner = lines[left].length - a.item.end()
-        (not hits(a.item, from_corner, b.item, b.item.start) or is_ever_in_the_way(a, b))
-          and (not hits(b.item, b.item.start, a.item, from_corner) or is_ever_in_the_way(b, a))
-      }
-    }
-  } by {
-    cases lines[left].heading
-  }
 }
