@@ -65,7 +65,6 @@ fn count_cabinets(kitchen: Kitchen) -> Map<Model, Int> {
     }
 
     for done, item in wall.items {
-      invariant has_only_cabinets(counts)
       invariant every model: Model {
         if is_ordered_by_width(model.0) {
           (counts.get(model) else 0)

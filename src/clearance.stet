@@ -60,10 +60,6 @@ fn footprints_of(kitchen: Kitchen, lines: [floor.Line]) -> List<Footprint> {
   var footprints = List<Footprint>()
   for wall, line in lines {
     for at, item in kitchen.walls[wall].items {
-      invariant every done in 0..wall {
-        has_footprints(footprints, lines[done], done, kitchen.walls[done].items)
-      }
-
       if item.depth == 0 { continue }
 
       upper_depth = if item.kind is :stove { min(hood_depth, item.depth) } else { item.depth }

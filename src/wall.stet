@@ -253,6 +253,8 @@ fn inserted(items: [Item], item: Item, pivot: Int, length: Width) -> (List<Item>
   at = all.size
   all.push(item)
   all.append(items.filter(other => other.middle() >= pivot))
+
+  // Parting the others only reorders them, and making room only slides them.
   spec parted = all.without(at)
   prove parted
     == items.filter(other => other.middle() < pivot)

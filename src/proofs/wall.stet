@@ -6,6 +6,7 @@ proof fn sliding_only_pushes(before: [Item], after: [Item]) {
   require every i in 0..before.size { only_slid(before[i], after[i]) }
   claim only_pushed(before, after)
 
+  // Items in one row keep their order, so each stays on its side of a window.
   prove every window in before {
     if window.kind is :window { keeps_sides(before, window, after, window) }
   } by {
