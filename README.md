@@ -49,19 +49,39 @@ Each item gets one warning for each doorway or window that it blocks, which says
 The item is marked, and the warning is in Checks and at the top of the order, which is still given. Sliding and filling don't keep the space clear for you, so declare a gap there before you fill.
 
 ## What's proved
+Each of these holds whenever the program doesn't crash. That it never does isn't proved.
+
+**The walls add up.**
 - Nothing on a wall overlaps another thing in its row, or passes the wall's end.
-- An order is given only if the cabinets, appliances, fillers and declared gaps of both rows add up exactly to each wall's length. Which spaces are narrow enough to count as filler is only tested.
+- An order is given only if the cabinets, appliances, fillers and declared gaps of both rows add up exactly to each wall's length. An empty space counts as filler only if it's narrower than every cabinet of its row in the catalog.
+
+**Filling.**
 - A suggestion fits its gap and uses only the widths that it's given, and no other combination of them leaves less filler.
-- Sliding an item, adding one or shortening a wall never moves a pinned item, a window, a doorway or a pipe.
-- After a slide, every upper cabinet is on the same side of every window on its wall as before.
-- Each item that's found to block a doorway or a window has its warning among the plan's problems. Finding them, and showing them in Checks and on the order, is only tested.
+- Filling a space puts in just the suggested cabinets, from its own row's widths, side by side within it. Nothing else on the wall moves.
+- Filling them all adds only catalog cabinets, moves nothing, and leaves no place where another would fit. That it takes the suggestion for each space is only tested.
+
+**Pushing.** These hold when you slide, add, edit, resize or carry an item, and when you add, change or remove a wall. They leave out the item that you add, edit, resize or carry, a wall that you remove, and the fittings of corners, which follow their corners. That a change which fits is accepted is only tested.
+- No pinned item, window, doorway or pipe moves.
+- Nothing is lost, doubled or resized.
+- Each window has the same upper cabinets on each side of it as before. That goes for a window that you widen or shift too, unless you move it clear of its old place. Cabinets that are just alike aren't told apart.
+
+**Warnings.**
+- A base cabinet or drawer base whose drawer can't come out 21" past something on the other wall of an inside corner is always found. That goes by the depths in the plan, and leaves out filler that's only left over (see NOTES.md). Whether the last wall meets the first is only tested. So is finding doors that can't open, drawers that are blocked from across the room, and blocked doorways and windows.
+- Each blocked drawer, door, doorway or window that's found has its warning among the plan's problems, and in the text of any order that's given. The warnings' wording, and their place at the top, are only tested.
+- An order is refused if items are found to overlap each other or a wall, and is never refused for a warning.
+- The problems that Checks is given are always those of the current plan. Drawing them is only tested.
+
+**The order's cabinets.**
+- Each kind and width of cabinet that's drawn has one line, which asks for as many as are drawn, and there's no line for one that isn't. Counting corner cabinets, and printing the lines, is only tested.
 
 ## What's only tested
 - That a slide goes as far as it can, against a model that moves 1/16" at a time.
-- That making room for a new or wider item takes no upper cabinet past a window.
-- That filling a gap puts in the suggested cabinets, and that a tie goes to the fewest.
-- Clearance at corners, against a tape-measure model, and the checks on pipes.
-- The warnings about blocked doorways and windows, against a model that tiles the floor in square inches.
-- The order's lines: cabinets, end panels, filler strips, countertops and cut-outs.
-- Saving, with kills, disk faults and two copies at once. A file's contents are checked each time it's read.
-- The keys, the dialogs and both drawings.
+- That a tie between suggestions goes to the fewest cabinets, and which end the filler goes to.
+- Overlaps between walls, drawers and doors that can't open, and blocked doorways and windows, in random rooms, against models that tile the floor in square inches.
+- The checks on pipes, and on walls that cross.
+- The printed order of random rooms, read back and compared with a model: cabinets, end panels, filler strips, countertops, cut-outs, appliances and sums.
+- Saving, with kills, disk faults and two copies at once, and that a random room reads back exactly.
+- Which edit each key makes, the dialogs and both drawings.
+
+## What's checked as it runs
+A file's contents are checked each time it's read, and one whose items don't fit as they're given is refused. Before each save, the file is checked for another program's changes.

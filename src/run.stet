@@ -226,8 +226,7 @@ spec fn is_plain_cabinet(item: Item, row: Row) -> Bool {
     and item == Item(item.kind, item.start, item.width)
 }
 
-// Nothing has moved or gone, and whatever is new is a cabinet of a width that its row is stocked
-// in.
+// Nothing has moved or gone, and whatever is new is a cabinet in one of its row's widths.
 pub spec fn only_stock_added(before: Wall, after: Wall, catalog: Catalog) -> Bool {
   after.length == before.length
     and every item in before.items { after.items.has(item) }
