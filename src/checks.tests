@@ -24,6 +24,14 @@ test "a blocked drawer is a warning" {
     == [`Wall 1: the 18" drawer base at 75" can't open: it hits the refrigerator on wall 2 by 6".`]
 }
 
+test "filler that's left over beside a cabinet blocks a drawer" {
+  var room = kitchen_of([120, 71])
+  put(edit room.walls[0], [loose(:drawers, 102, 18)])
+  put(edit room.walls[1], [loose(:base_gap, 0, 45), loose(:base, 47, 24)])
+  expect messages(room, :warning)
+    == [`Wall 1: the 18" drawer base at 102" can't open: it hits the base filler on wall 2 by 2".`]
+}
+
 test "two cabinets in one corner are an error" {
   var room = kitchen_of([120, 96])
   put(edit room.walls[0], [loose(:base, 96, 24)])
