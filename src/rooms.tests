@@ -96,8 +96,7 @@ fn remodel(edit room: Kitchen, edit rng: random.Rng) {
   }
 }
 
-// What's left open is declared a gap, so that many of these rooms can be ordered. With `fills`,
-// most of it is filled instead.
+// None of it is left open, so that many of these rooms can be ordered.
 pub fn random_room(edit rng: random.Rng, fills: Bool = false) -> Kitchen {
   var room = random_walls(edit rng)
   for edit wall in room.walls {
@@ -107,6 +106,12 @@ pub fn random_room(edit rng: random.Rng, fills: Bool = false) -> Kitchen {
   }
 
   if rng.below(2) == 0 { remodel(edit room, edit rng) }
+  close_spaces(edit room, edit rng, fills)
+  room
+}
+
+// Declares each open space a gap. With `fills`, most are filled instead.
+pub fn close_spaces(edit room: Kitchen, edit rng: random.Rng, fills: Bool = false) {
   for edit wall in room.walls {
     for row in cabinet_rows {
       for space in run.pieces(wall, row, room.catalog).filter(piece => piece.content is :open) {
@@ -120,6 +125,4 @@ pub fn random_room(edit rng: random.Rng, fills: Bool = false) -> Kitchen {
       }
     }
   }
-
-  room
 }
