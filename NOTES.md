@@ -2,7 +2,7 @@
 
 ## Open questions
 - **Is a corner cabinet one item or two when it blocks a doorway or a window?** It's selected and marked on each of its two walls, so each half that stands in the space gets its own warning. Only in a very narrow room can both halves block the same one.
-- **Does filler that's only left over block a drawer?** Today it doesn't, though a filler that you add does, and so does a dead corner's. It only matters where such a strip has no cabinet beside it in the drawer's way, as next to a declared gap.
+- **Should a narrow space be ordered as filler where no strip can go?** Today every one is. That includes a space between a doorway and the wall's end, with nothing to fix a strip to, and one that's behind the next wall's cabinets. The first blocks no drawer, and the second isn't an overlap, though a filler that you add there would be. Declaring a gap takes either off the order.
 
 ## Rules that must always hold
 1. My cabinets, appliances, fillers and declared gaps add up exactly to each wall's length, and nothing overlaps.
@@ -26,7 +26,7 @@
 - Cabinets come only in catalog widths. Sink bases and pantries use the base widths. One whose width leaves the catalog stays, with a warning.
 - With their handles, base cabinets stand 26" out, upper ones 14" and a hood 20", or as far as its stove if that's less. An appliance's depth can be typed.
 - Each item's depth is saved with it, and a depth that's been changed in the file is believed.
-- Drawers clear each other if each can open fully past the other wall's *closed* fronts, handles and appliances.
+- Drawers clear each other if each can open fully past the other wall's *closed* fronts, handles and appliances. Filler that's left over beside a cabinet, an appliance or another filler is a front too.
 - A blocked drawer is a warning at the top of the order. Open space, overlapping items and crossing walls stop the order. Filling goes by the least filler alone, so it can leave a drawer blocked.
 - Drawers pull out 21", an oven door 22", and a dishwasher's 27". A door needs its own width, and a cabinet over 24" has two. A refrigerator has one door. Corner cabinets' doors aren't checked.
 - Pipes don't stop a cabinet from sliding. They give a cut-out in the order, and a warning if they're behind drawers or an appliance that has no room for them.

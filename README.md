@@ -66,7 +66,7 @@ Each of these holds whenever the program doesn't crash. That it never does isn't
 - Each window has the same upper cabinets on each side of it as before. That goes for a window that you widen or shift too, unless you move it clear of its old place. Cabinets that are just alike aren't told apart.
 
 **Warnings.**
-- A base cabinet or drawer base whose drawer can't come out 21" past something on the other wall of an inside corner is always found. That goes by the depths in the plan, and leaves out filler that's only left over (see NOTES.md). Whether the last wall meets the first is only tested. So is finding doors that can't open, drawers that are blocked from across the room, and blocked doorways and windows.
+- A base cabinet or drawer base whose drawer can't come out 21" past something on the other wall of an inside corner is always found. That goes by the depths in the plan, and leaves out filler that's only left over. Whether the last wall meets the first is only tested. So is finding doors that can't open, drawers that are blocked by leftover filler or from across the room, and blocked doorways and windows.
 - Each blocked drawer, door, doorway or window that's found has its warning among the plan's problems, and in the text of any order that's given. The warnings' wording, and their place at the top, are only tested.
 - An order is refused if items are found to overlap each other or a wall, and is never refused for a warning.
 - The problems that Checks is given are always those of the current plan. Drawing them is only tested.

@@ -4,7 +4,7 @@ import ./app { App }
 import ./clearance
 import ./floor { Line, Rect }
 import ./inches { inch }
-import ./item { Item, Row }
+import ./item { Item, Row, box_depth }
 import ./kitchen { Spot }
 import ./looks
 import ./run
@@ -62,9 +62,7 @@ pub fn draw(edit frame: Frame, app: App) {
       if piece.content is :item(_, _) { continue }
 
       is_selected = wall == app.cursor.wall and row == app.cursor.row and piece == app.piece()
-      cells = scale.cells(
-        line.rect(piece.start, piece.end(), 0, if row is :upper { 12 * inch } else { 24 * inch })
-      )
+      cells = scale.cells(line.rect(piece.start, piece.end(), 0, box_depth(row)))
       if is_selected {
         paint(edit frame, at_least_one(cells), "░", looks.selected)
       } else if piece.content is :leftover {

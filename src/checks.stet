@@ -56,6 +56,7 @@ pub fn describe(kitchen: Kitchen, clash: Clash) -> Problem {
 
   blocker = match clash.blocker {
     :item(spot) => name_of(kitchen, spot)
+    :leftover(wall, row) => "the {row.name} filler on wall {wall + 1}"
     :wall(wall) => "wall {wall + 1}"
   }
 

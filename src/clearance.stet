@@ -2,8 +2,9 @@
 // across different walls.
 import ./floor { Rect, is_in_front, meet_inside }
 import ./inches { inch }
-import ./item { Item, Kind }
+import ./item { Item, Kind, Row, box_depth, cabinet_rows }
 import ./kitchen { Kitchen, Spot }
+import ./run
 
 part proofs/clearance
 
@@ -15,7 +16,7 @@ const hood_depth = 20 * inch
 // A wider cabinet has a pair of doors.
 const widest_door = 24 * inch
 
-pub type Blocker = item(Spot) | wall(Size)
+pub type Blocker = item(Spot) | leftover(wall: Size, Row) | wall(Size)
 
 // Unless `only_when_open`, the item can't even stand where it is.
 pub data Clash { spot: Spot, blocker: Blocker, overlap: Int, only_when_open: Bool }
@@ -77,6 +78,23 @@ fn footprints_of(kitchen: Kitchen, lines: [floor.Line]) -> List<Footprint> {
   footprints
 }
 
+// A filler strip that's only left over, and the floor that it covers.
+data Leftover { wall: Size, row: Row, body: Rect }
+
+fn leftovers_of(kitchen: Kitchen, lines: [floor.Line]) -> List<Leftover> {
+  var found = List<Leftover>()
+  for wall, line in lines {
+    for row in cabinet_rows {
+      for piece in run.joined_leftovers(kitchen.walls[wall], row, kitchen.catalog) {
+        body = line.rect(piece.start, piece.end(), 0, box_depth(row))
+        found.push(Leftover { wall, row, body })
+      }
+    }
+  }
+
+  found
+}
+
 // These measure from a corner, as with a tape. Such a drawer is in line with part of the other
 // item, and that is within its 21" of travel.
 spec fn hits(drawer: Item, drawer_from_corner: Int, other: Item, other_from_corner: Int) -> Bool {
@@ -121,8 +139,10 @@ pub fn clashes(kitchen: Kitchen) -> List<Clash> {
 
   lines = floor.lay_out(kitchen.walls)
   footprints = footprints_of(kitchen, lines)
+  leftovers = leftovers_of(kitchen, lines)
   found = footprints.filter_map(own => {
-    worst_clash(own, false, footprints, lines) else worst_clash(own, true, footprints, lines)
+    worst_clash(own, false, footprints, leftovers, lines)
+      else worst_clash(own, true, footprints, leftovers, lines)
   })
 
   prove every left in 0..lines.size {
@@ -140,6 +160,7 @@ fn worst_clash(
   own: Footprint,
   is_open: Bool,
   footprints: [Footprint],
+  leftovers: [Leftover],
   lines: [floor.Line],
 ) -> Clash? {
   claim if result is some(clash) { clash.spot == own.spot }
@@ -157,6 +178,14 @@ fn worst_clash(
     if amount > overlap and can_meet(own, other) { (worst, overlap) = (:item(other.spot), amount) }
   }
 
+  // Leftover filler may be behind a closed item, as at a corner that has no fitting.
+  for strip in leftovers {
+    amount = own.opening.overlap(strip.body)
+    if is_open and amount > overlap and opens_in(own.item, strip.row) {
+      (worst, overlap) = (:leftover(strip.wall, strip.row), amount)
+    }
+  }
+
   area = if is_open { own.opening } else { own.body }
   for wall, line in lines {
     amount = area.overlap(line.whole())
@@ -171,9 +200,13 @@ fn overlap_between(own: Footprint, is_open: Bool, other: Footprint) -> Int {
     return (if is_open { own.opening } else { own.body }).overlap(other.body)
   }
 
-  // An oven's door is below the upper cabinets.
-  if is_open and own.item.kind is :stove { return 0 }
+  if is_open and not opens_in(own.item, :upper) { return 0 }
   (if is_open { own.opening } else { own.upper_body }).overlap(other.upper_body)
+}
+
+// An oven's door is below the upper cabinets.
+fn opens_in(item: Item, row: Row) -> Bool {
+  item.is_in(row) and not (item.kind is :stove and row is :upper)
 }
 
 // The two halves of a corner's fitting are one thing, so they may cover the same floor.

@@ -10,6 +10,11 @@ pub table Row | title: Str {
 
 pub const cabinet_rows = [Row.base, Row.upper]
 
+// How far a row's cabinets stand out without their doors, which is where its filler is fixed.
+pub fn box_depth(row: Row) -> Int {
+  if row is :upper { 12 * inch } else { 24 * inch }
+}
+
 // The rows that an item takes up.
 pub table Level | in_upper: Bool | in_base: Bool | in_pipes: Bool {
   upper         | true           | false         | false

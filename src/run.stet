@@ -149,6 +149,14 @@ fn space(start: Length, end: Length, row: Row, catalog: Catalog) -> Piece {
   Piece { start, width, content: if is_leftover { :leftover } else { :open } }
 }
 
+// Returns the leftover filler that's beside something other than a gap or the end of the wall.
+pub fn joined_leftovers(wall: Wall, row: Row, catalog: Catalog) -> List<Piece> {
+  pieces(wall, row, catalog)
+    .split_where(piece => piece.role() == :gap)
+    .filter(group => group.size > 1)
+    .flat_map(group => group.filter(piece => piece.content is :leftover))
+}
+
 // How a run's length is spent. Windows and doorways count as declared gaps.
 pub data Tally { cabinets: Int, appliances: Int, fillers: Int, gaps: Int, open: Int }
 
