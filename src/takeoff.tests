@@ -56,6 +56,13 @@ test "a side wall hides an end, but an outside corner doesn't" {
   expect panel_list(room) == "base@24"
 }
 
+test "a side wall that's shorter than the cabinet is deep doesn't hide its end" {
+  (length, expected) = each((4, "base@24 upper@24"), (12, "base@24"), (23, "base@24"), (24, ""))
+  var room = kitchen_of([50, 24, length])
+  put(edit room.walls[1], [loose(:base, 0, 24), loose(:upper, 0, 24)])
+  expect panel_list(room) == expected
+}
+
 test "fillers that touch are one strip" {
   var room = kitchen_of([56, 27], Corner { base: :dead })
   put(edit room.walls[0], [loose(:base, 3, 24)])
