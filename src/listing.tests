@@ -5,7 +5,7 @@ import ./inches { inch, show }
 import ./item { Kind, Role, Row, cabinet_rows }
 import ./kitchen { Kitchen }
 import ./order
-import ./rooms { meets_next, random_room }
+import ./rooms { meets_next, random_room, tiles }
 import ./samples { read_section }
 import ./wall { Wall }
 
@@ -54,7 +54,19 @@ fn expected_cabinets(room: Kitchen) -> List<Text> {
   halves.map((name, count) => "{F64(count) / 2.0} x | {name}")
 }
 
-// Only a wall covers a side that has no neighbor.
+// Returns whether the next wall on this side runs along every inch of something that's so deep.
+fn is_walled(room: Kitchen, at: Size, side: Str, depth: Int) -> Bool {
+  (has_corner, next, end) = if side == "left" {
+    (meets_previous(room, at), at + room.walls.size - 1, 0)
+  } else {
+    (meets_next(room, at), at + 1, room.walls[at].length / inch)
+  }
+
+  wall = next % room.walls.size
+  along = Set.of(tiles(room, wall, 0, room.walls[wall].length / inch, 1, -1))
+  has_corner and tiles(room, at, end - 1, end + 1, depth).all(tile => along.has(tile))
+}
+
 table covers(neighbor: Kind, kind: Kind) -> Bool {
   :pantry or :refrigerator               | :pantry          => true
   _                                      | :pantry          => false
@@ -72,11 +84,13 @@ fn expected_panels(room: Kitchen, at: Size) -> List<Text> {
     kinds = inches_of(room.walls[at], if item.is_in(:base) { :base } else { :upper })
     left = kinds[..item.start / inch].filter_map(kind => kind).last()
     right = kinds[item.end() / inch..].filter_map(kind => kind).first()
-    for (side, position, neighbor, has_wall) in [
-      ("left", Int(item.start), left, meets_previous(room, at)),
-      ("right", item.end(), right, meets_next(room, at)),
+    depth = if item.is_in(:base) { 24 } else { 12 }
+    for (side, position, neighbor) in [
+      ("left", Int(item.start), left),
+      ("right", item.end(), right),
     ] {
-      is_covered = neighbor.map(kind => covers(kind, item.kind)) else has_wall
+      is_covered =
+        neighbor.map(kind => covers(kind, item.kind)) else is_walled(room, at, side, depth)
       if is_covered { continue }
 
       place = "wall {at + 1} at {show(position)}"
