@@ -1,7 +1,7 @@
 // The parts that follow from the layout: end panels, filler strips and countertops.
 import ./floor
 import ./inches { inch }
-import ./item { Kind, Row, cabinet_rows }
+import ./item { Kind, Row, box_depth, cabinet_rows }
 import ./kitchen { Kitchen }
 import ./run { Piece }
 import ./wall { Direction }
@@ -30,10 +30,8 @@ pub fn panels(kitchen: Kitchen) -> List<Panel> {
         for side in Direction.all {
           is_hidden = if solid.get(index + side.sign) is some(neighbor) {
             neighbor.kind() is some(other) and hides(other, kind)
-          } else if side is :left {
-            floor.left_neighbor(lines, at) is not none
           } else {
-            floor.right_neighbor(lines, at) is not none
+            side_wall(lines, at, side) is some(next) and lines[next].length >= box_depth(row)
           }
 
           position = if side is :left { piece.start } else { piece.end() }
@@ -44,6 +42,10 @@ pub fn panels(kitchen: Kitchen) -> List<Panel> {
   }
 
   found
+}
+
+fn side_wall(lines: [floor.Line], at: Size, side: Direction) -> Size? {
+  if side is :left { floor.left_neighbor(lines, at) } else { floor.right_neighbor(lines, at) }
 }
 
 // A dishwasher has no sides of its own, so a panel holds up the countertop beside it.
