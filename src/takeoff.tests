@@ -94,3 +94,15 @@ test "each corner is covered by exactly one countertop" {
   expect countertops(room).size == 4 and countertops(room).all(top => top.start == counter_depth)
   expect panels(room).is_empty()
 }
+
+test "a top over filler stops at the edge of the top that runs into the corner" {
+  var room = kitchen_of([48, 50])
+  put(edit room.walls[0], [loose(:base, 24, 24)])
+  put(edit room.walls[1], [loose(:base_gap, 0, 20), loose(:base, 26, 24)])
+  expect span_list(countertops(room)) == "1:24-48, 2:25 1/2-50"
+
+  room = kitchen_of([50, 48])
+  put(edit room.walls[0], [loose(:base, 0, 24), loose(:base_gap, 30, 20)])
+  put(edit room.walls[1], [loose(:base, 0, 24)])
+  expect span_list(countertops(room)) == "1:0-24 1/2, 2:0-24"
+}
