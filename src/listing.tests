@@ -109,20 +109,46 @@ fn expected_fillers(room: Kitchen, at: Size) -> List<Text> {
   })
 }
 
-// Each top has its length too.
-fn expected_tops(room: Kitchen, at: Size) -> List<(Text, Int)> {
-  kinds = inches_of(room.walls[at], :base)
+fn topped(kinds: [Kind?]) -> List<(Int, Int)> {
   covered = stretches(kinds, kind => {
     kind is none | some(:base | :drawers | :sink | :dishwasher | :base_corner | :base_void)
   })
 
-  var tops = List<(Text, Int)>()
-  for (start, end) in covered {
-    if kinds[start..end].all(kind => kind is none) { continue }
+  covered.filter(((start, end)) => kinds[start..end].any(kind => kind is not none))
+}
 
-    is_butted = start == 0 and meets_previous(room, at) and room.walls[at].corner.base != :nothing
-    (from, to) = (if is_butted { 51 * inch / 2 } else { start * inch }, end * inch)
-    sink = if kinds[start..end].has(:sink) { " | with a sink" } else { "" }
+// Returns what has a top within 25 1/2" of a corner, given a row that's listed from that corner.
+fn topped_in_corner(kinds: [Kind?]) -> List<Kind?> {
+  topped(kinds).flat_map(((start, end)) => copy kinds[min(start, 26)..min(end, 26)])
+}
+
+type ShortTop = neither | earlier | later
+
+// Returns which top stops short of the corner at this wall's right end.
+fn stops_short(room: Kitchen, at: Size) -> ShortTop {
+  earlier = topped_in_corner(inches_of(room.walls[at], :base).reversed())
+  later = topped_in_corner(inches_of(room.walls[(at + 1) % room.walls.size], :base))
+  if not meets_next(room, at) or earlier.is_empty() or later.is_empty() { return :neither }
+  if earlier.all(kind => kind is none) and later.any(kind => kind is not none) {
+    :earlier
+  } else {
+    :later
+  }
+}
+
+// Each top has its length too.
+fn expected_tops(room: Kitchen, at: Size) -> List<(Text, Int)> {
+  kinds = inches_of(room.walls[at], :base)
+  is_butted = stops_short(room, (at + room.walls.size - 1) % room.walls.size) is :later
+  earliest = if is_butted { 51 * inch / 2 } else { 0 }
+  latest = room.walls[at].length - if stops_short(room, at) is :earlier { 51 * inch / 2 } else { 0 }
+
+  var tops = List<(Text, Int)>()
+  for (start, end) in topped(kinds) {
+    (from, to) = (max(start * inch, earliest), min(end * inch, latest))
+    if from >= to { continue }
+
+    sink = if kinds[from / inch..to.ceil_div(inch)].has(:sink) { " | with a sink" } else { "" }
     tops.push(
       ("{show(to - from)} | wall {at + 1}, from {show(from)} to {show(to)}{sink}", to - from)
     )

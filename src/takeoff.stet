@@ -73,8 +73,21 @@ pub fn filler_strips(kitchen: Kitchen) -> List<Span> {
   found
 }
 
+// These two are on either side of an inside corner, and both come within a top's depth of it.
+spec fn collide(lines: [floor.Line], left: Span, right: Span) -> Bool {
+  0 <= left.wall < lines.size
+    and floor.right_neighbor(lines, left.wall) == right.wall
+    and lines[left.wall].length - left.end < counter_depth
+    and right.start < counter_depth
+}
+
 // At a fitted corner, one top runs to the wall, and the next wall's top butts against its front.
 pub fn countertops(kitchen: Kitchen) -> List<Span> {
+  // No part of a corner is under two tops.
+  claim every left in result {
+    every right in result { not collide(floor.lay_out(kitchen.walls), left, right) }
+  }
+
   lines = floor.lay_out(kitchen.walls)
   var found = List<Span>()
   for at, wall in kitchen.walls {
