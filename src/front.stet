@@ -55,11 +55,10 @@ pub fn draw(edit frame: Frame, app: App) {
   middle = (columns[current.start] + columns[current.end()]) / 2
   shift = if spare >= 0 { spare / 2 } else { (frame.columns / 2 - middle).clamp(spare, 0) }
 
-  for top in takeoff.countertops(app.plan.value) {
+  for top in takeoff.under_counter(app.plan.value) {
     if top.wall != app.cursor.wall { continue }
 
-    // A top that butts against another has that other to its left.
-    left = if top.is_butted { 0 } else { columns[top.start] }
+    left = columns[top.start]
     frame.put(left + shift, bands.counter, "▄".repeat(columns[top.end] - left), Style {})
   }
 

@@ -101,7 +101,7 @@ fn countertop_lines(kitchen: Kitchen) -> Lines {
   tops = takeoff.countertops(kitchen)
   var lines: Lines = tops.map(top => {
     has_sink = kitchen.walls[top.wall].items.any(
-      item => item.kind is :sink and top.start <= item.start < top.end
+      item => item.kind is :sink and top.start < item.end() and item.start < top.end
     )
     [
       show(top.length()),

@@ -1,6 +1,6 @@
 import ./corner { Corner }
 import ./inches { inch }
-import ./item { Kind }
+import ./item { Item, Kind }
 import ./samples { corner_cabinets, filled, kitchen_of, l_shape, loose, put, read_section }
 
 test "the whole order for an L" {
@@ -86,6 +86,13 @@ test "a pipe between two cabinets is cut out of both" {
   put(edit room.walls[0], [loose(:base, 0, 24), loose(:base, 24, 24), loose(:pipe, 23, 3)])
   expect cut_out_lines(room).map(line => line[2])
     == [`23" to 24" from its left side`, `0" to 2" from its left side`]
+}
+
+test "a top that's cut back past the edge of its sink still has the sink" {
+  var room = kitchen_of([24, 60])
+  put(edit room.walls[0], [Item { ..loose(:dishwasher, 0, 24), depth: 24 * inch }])
+  put(edit room.walls[1], [loose(:base_gap, 0, 24), loose(:sink, 24, 36)])
+  expect countertop_lines(room)[1] == [`34 1/2"`, `wall 2, from 25 1/2" to 60"`, "with a sink"]
 }
 
 type Place = Int where 0 <= it <= 150

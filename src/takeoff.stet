@@ -4,15 +4,14 @@ import ./inches { inch }
 import ./item { Kind, Row, box_depth, cabinet_rows }
 import ./kitchen { Kitchen }
 import ./run { Piece }
-import ./wall { Direction }
+import ./wall { Direction, Wall }
 
 pub const counter_depth = 25 * inch + inch / 2
 
 // A panel covers the `side` of an item that's at `position` along the wall.
 pub data Panel { wall: Size, kind: Kind, side: Direction, position: Int }
 
-// A countertop `is_butted` if it starts at the front of another wall's.
-pub data Span { wall: Size, row: Row, start: Int, end: Int, is_butted: Bool = false }
+pub data Span { wall: Size, row: Row, start: Int, end: Int }
 
 pub fn Span.length(self) -> Int { @end - @start }
 
@@ -81,7 +80,7 @@ spec fn collide(lines: [floor.Line], left: Span, right: Span) -> Bool {
     and right.start < counter_depth
 }
 
-// At a fitted corner, one top runs to the wall, and the next wall's top butts against its front.
+// Where two tops reach into a corner, one runs through, and the other butts against its front.
 pub fn countertops(kitchen: Kitchen) -> List<Span> {
   // No part of a corner is under two tops.
   claim every left in result {
@@ -89,30 +88,63 @@ pub fn countertops(kitchen: Kitchen) -> List<Span> {
   }
 
   lines = floor.lay_out(kitchen.walls)
+  whole = under_counter(kitchen)
+  var tops = copy whole
+  for left in 0..lines.size {
+    invariant tops.size == whole.size and every i in 0..tops.size { is_within(tops[i], whole[i]) }
+    invariant every a in tops {
+      every b in tops { a.wall >= left or not collide(lines, a, b) }
+    }
+
+    right = floor.right_neighbor(lines, left) else continue
+    edge = lines[left].length - counter_depth
+    if not whole.any(top => top.wall == left and top.end > edge) { continue }
+    if not whole.any(top => top.wall == right and top.start < counter_depth) { continue }
+
+    tops = if later_runs_through(kitchen.walls[left], kitchen.walls[right]) {
+      tops.map(top => if top.wall == left { Span { ..top, end: min(top.end, edge) } } else { top })
+    } else {
+      tops.map(top => if top.wall == right {
+        Span { ..top, start: max(top.start, counter_depth) }
+      } else {
+        top
+      })
+    }
+  }
+
+  tops.filter(top => top.length() > 0)
+}
+
+spec fn is_within(part: Span, whole: Span) -> Bool {
+  part.wall == whole.wall and whole.start <= part.start and part.end <= whole.end
+}
+
+// The earlier wall's top runs through, unless just the later has more than filler to cover there.
+fn later_runs_through(earlier: Wall, later: Wall) -> Bool {
+  edge = earlier.length - counter_depth
+  later.items.any(item => needs_top(item.kind) and item.start < counter_depth)
+    and not earlier.items.any(item => needs_top(item.kind) and item.end() > edge)
+}
+
+// Returns each stretch of a base row that needs a top, whatever is around the corner.
+pub fn under_counter(kitchen: Kitchen) -> List<Span> {
   var found = List<Span>()
   for at, wall in kitchen.walls {
-    has_joint = floor.left_neighbor(lines, at) is not none and wall.corner.base is not :nothing
     for group in run.pieces(wall, :base, kitchen.catalog)
         .split_where(piece => not is_under_counter(piece)) {
-      if group.all(piece => piece.role() == :filler) { continue }
-
-      top = span_of(at, :base, group)
-      found.push(
-        if has_joint and top.start == 0 {
-          Span { ..top, start: counter_depth, is_butted: true }
-        } else {
-          top
-        }
-      )
+      if group.any(piece => piece.role() != :filler) { found.push(span_of(at, :base, group)) }
     }
   }
 
   found
 }
 
+fn needs_top(kind: Kind) -> Bool {
+  kind.level is :base and kind is not :base_gap and kind.role is not :filler
+}
+
 fn is_under_counter(piece: Piece) -> Bool {
-  kind = piece.kind() else return piece.content is :leftover
-  kind.level is :base and kind is not :base_gap
+  piece.role() == :filler or (piece.kind() is some(kind) and needs_top(kind))
 }
 
 fn span_of(wall: Size, row: Row, group: [Piece]) -> Span {
