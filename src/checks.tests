@@ -65,6 +65,14 @@ test "walls may close a room, but not cross" {
   expect messages(kitchen_of([120, 96, 120, 96, 50]), :error).has("Wall 5 runs into wall 1.")
 }
 
+test "a room may close at an outside corner" {
+  expect messages(kitchen_of([60, 120, 180, 180, 120, 60]), :error).is_empty()
+
+  // Its last wall can't pass the first, or meet it end to end.
+  expect messages(kitchen_of([60, 120, 180, 180, 120, 61]), :error) == ["Wall 6 runs into wall 1."]
+  expect messages(kitchen_of([60, 96, 120, 96, 60]), :error) == ["Wall 5 runs into wall 1."]
+}
+
 test "pipes belong behind the sink, and not behind drawers" {
   var room = kitchen_of([120])
   put(edit room.walls[0], [loose(:sink, 0, 30), loose(:drawers, 30, 18), loose(:stove, 48, 30)])
