@@ -95,6 +95,38 @@ test "a top that's cut back past the edge of its sink still has the sink" {
   expect countertop_lines(room)[1] == [`34 1/2"`, `wall 2, from 25 1/2" to 60"`, "with a sink"]
 }
 
+type NotchSide = Int where 80 <= it <= 110
+
+// Returns each wall's length and left corner, for a square room whose corners may be notched.
+fn notched_room(notches: [(NotchSide, NotchSide)?; 4]) -> List<(Int, Corner)> {
+  var walls = List<(Int, Corner)>()
+  for at, notch in notches {
+    walls.push((320 - (notches[(at + 3) % 4]?.1 else 0) - (notch?.0 else 0), corner_cabinets))
+    if notch is some((along, out)) {
+      walls.extend([(out, corner_cabinets), (along, Corner { turn: :outside })])
+    }
+  }
+
+  walls
+}
+
+test "a closed room gets the same cabinets, whichever wall is drawn first" (
+  notches: [(NotchSide, NotchSide)?; 4],
+) {
+  set_time_limit(120s)
+  walls = notched_room(notches)
+  var seen = List<List<List<Text>>>()
+  for first in 0..walls.size {
+    drawn = walls[first..] + walls[..first]
+    var room = kitchen_of([drawn[0].0])
+    for (length, corner) in drawn[1..] { room.add_wall(length * inch, corner) }
+    room.change_wall(0, drawn[0].0 * inch, drawn[0].1)
+    seen.push_unique(read_section(write(filled(room)), "Cabinets"))
+  }
+
+  expect seen.size == 1
+}
+
 type Place = Int where 0 <= it <= 150
 type SomeWidth = Int where 1 <= it <= 40
 
