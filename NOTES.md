@@ -16,7 +16,7 @@
 
 ## Other rules
 - Lengths are inches, exact to 1/16. A length is at most 1200", and a catalog width at least 3". A length between sixteenths is refused, and never rounded.
-- Walls follow each other clockwise, and meet at right angles, inside or outside. If the last wall ends where the first begins, they meet too, and `W` on the first wall fits that corner.
+- Walls follow each other clockwise, and meet at right angles, inside or outside. If the last wall ends where the first begins, they meet too, and `W` on the first wall fits that corner if it's an inside one. They can't meet in a straight line, so a closed room has to be drawn from a corner.
 - A corner cabinet takes 36" of both walls, or 24" in the upper row. A dead corner takes 24" or 12", and a 3" filler on each wall. With nothing in a corner, both runs reach into it, and an overlap is an error.
 - A space narrower than the catalog's narrowest cabinet is filler, and changes as its neighbors slide. Windows, doorways and dead corners count as declared gaps.
 - Among suggestions with equal filler, the fewest cabinets win, and then the most even widths. The filler goes toward the nearer end of the wall.

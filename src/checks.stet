@@ -38,7 +38,7 @@ fn crossed_walls(kitchen: Kitchen) -> List<Problem> {
   var found = List<Problem>()
   for second, line in lines {
     for first in 0..second - 1 {
-      closes_room = floor.right_neighbor(lines, second) == first
+      closes_room = first == 0 and second == lines.size - 1 and floor.is_closed(lines)
       if line.whole().touches(lines[first].whole()) and not closes_room {
         found.push(Problem {
           severity: :error,

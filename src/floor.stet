@@ -112,6 +112,12 @@ pub fn lay_out(walls: [Wall]) -> List<Line> {
   lines
 }
 
+// Returns whether the last wall ends where the first begins, at an inside or an outside corner.
+pub fn is_closed(lines: [Line]) -> Bool {
+  last = lines[lines.size - 1]
+  last.point(last.length, 0) == lines[0].origin and last.heading is :north | :south
+}
+
 // Returns the wall that meets this one's right end at an inside corner. For the last wall that's
 // the first, if the room is closed.
 pub fn right_neighbor(lines: [Line], at: Size) -> Size? {
