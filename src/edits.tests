@@ -37,6 +37,12 @@ test "a cabinet steps through the catalog, and grows whichever way has room" {
   expect app.piece().width == 33 * inch
 }
 
+test "a cabinet that can't grow to the right grows to the left, and its filler stays put" {
+  var app = app_with([pinned(:stove, 57, 30), loose(:base_filler, 54, 3), loose(:base, 30, 24)])
+  resize(edit app, 1)
+  expect layout(app.wall()) == "base@27 base_filler@54 stove@57"
+}
+
 test "an item that's carried to the next wall snaps to its first free place" {
   var app = App(kitchen_of([120, 96], dead_corner))
   put(edit app, 0, loose(:refrigerator, 10, 36))

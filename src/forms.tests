@@ -27,6 +27,13 @@ test "an edit that's refused keeps the item" {
   expect app.plan.value == l_shape()
 }
 
+test "a cabinet that's widened pushes its neighbor ahead, and not to its other side" {
+  var app = App(kitchen_of([120]))
+  for item in [loose(:drawers, 42, 9), loose(:base, 30, 12)] { edits.put(edit app, 0, item) }
+  ItemForm { ..ItemForm.changing(app), width: "36" }.submit(edit app)
+  expect layout(app.wall()) == "base@30 drawers@66"
+}
+
 // Returns a wall with a window from 30" to 66", which is selected, and a cabinet on each side of
 // it.
 fn app_with_window(length: Int) -> App {
