@@ -96,7 +96,7 @@ pub spec fn is_put(
       (left, pushed) = (items_left(before, wall, replacing), after.walls[wall].items.without(at))
       placed == item
         and only_pushed(left, pushed)
-        and if window_changed(before, wall, item, replacing) is some(was) {
+        and if changed_in_place(before, wall, item, replacing) is some(was) {
           keeps_sides(left, was, pushed, item)
         }
     }
@@ -113,12 +113,18 @@ spec fn items_left(plan: Kitchen, wall: Size, replacing: Spot?) -> [Item] {
   }
 }
 
-// Returns the window as it was, if `item` is that window and still covers some of its old place.
-spec fn window_changed(plan: Kitchen, wall: Size, item: Item, replacing: Spot?) -> Item? {
+// Returns the item as it was, if `item` is that one and still covers all of its old place. For a
+// window, any of its old place is enough.
+spec fn changed_in_place(plan: Kitchen, wall: Size, item: Item, replacing: Spot?) -> Item? {
   spot = try replacing
   was = try (try plan.walls.get(spot.wall)).items.get(spot.at)
-  overlaps = spot.wall == wall and was.start < item.end() and item.start < was.end()
-  if was.kind is :window and item.kind is :window and overlaps { was } else { none }
+  covers = if was.kind is :window {
+    was.start < item.end() and item.start < was.end()
+  } else {
+    item.start <= was.start and was.end() <= item.end()
+  }
+
+  if spot.wall == wall and was.kind.level == item.kind.level and covers { was } else { none }
 }
 
 // Puts an item on a wall and selects it. If it's `replacing` another, that one goes first.

@@ -24,11 +24,11 @@ spec fn keeps_pins(before: [Item], after: [Item]) -> Bool {
   }
 }
 
-// The upper row has the same things on the left of `window` as it had on the left of `was`.
-pub spec fn keeps_sides(before: [Item], was: Item, after: [Item], window: Item) -> Bool {
+// Its rows have the same things on the left of `now` as they had on the left of `was`.
+pub spec fn keeps_sides(before: [Item], was: Item, after: [Item], now: Item) -> Bool {
   every like: Item {
-    if like.is_in(:upper) and not like.kind.is_corner_part() {
-      count_left_of(after, like, window.start) == count_left_of(before, like, was.start)
+    if like.shares_row(was) and not like.kind.is_corner_part() {
+      count_left_of(after, like, now.start) == count_left_of(before, like, was.start)
     }
   }
 }

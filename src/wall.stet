@@ -116,7 +116,7 @@ pub fn Wall.reshape(edit self, at: Size, item: Item) {
     sliding_only_pushes((old @items).without(at), @items.without(at))
   }
 
-  claim if succeeds and item.kind is :window and (old @items)[at].kind is :window {
+  claim if succeeds and item.kind.level == (old @items)[at].kind.level {
     keeps_sides((old @items).without(at), (old @items)[at], @items.without(at), item)
   } by {
     order_keeps_sides((old @items).without(at), (old @items)[at], @items.without(at), item)

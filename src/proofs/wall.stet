@@ -14,16 +14,16 @@ proof fn sliding_only_pushes(before: [Item], after: [Item]) {
   }
 }
 
-proof fn order_keeps_sides(before: [Item], was: Item, after: [Item], window: Item) {
+proof fn order_keeps_sides(before: [Item], was: Item, after: [Item], now: Item) {
   require before.size == after.size
   require every i in 0..before.size {
     only_slid(before[i], after[i])
-      and if before[i].is_in(:upper) {
-        (before[i].start < was.start) == (after[i].start < window.start)
+      and if before[i].shares_row(was) {
+        (before[i].start < was.start) == (after[i].start < now.start)
       }
   }
 
-  claim keeps_sides(before, was, after, window)
+  claim keeps_sides(before, was, after, now)
 }
 
 proof fn one_more(items: [Item], all: [Item], at: Int) {
