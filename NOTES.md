@@ -22,7 +22,8 @@
 - Among suggestions with equal filler, the fewest cabinets win, and then the most even widths. The filler goes toward the nearer end of the wall.
 - A pantry, a refrigerator, a doorway and a stove (for its hood) take both rows, so none goes at a window.
 - A pinned item can't be slid or carried, but `e` can give it a new place, and `+` and `-` a new width. A declared gap starts out pinned. Windows, doorways and pipes never slide.
-- A window that's given a new width, or a new place that overlaps its old one, pushes its neighbors ahead of it, and is refused if they have no room on their own side. One that's moved clear of its old place parts what it lands on, as a new one does.
+- An item that's widened pushes its neighbors ahead of it, and is refused if they have no room on their own side. One that `e` moves off any of its old place parts what it lands on, as a new one does.
+- A window pushes its neighbors ahead unless it's moved clear of all of its old place.
 - Cabinets come only in catalog widths. Sink bases and pantries use the base widths. One whose width leaves the catalog stays, with a warning.
 - With their handles, base cabinets stand 26" out, upper ones 14" and a hood 20", or as far as its stove if that's less. An appliance's depth can be typed.
 - Each item's depth is saved with it, and a depth that's been changed in the file is believed.

@@ -63,7 +63,8 @@ Each of these holds whenever the program doesn't crash. That it never does isn't
 **Pushing.** These hold when you slide, add, edit, resize or carry an item, and when you add, change or remove a wall. They leave out the item that you add, edit, resize or carry, a wall that you remove, and the fittings of corners, which follow their corners. That a change which fits is accepted is only tested.
 - No pinned item, window, doorway or pipe moves.
 - Nothing is lost, doubled or resized.
-- Each window has the same upper cabinets on each side of it as before. That goes for a window that you widen or shift too, unless you move it clear of its old place. Cabinets that are just alike aren't told apart.
+- An item that you widen has the same neighbors on each side of it as before.
+- Each window has the same upper cabinets on each side of it as before. That goes for a window that you widen or shift too, unless you move it clear of its old place. Neither rule tells apart items that are just alike.
 
 **Warnings.**
 - A base cabinet or drawer base whose drawer can't come out 21" past something on the other wall of an inside corner is always found. That goes by the depths in the plan, and leaves out filler that's only left over. Whether the last wall meets the first is only tested. So is finding doors that can't open, drawers that are blocked by leftover filler or from across the room, and blocked doorways and windows.

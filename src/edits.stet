@@ -146,11 +146,10 @@ fn put_in(edit plan: Kitchen, wall: Size, item: Item, replacing: Spot?) {
   claim if succeeds { is_put(old plan, plan, wall, item, replacing) }
 
   if replacing is some(spot) {
-    // Placing a window afresh could send the cabinets beside it to its other side.
+    // Placing it afresh could send what's beside it to its other side.
     was = plan.item(spot)
-    if was.kind is :window and spot.wall == wall and was.lines_up_with(item) {
-      return plan.walls[wall].reshape(spot.at, item)
-    }
+    keeps_place = if was.kind is :window { was.lines_up_with(item) } else { item.spans(was) }
+    if spot.wall == wall and keeps_place { return plan.walls[wall].reshape(spot.at, item) }
 
     _ = plan.walls[spot.wall].remove(spot.at)
   }

@@ -95,6 +95,8 @@ pub fn Item.lines_up_with(self, other: Item) -> Bool {
   @start < other.end() and other.start < @end()
 }
 
+pub fn Item.spans(self, other: Item) -> Bool { @start <= other.start and other.end() <= @end() }
+
 // Such as `18" drawer base at 75"`.
 pub fn Item.label(self) -> Text { "{show(@width)} {@kind.title} at {show(@start)}" }
 
