@@ -35,6 +35,19 @@ test "a change survives a kill a second later" with scenarios {
   })
 }
 
+test "a change is saved before Ctrl-Z suspends the program" with scenarios {
+  scenarios.run(main.main, autostart: false, () => {
+    write_file("kitchen.json", storage.encode(l_shape()))
+    process = start_command("", has_terminal: true)
+    expect becomes_true(1s, () => process.terminal_output().contains("quit"))
+
+    process.type_text("F\x1a")
+    _ = tasks.sleep(1s)
+    expect saved_text() == storage.encode(filled(l_shape()))
+    process.signal(:kill)
+  })
+}
+
 test "whatever fails during a save, the file holds the old plan or the new one" with scenarios {
   scenarios.run(main.main, autostart: false, () => {
     write_file("kitchen.json", storage.encode(l_shape()))
