@@ -48,6 +48,32 @@ test "a change is saved before Ctrl-Z suspends the program" with scenarios {
   })
 }
 
+type Leaving = suspend | interrupt | hang_up | terminate | end_input
+
+test "however the planner is left, with any dialog open, the file has the last change"
+    with scenarios {
+  (leaving, dialog) = (each(Leaving.all), each("", "a", "c", "o"))
+  scenarios.run(main.main, autostart: false, () => {
+    write_file("kitchen.json", storage.encode(l_shape()))
+    process = start_command("", has_terminal: true)
+    expect becomes_true(1s, () => process.terminal_output().contains("quit"))
+
+    process.type_text("F{dialog}")
+    _ = tasks.sleep(1ms)
+    match leaving {
+      :suspend => process.type_text("\x1a")
+      :interrupt => process.type_text("\x03")
+      :hang_up => process.signal(:hup)
+      :terminate => process.signal(:term)
+      :end_input => process.close_input()
+    }
+
+    _ = tasks.sleep(1s)
+    expect saved_text() == storage.encode(filled(l_shape()))
+    process.signal(:kill)
+  })
+}
+
 test "whatever fails during a save, the file holds the old plan or the new one" with scenarios {
   scenarios.run(main.main, autostart: false, () => {
     write_file("kitchen.json", storage.encode(l_shape()))
