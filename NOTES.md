@@ -36,5 +36,5 @@
 - A cabinet's side gets an end panel unless a wall, a dead corner or a cabinet covers it, looking past any filler. An appliance covers a base cabinet's side too. Only a wall, a pantry or a refrigerator covers a pantry's. A dishwasher gets a panel where no cabinet, wall or dead corner is beside it.
 - A side wall only covers a side if it's at least 24" long, or 12" in the upper row. Beside a shorter one there's a panel, whatever stands on the wall beyond.
 - Countertops are 25 1/2" deep and flush at their ends. Where two reach into an inside corner, fitted or not, the earlier wall's top runs through and the next butts against it. It's the other way around if just the next has more than filler to cover there. A stretch of filler alone gets no top.
-- The plan is saved within a second of each change, and at exit. Undo lasts until exit.
+- The plan is saved within a second of each change, at Ctrl-Z and at exit. Undo lasts until exit.
 - A damaged file is refused and left alone. If a save fails, or another program has changed the file, the screen says so, and at exit the plan is printed and the exit code is 1.

@@ -77,6 +77,12 @@ fn plan_on_screen(take file: PlanFile, take saved: Kitchen?) -> u8 {
 
       // A save that fails is tried again.
       if ui.every("save", save_interval) { draft.autosave() }
+
+      // No timer runs while the program is suspended.
+      ui.intercept_keys(event => {
+        if event is :key(:char('z'), :ctrl) { draft.autosave() }
+        false
+      })
     })
   }) catch e {
     fail Failure { message: "can't use the terminal: {e}" }
