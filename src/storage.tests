@@ -64,6 +64,14 @@ test "a file that breaks a rule is refused, and not mended" {
   expect decode(encode(room).replace(from, to)) fails Damaged { .. }
 }
 
+test "a file whose stove has no depth is refused" {
+  var room = kitchen_of([96])
+  put(edit room.walls[0], [loose(:stove, 10, 30)])
+  expect decode(encode(room).replace(`"depth":448`, `"depth":0`)) fails Damaged {
+    reason: `the 30" stove at 10" on wall 1 has no depth`,
+  }
+}
+
 test "a second copy of the program doesn't overwrite the first one's work" {
   run_as_written()
   var first = open("plan.json").0, second = open("plan.json").0
