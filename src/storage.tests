@@ -1,6 +1,10 @@
 import random
 import system { FakeDisk }
+import ./app { App }
+import ./forms { ItemForm }
+import ./inches { longest }
 import ./item { Kind }
+import ./kitchen { Spot }
 import ./rooms { random_room }
 import ./samples { filled, kitchen_of, l_shape, layout, loose, put }
 
@@ -70,6 +74,23 @@ test "a file whose stove has no depth is refused" {
   expect decode(encode(room).replace(`"depth":448`, `"depth":0`)) fails Damaged {
     reason: `the 30" stove at 10" on wall 1 has no depth`,
   }
+}
+
+test "whatever depths a file has, if it's read, a blocked drawer is found and can be edited" {
+  kind = each(Kind.all.filter(kind => kind.level.in_base and kind.depth > 0 and not kind.is_fixed))
+  depths = [0, 1, 400, longest]
+  var room = kitchen_of([96, 96])
+  put(edit room.walls[0], [Item { ..loose(:drawers, 72, 24), depth: each(depths) }])
+  put(edit room.walls[1], [Item { ..loose(kind, 0, 96), depth: each(depths) }])
+  var app = App(decode(encode(room)) catch _ {
+    expect room.walls.any(wall => wall.items[0].depth == 0)
+    return
+  })
+
+  expect app.problems.value.any(problem => problem.spot == Spot { wall: 0, at: 0 })
+  app.select_wall(:right)
+  ItemForm.changing(app).submit(edit app)
+  expect app.plan.value == room
 }
 
 test "a second copy of the program doesn't overwrite the first one's work" {
