@@ -26,7 +26,7 @@
 - A window pushes its neighbors ahead unless it's moved clear of all of its old place.
 - Cabinets come only in catalog widths. Sink bases and pantries use the base widths. One whose width leaves the catalog stays, with a warning.
 - With their handles, base cabinets stand 26" out, upper ones 14" and a hood 20", or as far as its stove if that's less. An appliance's depth can be typed.
-- Each item's depth is saved with it, and a depth that's been changed in the file is believed.
+- Each item's depth is saved with it, and a depth that's been changed in the file is believed. A file in which a cabinet, an appliance or a filler has a depth of 0 is damaged.
 - Drawers clear each other if each can open fully past the other wall's *closed* fronts, handles and appliances. Filler that's left over beside a cabinet, an appliance or another filler is a front too.
 - A blocked drawer is a warning at the top of the order. Open space, overlapping items and crossing walls stop the order. Filling goes by the least filler alone, so it can leave a drawer blocked.
 - Drawers pull out 21", an oven door 22", and a dishwasher's 27". A door needs its own width, and a cabinet over 24" has two. A refrigerator has one door. Corner cabinets' doors aren't checked.

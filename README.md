@@ -85,4 +85,4 @@ Each of these holds whenever the program doesn't crash. That it never does isn't
 - Which edit each key makes, the dialogs and both drawings.
 
 ## What's checked as it runs
-A file's contents are checked each time it's read, and one whose items don't fit as they're given is refused. Before each save, the file is checked for another program's changes.
+A file's contents are checked each time it's read, and one is refused if its items don't fit as they're given, or if a cabinet, an appliance or a filler has no depth. Before each save, the file is checked for another program's changes.

@@ -43,6 +43,11 @@ pub fn decode(contents: [u8]) -> Kitchen {
   for at, saved_wall in saved.walls {
     var wall = Wall(saved_wall.length, saved_wall.corner)
     for item in saved_wall.items {
+      // The checks would take it for empty space.
+      if item.depth == 0 and item.kind.depth > 0 {
+        fail Damaged { reason: "the {item.label()} on wall {at + 1} has no depth" }
+      }
+
       _ = wall.place(item) catch _ { fail overfull(at) }
     }
 
