@@ -54,6 +54,9 @@ pub table Kind | title: Str             | level: Level | role: Role | depth: u8 
 
 // A corner's fitting puts these on both of its walls. They come and go only with that fitting.
 pub fn Kind.is_corner_part(self) -> Bool {
+  // The rules on pushing leave these out, so none may be something that the user placed.
+  claim if result { @is_fixed and self is not :window | :doorway | :pipe }
+
   self is :base_corner | :upper_corner | :base_void | :upper_void | :base_strip | :upper_strip
 }
 
