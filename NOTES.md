@@ -3,6 +3,10 @@
 ## Open questions
 - **Is a corner cabinet one item or two when it blocks a doorway or a window?** It's selected and marked on each of its two walls, so each half that stands in the space gets its own warning. Only in a very narrow room can both halves block the same one.
 - **Should a narrow space be ordered as filler where no strip can go?** Today every one is. That includes a space between a doorway and the wall's end, with nothing to fix a strip to, and one that's behind the next wall's cabinets. The first blocks no drawer, and the second isn't an overlap, though a filler that you add there would be. Declaring a gap takes either off the order.
+- **Should a corner cabinet's doors be checked?** Today they aren't. One with a refrigerator on each side has a 3" by 3" notch to open into, and is ordered with no warning.
+- **Does a pipe on a side wall need a cut-out?** Today a pipe only counts for what stands on its own wall. One that's within 24" of a corner with no fitting can be behind the side of the other wall's cabinet, and gets neither a cut-out nor a warning.
+- **Should a cabinet's depth be believed if it's been edited in the file?** Today it is, so a wrong one gives wrong warnings. The order doesn't show it, and the countertop stays 25 1/2" deep.
+- **Should the first wall forget its corner while the room is open?** Today it keeps the fittings, which `W` only shows once the room is closed. If a doorway or a pinned item has been put there since, the closing wall is refused until that's moved.
 
 ## Rules that must always hold
 1. My cabinets, appliances, fillers and declared gaps add up exactly to each wall's length, and nothing overlaps.

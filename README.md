@@ -72,16 +72,17 @@ Each of these holds whenever the program doesn't crash. That it never does isn't
 - An order is refused if items are found to overlap each other or a wall, and is never refused for a warning.
 - The problems that Checks is given are always those of the current plan. Drawing them is only tested.
 
-**The order's cabinets.**
+**The order.**
 - Each kind and width of cabinet that's drawn has one line, which asks for as many as are drawn, and there's no line for one that isn't. Counting corner cabinets, and printing the lines, is only tested.
+- No two countertops overlap at an inside corner. Which walls meet at one, and that the tops cover the cabinets, is only tested.
 
 ## What's only tested
 - That a slide goes as far as it can, against a model that moves 1/16" at a time.
 - That a tie between suggestions goes to the fewest cabinets, and which end the filler goes to.
 - Overlaps between walls, drawers and doors that can't open, and blocked doorways and windows, in random rooms, against models that tile the floor in square inches.
-- The checks on pipes, and on walls that cross.
+- The checks on pipes, and on walls that cross. A closed room gets the same cabinets whichever wall is drawn first.
 - The printed order of random rooms, read back and compared with a model: cabinets, end panels, filler strips, countertops, cut-outs, appliances and sums.
-- Saving, with kills, disk faults and two copies at once, and that a random room reads back exactly.
+- Saving, with kills, Ctrl-Z, disk faults and two copies at once, and that a random room reads back exactly.
 - Which edit each key makes, the dialogs and both drawings.
 
 ## What's checked as it runs
