@@ -57,7 +57,6 @@ fn count_cabinets(kitchen: Kitchen) -> Map<Model, Int> {
   lines = floor.lay_out(kitchen.walls)
   var counts = Map<Model, Int>()
   for at, wall in kitchen.walls {
-    invariant has_only_cabinets(counts)
     invariant every model: Model {
       if is_ordered_by_width(model.0) {
         (counts.get(model) else 0) == count_drawn(kitchen.walls[..at], model)

@@ -9,8 +9,6 @@ proof fn sliding_only_pushes(before: [Item], after: [Item]) {
   // Items in one row keep their order, so each stays on its side of a window.
   prove every window in before {
     if window.kind is :window { keeps_sides(before, window, after, window) }
-  } by {
-    order_keeps_sides(before, window, after, window)
   }
 }
 
