@@ -63,7 +63,7 @@ Each of these holds whenever the program doesn't crash. That it never does isn't
 **Pushing.** These hold when you slide, add, edit, resize or carry an item, and when you add, change or remove a wall. They leave out the item that you add, edit, resize or carry, a wall that you remove, and the fittings of corners, which follow their corners. That a change which fits is accepted is only tested.
 - No pinned item, window, doorway or pipe moves.
 - Nothing is lost, doubled or resized.
-- An item that you widen has the same neighbors on each side of it as before.
+- An item that you widen where it stands has the same neighbors on each side of it as before.
 - Each window has the same upper cabinets on each side of it as before. That goes for a window that you widen or shift too, unless you move it clear of its old place. Neither rule tells apart items that are just alike.
 
 **Warnings.**
