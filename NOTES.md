@@ -1,11 +1,8 @@
 # Notes
 
 ## Open questions
-- **Is a corner cabinet one item or two when it blocks a doorway or a window?** It's selected and marked on each of its two walls, so each half that stands in the space gets its own warning. Only in a very narrow room can both halves block the same one.
 - **Should a narrow space be ordered as filler where no strip can go?** Today every one is. That includes a space between a doorway and the wall's end, with nothing to fix a strip to, and one that's behind the next wall's cabinets. The first blocks no drawer, and the second isn't an overlap, though a filler that you add there would be. Declaring a gap takes either off the order.
-- **Should a corner cabinet's doors be checked?** Today they aren't. One with a refrigerator on each side has a 3" by 3" notch to open into, and is ordered with no warning.
 - **Does a pipe on a side wall need a cut-out?** Today a pipe only counts for what stands on its own wall. One that's within 24" of a corner with no fitting can be behind the side of the other wall's cabinet, and gets neither a cut-out nor a warning.
-- **Should a cabinet's depth be believed if it's been edited in the file?** Today it is, so a wrong one gives wrong warnings. The order doesn't show it, and the countertop stays 25 1/2" deep.
 - **Should the first wall forget its corner while the room is open?** Today it keeps the fittings, which `W` only shows once the room is closed. If a doorway or a pinned item has been put there since, the closing wall is refused until that's moved.
 
 ## Rules that must always hold
@@ -30,10 +27,11 @@
 - A window pushes its neighbors ahead unless it's moved clear of all of its old place.
 - Cabinets come only in catalog widths. Sink bases and pantries use the base widths. One whose width leaves the catalog stays, with a warning.
 - With their handles, base cabinets stand 26" out, upper ones 14" and a hood 20", or as far as its stove if that's less. An appliance's depth can be typed.
-- Each item's depth is saved with it, and a depth that's been changed in the file is believed. A file in which a cabinet, an appliance or a filler has a depth of 0 is damaged.
+- Each item's depth is saved with it. A file in which a cabinet, an appliance or a filler has a depth of 0 is damaged.
 - Drawers clear each other if each can open fully past the other wall's *closed* fronts, handles and appliances. Filler that's left over beside a cabinet, an appliance or another filler is a front too.
 - A blocked drawer is a warning at the top of the order. Open space, overlapping items and crossing walls stop the order. Filling goes by the least filler alone, so it can leave a drawer blocked.
-- Drawers pull out 21", an oven door 22", and a dishwasher's 27". A door needs its own width, and a cabinet over 24" has two. A refrigerator has one door. Corner cabinets' doors aren't checked.
+- Drawers pull out 21", an oven door 22", and a dishwasher's 27". A door needs its own width, and a cabinet over 24" has two. A refrigerator has one door.
+- A corner cabinet is selected and marked on each of its two walls, so it can get two warnings for one doorway or window.
 - Pipes don't stop a cabinet from sliding. They give a cut-out in the order, and a warning if they're behind drawers or an appliance that has no room for them.
 - If the plan has any pipe, a sink with none behind it gets a warning.
 - End panels are thin skins that go on a cabinet's side, and use none of the wall's length.

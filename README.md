@@ -48,6 +48,10 @@ Each item gets one warning for each doorway or window that it blocks, which says
 
 The item is marked, and the warning is in Checks and at the top of the order, which is still given. Sliding and filling don't keep the space clear for you, so declare a gap there before you fill.
 
+## Limits
+- A corner cabinet's doors aren't checked. One with a refrigerator on each side can't open, and is ordered with no warning.
+- A depth that's been edited in the file is believed, so a wrong one gives wrong warnings. The order doesn't show a cabinet's depth, and the countertop stays 25 1/2" deep.
+
 ## What's proved
 Each of these holds whenever the program doesn't crash. That it never does isn't proved.
 
