@@ -1,7 +1,9 @@
 import ./corner { Corner }
 import ./inches { inch }
 import ./item { Item, Kind }
-import ./samples { corner_cabinets, filled, kitchen_of, l_shape, loose, put, read_section }
+import ./samples {
+  corner_cabinets, doorway_by_corner, filled, kitchen_of, l_shape, loose, put, read_section,
+}
 
 test "the whole order for an L" {
   var room = l_shape()
@@ -79,6 +81,58 @@ test "a corner cabinet is ordered once, and so is a pantry" {
   expect order.contains(`1 x  18"  pantry`)
     and order.contains(`2 x  36"  base corner cabinet`)
     and order.contains(`2 x  24"  upper corner cabinet`)
+}
+
+fn section_of(order: Str, title: Str) -> List<Text> {
+  read_section(order, title).map(cells => cells.join("  "))
+}
+
+fn sums_of(order: Str) -> List<Text> {
+  read_section(order, "Walls: cabinets + appliances + fillers + gaps")
+    .map(cells => cells[1..].join(" "))
+}
+
+test "no filler is ordered between a doorway and the ends of its wall" {
+  var room = doorway_by_corner()
+  put(edit room.walls[0], [loose(:base_gap, 90, 30), loose(:upper_gap, 90, 30)])
+  order = write(filled(room))
+  expect not order.contains("Filler strips") and not order.contains("Warnings")
+  expect sums_of(order)[2..] == [`0" + 0" + 0" + 36" = 36"`, `0" + 0" + 0" + 36" = 36"`]
+}
+
+test "no filler is ordered for a stub of wall" {
+  order = write(kitchen_of([4]))
+  expect not order.contains("Filler strips")
+  expect sums_of(order) == [`0" + 0" + 0" + 4" = 4"`, `0" + 0" + 0" + 4" = 4"`]
+}
+
+test "no filler is ordered between two windows, until some is put there" {
+  var room = kitchen_of([120])
+  put(edit room.walls[0], [loose(:window, 10, 30), loose(:window, 44, 30)])
+  room = filled(room)
+  expect section_of(write(room), "Filler strips") == [`1"  upper filler  wall 1 at 119"`]
+  expect sums_of(write(room))[1] == `45" + 0" + 1" + 74" = 120"`
+
+  put(edit room.walls[0], [loose(:upper_filler, 40, 3)])
+  expect section_of(write(room), "Filler strips")
+    == [`4"  upper filler  wall 1 at 40"`, `1"  upper filler  wall 1 at 119"`]
+  expect sums_of(write(room))[1] == `45" + 0" + 5" + 70" = 120"`
+}
+
+fn doorway_at(start: Int) -> Kitchen {
+  var room = kitchen_of([41])
+  put(edit room.walls[0], [Item(:doorway, start, 32 * inch)])
+  room
+}
+
+test "a space that a cabinet would fit isn't bare wall" {
+  expect write(doorway_at(9 * inch)) fails NotReady {
+    reasons: [`Wall 1: 9" of the base row is open.`],
+  }
+
+  order = write(doorway_at(9 * inch - 1))
+  expect not order.contains("Filler strips")
+  expect sums_of(order) == [`0" + 0" + 0" + 41" = 41"`, `0" + 0" + 0" + 41" = 41"`]
 }
 
 test "a pipe between two cabinets is cut out of both" {
