@@ -9,12 +9,22 @@ import ./rooms { meets_next, random_room, tiles }
 import ./samples { read_section }
 import ./wall { Wall }
 
-// Returns what's on each inch of a row. None is filler, whether it's drawn or left over.
+// Returns what's on each inch of a row. None is filler, whether it's drawn or left over, and bare
+// wall is a gap. These rooms have no open space.
 fn inches_of(wall: Wall, row: Row) -> List<Kind?> {
-  var kinds = List.filled_by(wall.length / inch, _ => no_kind)
+  var drawn = List.filled_by(wall.length / inch, _ => no_kind)
   for item in wall.items {
-    if not item.is_in(row) or item.kind.role is :filler { continue }
-    for at in item.start / inch..item.end() / inch { kinds[at] = item.kind }
+    if not item.is_in(row) { continue }
+    for at in item.start / inch..item.end() / inch { drawn[at] = item.kind }
+  }
+
+  var kinds = drawn.map(kind => if kind?.role == :filler { no_kind } else { kind })
+  for (start, end) in stretches(drawn, kind => kind is none) {
+    with_neighbors = drawn[max(start - 1, 0)..min(end + 1, drawn.size)]
+    if with_neighbors.any(kind => kind?.role is some(:cabinet | :appliance | :filler)) { continue }
+    for at in start..end {
+      kinds[at] = if row is :base { :base_gap } else { :upper_gap }
+    }
   }
 
   kinds

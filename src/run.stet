@@ -37,6 +37,16 @@ pub spec fn is_free(wall: Wall, row: Row, start: Int, end: Int) -> Bool {
   }
 }
 
+// A cabinet, an appliance or a filler in the row is in this stretch, or right beside it.
+pub spec fn has_support(wall: Wall, row: Row, start: Int, end: Int) -> Bool {
+  any item in wall.items {
+    item.is_in(row)
+      and item.kind.role is :cabinet | :appliance | :filler
+      and item.start <= end
+      and start <= item.end()
+  }
+}
+
 pub spec fn stock_of(catalog: Catalog, row: Row) -> [StockWidth] {
   if row is :upper { catalog.upper } else { catalog.base }
 }

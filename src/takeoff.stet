@@ -59,6 +59,12 @@ fn hides(neighbor: Kind, kind: Kind) -> Bool {
 
 // Fillers that are side by side are cut as one strip.
 pub fn filler_strips(kitchen: Kitchen) -> List<Span> {
+  // No strip is ordered that has nothing to be fixed to.
+  claim every strip in result {
+    strip.wall < kitchen.walls.size
+      and run.has_support(kitchen.walls[strip.wall], strip.row, strip.start, strip.end)
+  }
+
   var found = List<Span>()
   for at, wall in kitchen.walls {
     for row in cabinet_rows {
