@@ -1,12 +1,11 @@
 # Notes
 
 ## Open questions
-- **Should a narrow space be ordered as filler where no strip can go?** Today every one is. That includes a space between a doorway and the wall's end, with nothing to fix a strip to, and one that's behind the next wall's cabinets. The first blocks no drawer, and the second isn't an overlap, though a filler that you add there would be. Declaring a gap takes either off the order.
 - **Does a pipe on a side wall need a cut-out?** Today a pipe only counts for what stands on its own wall. One that's within 24" of a corner with no fitting can be behind the side of the other wall's cabinet, and gets neither a cut-out nor a warning.
 - **Should the first wall forget its corner while the room is open?** Today it keeps the fittings, which `W` only shows once the room is closed. If a doorway or a pinned item has been put there since, the closing wall is refused until that's moved.
 
 ## Rules that must always hold
-1. My cabinets, appliances, fillers and declared gaps add up exactly to each wall's length, and nothing overlaps.
+1. My cabinets, appliances, fillers, declared gaps and bare wall add up exactly to each wall's length, and nothing overlaps. No space that a cabinet would fit passes as filler or bare wall.
 2. A suggested combination uses only my catalog's widths, and no other combination leaves less filler.
 3. Pushing never moves something that I pinned.
 4. Pushing never slides an upper cabinet across a window on its own wall.
@@ -14,12 +13,15 @@
 6. If a cabinet or appliance blocks a doorway or a window, I'm told before I order.
 7. The order lists what I drew, with nothing missing and nothing twice.
 8. My saved plan isn't lost or overwritten by mistake.
+9. Every strip of leftover filler in my order has a cabinet, an appliance or a filler beside it.
 
 ## Other rules
 - Lengths are inches, exact to 1/16. A length is at most 1200", and a catalog width at least 3". A length between sixteenths is refused, and never rounded.
 - Walls follow each other clockwise, and meet at right angles, inside or outside. If the last wall ends where the first begins, they meet too, and `W` on the first wall fits that corner if it's an inside one. They can't meet in a straight line, so a closed room has to be drawn from a corner.
 - A corner cabinet takes 36" of both walls, or 24" in the upper row. A dead corner takes 24" or 12", and a 3" filler on each wall. With nothing in a corner, both runs reach into it, and an overlap is an error.
-- A space narrower than the catalog's narrowest cabinet is filler, and changes as its neighbors slide. Windows, doorways and dead corners count as declared gaps.
+- A space that's too narrow for any cabinet of its row is filler if a cabinet, an appliance or another filler is beside it in that row, on that wall. It changes as its neighbors slide. It may be behind the next wall's cabinets, and that isn't an overlap.
+- Any other such space is bare wall, which isn't ordered, blocks nothing and doesn't stop the order. It's drawn blank, and a filler can still be added there.
+- Windows, doorways, dead corners and bare wall count among the gaps in a wall's sums.
 - Among suggestions with equal filler, the fewest cabinets win, and then the most even widths. The filler goes toward the nearer end of the wall.
 - A pantry, a refrigerator, a doorway and a stove (for its hood) take both rows, so none goes at a window.
 - A pinned item can't be slid or carried, but `e` can give it a new place, and `+` and `-` a new width. A declared gap starts out pinned. Windows, doorways and pipes never slide.
@@ -28,7 +30,7 @@
 - Cabinets come only in catalog widths. Sink bases and pantries use the base widths. One whose width leaves the catalog stays, with a warning.
 - With their handles, base cabinets stand 26" out, upper ones 14" and a hood 20", or as far as its stove if that's less. An appliance's depth can be typed.
 - Each item's depth is saved with it. A file in which a cabinet, an appliance or a filler has a depth of 0 is damaged.
-- Drawers clear each other if each can open fully past the other wall's *closed* fronts, handles and appliances. Filler that's left over beside a cabinet, an appliance or another filler is a front too.
+- Drawers clear each other if each can open fully past the other wall's *closed* fronts, handles and appliances. Leftover filler is a front too.
 - A blocked drawer is a warning at the top of the order. Open space, overlapping items and crossing walls stop the order. Filling goes by the least filler alone, so it can leave a drawer blocked.
 - Drawers pull out 21", an oven door 22", and a dishwasher's 27". A door needs its own width, and a cabinet over 24" has two. A refrigerator has one door.
 - A corner cabinet is selected and marked on each of its two walls, so it can get two warnings for one doorway or window.

@@ -37,7 +37,7 @@ Lengths are inches, such as `30`, `29 7/8` or `29.5`. For a first kitchen, type 
 | `a` `r` Enter `]` `p` | Adds a refrigerator, slides it to the end, and pins it. |
 | `F` `o` `p` | Fills every gap, shows the order, and prints it. |
 
-The arrows select, `,` and `.` slide, `c` edits the catalog, `u` undoes, and `?` lists all the keys. Where you want no cabinets, as at the end of a galley, declare a gap with `g`.
+The arrows select, `,` and `.` slide, `c` edits the catalog, `u` undoes, and `?` lists all the keys. Where you want no cabinets, as at the end of a galley, declare a gap with `g`. A space that's too narrow for a cabinet becomes filler, or bare wall if there's nothing beside it to fix a strip to.
 
 ## Doorways and windows
 A doorway keeps the space in front of it clear for 30" out from its wall, in both rows. A window does so for 12", in the upper row only. A cabinet or appliance on any other wall blocks it if, closed and with its handles, it stands in that space. Touching the space's edge is fine. In the upper row a stove counts only as its hood. Fillers and gaps block nothing.
@@ -57,7 +57,8 @@ Each of these holds whenever the program doesn't crash. That it never does isn't
 
 **The walls add up.**
 - Nothing on a wall overlaps another thing in its row, or passes the wall's end.
-- An order is given only if the cabinets, appliances, fillers and declared gaps of both rows add up exactly to each wall's length. An empty space counts as filler only if it's narrower than every cabinet of its row in the catalog.
+- An order is given only if the cabinets, appliances, fillers, declared gaps and bare wall of both rows add up exactly to each wall's length. An empty space counts as filler or bare wall only if it's narrower than every cabinet of its row in the catalog.
+- Such a space is filler if a cabinet, an appliance or a filler is beside it, and is bare wall otherwise.
 
 **Filling.**
 - A suggestion fits its gap and uses only the widths that it's given, and no other combination of them leaves less filler.
@@ -78,6 +79,7 @@ Each of these holds whenever the program doesn't crash. That it never does isn't
 
 **The order.**
 - Each kind and width of cabinet that's drawn has one line, which asks for as many as are drawn, and there's no line for one that isn't. Counting corner cabinets, and printing the lines, is only tested.
+- Each filler strip touches a cabinet, an appliance, or a filler that you or a dead corner put there. The strips' lengths, that none is left out, and printing them are only tested.
 - No two countertops overlap at an inside corner. Which walls meet at one, and that the tops cover the cabinets, is only tested.
 
 ## What's only tested

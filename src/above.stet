@@ -67,7 +67,7 @@ pub fn draw(edit frame: Frame, app: App) {
         paint(edit frame, at_least_one(cells), "░", looks.selected)
       } else if piece.content is :leftover {
         paint(edit frame, cells, "▒", looks.filler)
-      } else {
+      } else if piece.content is :open {
         paint(edit frame, cells, "·", looks.faint)
       }
     }

@@ -85,7 +85,9 @@ fn leftovers_of(kitchen: Kitchen, lines: [floor.Line]) -> List<Leftover> {
   var found = List<Leftover>()
   for wall, line in lines {
     for row in cabinet_rows {
-      for piece in run.joined_leftovers(kitchen.walls[wall], row, kitchen.catalog) {
+      for piece in run.pieces(kitchen.walls[wall], row, kitchen.catalog) {
+        if piece.content is not :leftover { continue }
+
         body = line.rect(piece.start, piece.end(), 0, box_depth(row))
         found.push(Leftover { wall, row, body })
       }

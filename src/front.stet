@@ -109,6 +109,10 @@ fn draw_space(edit frame: Frame, area: Area, piece: Piece, row: Row, is_selected
     return shade(edit frame, area, if is_selected { "━" } else { " " }, style)
   }
 
+  if piece.content is :bare {
+    return shade(edit frame, area, if is_selected { "░" } else { " " }, style)
+  }
+
   shade(edit frame, area, if is_selected { "░" } else { "·" }, style)
   size = plain(piece.width)
   center(edit frame, area, area.top + area.height / 2, [" {size} open ", " {size} ", size], style)

@@ -92,7 +92,7 @@ pub fn hints(app: App) -> Text {
     :item(_, kind) if kind.is_fixed => "e edit  x remove  a add  w new wall"
     :item(_, _) => ",. slide  [] snap  p pin  e edit  x remove  a add"
     _ if app.cursor.row is :pipes => "a add  w new wall"
-    :leftover => "g declare a gap  a add  w new wall"
+    :leftover | :bare => "g declare a gap  a add  w new wall"
     :open => "a add  f fill  F fill all  g gap  w new wall"
   }
 

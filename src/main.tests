@@ -111,20 +111,14 @@ test "cabinets across a doorway are ordered, with a warning for each" {
       base panel   wall 1 at 0"  left of the base cabinet
       upper panel  wall 1 at 0"  left of the upper cabinet
 
-    Filler strips
-      2"  base filler   wall 2 at 0"
-      2"  base filler   wall 2 at 34"
-      2"  upper filler  wall 2 at 0"
-      2"  upper filler  wall 2 at 34"
-
     Countertops, 25 1/2" deep
       120"  wall 1, from 0" to 120"
 
     Walls: cabinets + appliances + fillers + gaps
       wall 1 base   120" + 0" + 0" + 0"  = 120"
       wall 1 upper  120" + 0" + 0" + 0"  = 120"
-      wall 2 base   0" + 0" + 4" + 32"   = 36"
-      wall 2 upper  0" + 0" + 4" + 32"   = 36"
+      wall 2 base   0" + 0" + 0" + 36"   = 36"
+      wall 2 upper  0" + 0" + 0" + 36"   = 36"
 
     """
 }

@@ -1,9 +1,10 @@
 import ./corner { Corner }
 import ./inches { inch }
-import ./item { Item, Kind }
+import ./item { Item, Kind, Row }
 import ./samples {
   corner_cabinets, doorway_by_corner, filled, kitchen_of, l_shape, loose, put, read_section,
 }
+import ./wall { Wall }
 
 test "the whole order for an L" {
   var room = l_shape()
@@ -184,7 +185,20 @@ test "a closed room gets the same cabinets, whichever wall is drawn first" (
 type Place = Int where 0 <= it <= 150
 type SomeWidth = Int where 1 <= it <= 40
 
-test "the printed parts add up to the wall" (items: List<(Kind, Place, SomeWidth)>) {
+// In a row that's been filled, that's the space between any two gaps or ends of the wall.
+fn bare_wall(wall: Wall, row: Row) -> Int {
+  var total = 0, reached = 0, follows_gap = true
+  for item in wall.items.filter(item => item.is_in(row)) {
+    if follows_gap and item.kind.role is :gap { total += item.start - reached }
+    (reached, follows_gap) = (item.end(), item.kind.role is :gap)
+  }
+
+  if follows_gap { total + wall.length - reached } else { total }
+}
+
+test "the printed parts and any bare wall add up to the wall" (
+  items: List<(Kind, Place, SomeWidth)>,
+) {
   var room = kitchen_of([151])
   for (kind, start, width) in items {
     if not kind.is_corner_part() {
@@ -192,8 +206,9 @@ test "the printed parts add up to the wall" (items: List<(Kind, Place, SomeWidth
     }
   }
 
-  order = write(filled(room))
-  var total = 0
+  room = filled(room)
+  order = write(room)
+  var total = bare_wall(room.walls[0], :base) + bare_wall(room.walls[0], :upper)
   for cells in read_section(order, "Cabinets") {
     count = cells[0].trim_suffix(" x").to_int() else panic("a line starts with its count")
     total += count * inches.parse(cells[1]) * if cells[2] == "pantry" { 2 } else { 1 }

@@ -10,6 +10,8 @@ pub type Content =
   // A space that's too narrow for any cabinet, and so takes a filler strip. It isn't stored, so it
   // shrinks and grows as its neighbors slide.
   | leftover
+  // As narrow a space, with nothing beside it that a strip could be fixed to.
+  | bare
   // A space that's still to be filled, or declared as a gap.
   | open
 
@@ -26,6 +28,7 @@ pub fn Piece.role(self) -> Role? {
   match @content {
     :item(_, kind) => kind.role
     :leftover => :filler
+    :bare => :gap
     :open => none
   }
 }
@@ -78,11 +81,18 @@ pub fn pieces(wall: Wall, row: Row, catalog: Catalog) -> List<Piece> {
       or result.sum(piece => share_of(piece, role)) == drawn_width(wall.items, row, role)
   }
 
-  // A space is left over just if it's narrower than every cabinet. A wide one can't pass as
-  // several.
+  // A space is filler or bare wall just if it's narrower than every cabinet. A wide one can't pass
+  // as several.
   claim every piece in result {
-    if row is not :pipes and piece.content is :leftover | :open {
-      (piece.content is :leftover) == stock_of(catalog, row).all(stock => piece.width < stock)
+    if row is not :pipes and piece.content is :leftover | :bare | :open {
+      (piece.content is not :open) == stock_of(catalog, row).all(stock => piece.width < stock)
+    }
+  }
+
+  // Of the two, it's filler just if a strip there has something to be fixed to.
+  claim every piece in result {
+    if piece.content is :leftover | :bare {
+      (piece.content is :leftover) == has_support(wall, row, piece.start, piece.end())
     }
   }
 
@@ -90,7 +100,7 @@ pub fn pieces(wall: Wall, row: Row, catalog: Catalog) -> List<Piece> {
     result.all(piece => piece.content is not :open) == is_full(wall, row, catalog)
   }
 
-  var found = List<Piece>(), reached: Length = 0
+  var found = List<Piece>(), reached: Length = 0, follows_support = false
   for at, item in wall.items {
     invariant found.sum(piece => piece.width) == reached and are_end_to_end(found, reached)
     invariant every later in at..wall.items.size {
@@ -99,6 +109,18 @@ pub fn pieces(wall: Wall, row: Row, catalog: Catalog) -> List<Piece> {
 
     invariant every earlier in 0..at {
       if wall.items[earlier].is_in(row) { wall.items[earlier].end() <= reached }
+    }
+
+    invariant follows_support == any earlier in 0..at {
+      wall.items[earlier].is_in(row)
+        and holds_filler(wall.items[earlier])
+        and wall.items[earlier].end() == reached
+    }
+
+    invariant every piece in found {
+      if piece.content is :leftover | :bare {
+        (piece.content is :leftover) == has_support(wall, row, piece.start, piece.end())
+      }
     }
 
     invariant if row is not :pipes {
@@ -111,12 +133,18 @@ pub fn pieces(wall: Wall, row: Row, catalog: Catalog) -> List<Piece> {
     }
 
     if not item.is_in(row) { continue }
-    if item.start > reached { found.push(space(reached, item.start, row, catalog)) }
+    if item.start > reached {
+      found.push(space(reached, item.start, follows_support or holds_filler(item), row, catalog))
+    }
+
     found.push(piece_of(item, at))
-    reached = item.end()
+    (reached, follows_support) = (item.end(), holds_filler(item))
   }
 
-  if reached < wall.length { found.push(space(reached, wall.length, row, catalog)) }
+  if reached < wall.length {
+    found.push(space(reached, wall.length, follows_support, row, catalog))
+  }
+
   found
 }
 
@@ -153,21 +181,20 @@ fn piece_of(item: Item, at: Size) -> Piece {
   Piece { start: item.start, width: item.width, content: :item(at, item.kind) }
 }
 
-fn space(start: Length, end: Length, row: Row, catalog: Catalog) -> Piece {
+fn holds_filler(item: Item) -> Bool { item.kind.role is :cabinet | :appliance | :filler }
+
+fn space(start: Length, end: Length, is_supported: Bool, row: Row, catalog: Catalog) -> Piece {
   width = end - start
-  is_leftover = row is not :pipes and catalog.for_row(row).all(stock => stock > width)
-  Piece { start, width, content: if is_leftover { :leftover } else { :open } }
+  is_narrow = row is not :pipes and catalog.for_row(row).all(stock => stock > width)
+  content: Content = if not is_narrow { :open } else if is_supported { :leftover } else { :bare }
+  Piece { start, width, content }
 }
 
-// Returns the leftover filler that's beside something other than a gap or the end of the wall.
-pub fn joined_leftovers(wall: Wall, row: Row, catalog: Catalog) -> List<Piece> {
-  pieces(wall, row, catalog)
-    .split_where(piece => piece.role() == :gap)
-    .filter(group => group.size > 1)
-    .flat_map(group => group.filter(piece => piece.content is :leftover))
+spec fn bare_width(run: [Piece]) -> Int {
+  run.sum(piece => if piece.content is :bare { piece.width } else { 0 })
 }
 
-// How a run's length is spent. Windows and doorways count as declared gaps.
+// How a run's length is spent. Windows, doorways and bare wall count as gaps.
 pub data Tally { cabinets: Int, appliances: Int, fillers: Int, gaps: Int, open: Int }
 
 pub fn tally(wall: Wall, row: Row, catalog: Catalog) -> Tally {
@@ -176,7 +203,7 @@ pub fn tally(wall: Wall, row: Row, catalog: Catalog) -> Tally {
     == wall.length
   claim result.cabinets == drawn_width(wall.items, row, :cabinet)
   claim result.appliances == drawn_width(wall.items, row, :appliance)
-  claim result.gaps == drawn_width(wall.items, row, :gap)
+  claim result.gaps == drawn_width(wall.items, row, :gap) + bare_width(pieces(wall, row, catalog))
   claim (result.open == 0) == is_full(wall, row, catalog)
 
   var total = Tally { cabinets: 0, appliances: 0, fillers: 0, gaps: 0, open: 0 }
@@ -186,7 +213,7 @@ pub fn tally(wall: Wall, row: Row, catalog: Catalog) -> Tally {
       == run[..at].sum(done => done.width)
     invariant total.cabinets == run[..at].sum(done => share_of(done, :cabinet))
     invariant total.appliances == run[..at].sum(done => share_of(done, :appliance))
-    invariant total.gaps == run[..at].sum(done => share_of(done, :gap))
+    invariant total.gaps == run[..at].sum(done => share_of(done, :gap)) + bare_width(run[..at])
     invariant total.open >= 0
       and (total.open == 0) == run[..at].all(done => done.content is not :open)
 
@@ -203,8 +230,8 @@ pub fn tally(wall: Wall, row: Row, catalog: Catalog) -> Tally {
   total
 }
 
-// In both rows, the cabinets, appliances, fillers and declared gaps add up to the wall's length,
-// and no space that a cabinet would fit has been counted as filler.
+// In both rows, the cabinets, appliances, fillers and gaps add up to the wall's length, and no
+// space that a cabinet would fit has been counted as filler or as bare wall.
 pub spec fn adds_up(wall: Wall, catalog: Catalog) -> Bool {
   closed_length(tally(wall, :base, catalog)) == wall.length
     and closed_length(tally(wall, :upper, catalog)) == wall.length

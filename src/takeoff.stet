@@ -6,6 +6,8 @@ import ./kitchen { Kitchen }
 import ./run { Piece }
 import ./wall { Direction, Wall }
 
+part proofs/takeoff
+
 pub const counter_depth = 25 * inch + inch / 2
 
 // A panel covers the `side` of an item that's at `position` along the wall.
@@ -57,20 +59,35 @@ fn hides(neighbor: Kind, kind: Kind) -> Bool {
   neighbor.role is :appliance and kind.level is :base and kind.role is :cabinet
 }
 
+spec fn have_support(strips: [Span], walls: [Wall]) -> Bool {
+  every strip in strips {
+    0 <= strip.wall < walls.size
+      and run.has_support(walls[strip.wall], strip.row, strip.start, strip.end)
+  }
+}
+
 // Fillers that are side by side are cut as one strip.
 pub fn filler_strips(kitchen: Kitchen) -> List<Span> {
   // No strip is ordered that has nothing to be fixed to.
-  claim every strip in result {
-    strip.wall < kitchen.walls.size
-      and run.has_support(kitchen.walls[strip.wall], strip.row, strip.start, strip.end)
-  }
+  claim have_support(result, kitchen.walls)
 
   var found = List<Span>()
   for at, wall in kitchen.walls {
+    invariant have_support(found, kitchen.walls)
+
     for row in cabinet_rows {
-      for group in run.pieces(wall, row, kitchen.catalog)
-          .split_where(piece => piece.role() != :filler) {
-        if not group.is_empty() { found.push(span_of(at, row, group)) }
+      invariant have_support(found, kitchen.walls)
+
+      pieces = run.pieces(wall, row, kitchen.catalog)
+      proof groups_run_rightward(pieces)
+      for group in pieces.split_where(piece => piece.role() != :filler) {
+        invariant have_support(found, kitchen.walls)
+
+        if group.is_empty() { continue }
+        prove pieces.has(group[0]) and group[0].role() == :filler
+        prove run.has_support(wall, row, group[0].start, group[0].end())
+        prove group[0].end() <= group[group.size - 1].end()
+        found.push(span_of(at, row, group))
       }
     }
   }

@@ -100,6 +100,7 @@ fn selection_line(app: App) -> Text {
   match piece.content {
     :item(at, kind) => "{show(piece.width)} {kind.title} {place}{if app.wall().items[at].is_pinned { ", pinned" } else { "" }}"
     :leftover => "{show(piece.width)} filler {place}"
+    :bare => "{show(piece.width)} bare wall {place}"
     :open if app.cursor.row is :pipes => "No pipes {place}"
     :open => {
       widths = suggest(piece.width, app.plan.catalog.for_row(app.cursor.row))

@@ -93,6 +93,27 @@ test "the thinnest filler shows" {
   expect screen_after(room, "{right}>").contains("│▒┃")
 }
 
+// A doorway with 8" of bare wall on each side of it.
+fn doorway_alone() -> Kitchen {
+  var room = kitchen_of([48])
+  put(edit room.walls[0], [loose(:doorway, 8, 32)])
+  room
+}
+
+test "bare wall is called that, and isn't drawn as filler or as open" {
+  screen = screen_after(doorway_alone(), each("", up))
+  expect screen.contains(`8" bare wall from 0" to 8"`) and screen.contains(`: 48" gaps = 48"`)
+  expect screen.contains("░") and ["▒", "█", "·"].all(mark => not screen.contains(mark))
+}
+
+test "bare wall takes a filler or a gap, but isn't filled" {
+  screen = screen_after(doorway_alone(), "af\r{right}")
+  expect screen.contains(`5" filler from 3" to 8"`)
+    and screen.contains(`8" filler + 40" gaps = 48"`)
+  expect screen_after(doorway_alone(), "g").contains(`8" base gap from 0" to 8"`)
+  expect screen_after(doorway_alone(), "f").contains("Select an open space")
+}
+
 test "a long wall scrolls to the selection" {
   screen = screen_after(filled(kitchen_of([1200])), "\x1b[D")
   expect screen.contains("◀") and screen.contains("┏") and not screen.contains("▶")
