@@ -1,6 +1,8 @@
+import random
 import ./corner { Corner }
 import ./inches { inch }
 import ./item { Item, Kind, Row }
+import ./rooms { close_spaces }
 import ./samples {
   corner_cabinets, doorway_by_corner, filled, kitchen_of, l_shape, loose, put, read_section,
 }
@@ -141,6 +143,41 @@ test "a pipe between two cabinets is cut out of both" {
   put(edit room.walls[0], [loose(:base, 0, 24), loose(:base, 24, 24), loose(:pipe, 23, 3)])
   expect cut_out_lines(room).map(line => line[2])
     == [`23" to 24" from its left side`, `0" to 2" from its left side`]
+}
+
+// Returns the order's warnings and then its cut-outs, once all open space is declared as gaps.
+fn plumbing(corner: Corner, first: [Item], second: [Item]) -> List<Text> {
+  var room = kitchen_of([120, 96], corner), rng = random.new(0)
+  put(edit room.walls[0], first)
+  put(edit room.walls[1], second)
+  close_spaces(edit room, edit rng)
+  order = write(room)
+  section_of(order, "Warnings") + section_of(order, "Cut-outs for pipes")
+}
+
+test "a drawer base in a corner gets a cut-out and a warning for a pipe on the side wall" {
+  (start, place) = each((10, `10" to 12"`), (23, `23" to 24"`))
+  expect plumbing(Corner {}, [loose(:drawers, 96, 24)], [loose(:pipe, start, 2)]) == [
+    `Wall 1: the 24" drawer base at 96" has no room for the pipe beside it.`,
+    "wall 1  24\" drawer base at 96\"  in its right side, {place} from the back",
+  ]
+}
+
+test "a pipe on the side wall doesn't count past 24 inches, or for what's clear of that wall" {
+  (start, pipe) = each((96 * inch, 24), (96 * inch - 1, 10))
+  expect plumbing(Corner {}, [Item(:drawers, start, 24 * inch)], [loose(:pipe, pipe, 2)]).is_empty()
+}
+
+test "a pipe on the side wall serves a sink base, and is in a dishwasher's way" {
+  expect plumbing(Corner {}, [loose(:pipe, 108, 2)], [loose(:sink, 0, 36)])
+    == [`wall 2  36" sink base at 0"  in its left side, 10" to 12" from the back`]
+  expect plumbing(Corner {}, [loose(:pipe, 108, 2)], [loose(:dishwasher, 0, 24)])
+    == [`Wall 2: the 24" dishwasher at 0" has no room for the pipe beside it.`]
+}
+
+test "a corner cabinet gets one cut-out for a pipe" {
+  expect plumbing(corner_cabinets, [], [loose(:pipe, 10, 2)])
+    == [`wall 2  36" base corner cabinet at 0"  10" to 12" from its left side`]
 }
 
 test "a top that's cut back past the edge of its sink still has the sink" {
