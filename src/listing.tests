@@ -1,23 +1,29 @@
 // Reads the printed order of random rooms back, and checks each line against what's drawn. The
 // model follows NOTES.md an inch at a time, and uses none of run, floor, takeoff or cabinets.
 import random
+import ./checks
 import ./inches { inch, show }
-import ./item { Kind, Role, Row, cabinet_rows }
+import ./item { Item, Kind, Role, Row, cabinet_rows }
 import ./kitchen { Kitchen }
 import ./order
-import ./rooms { meets_next, random_room, tiles }
+import ./rooms { meets_next, plumbed_room, random_room, tiles }
 import ./samples { read_section }
 import ./wall { Wall }
+
+fn inches_taken(wall: Wall, row: Row) -> List<Kind?> {
+  var kinds = List.filled_by(wall.length / inch, _ => no_kind)
+  for item in wall.items {
+    if not item.is_in(row) { continue }
+    for at in item.start / inch..item.end() / inch { kinds[at] = item.kind }
+  }
+
+  kinds
+}
 
 // Returns what's on each inch of a row. None is filler, whether it's drawn or left over, and bare
 // wall is a gap. These rooms have no open space.
 fn inches_of(wall: Wall, row: Row) -> List<Kind?> {
-  var drawn = List.filled_by(wall.length / inch, _ => no_kind)
-  for item in wall.items {
-    if not item.is_in(row) { continue }
-    for at in item.start / inch..item.end() / inch { drawn[at] = item.kind }
-  }
-
+  drawn = inches_taken(wall, row)
   var kinds = drawn.map(kind => if kind?.role == :filler { no_kind } else { kind })
   for (start, end) in stretches(drawn, kind => kind is none) {
     with_neighbors = drawn[max(start - 1, 0)..min(end + 1, drawn.size)]
@@ -167,6 +173,31 @@ fn expected_tops(room: Kitchen, at: Size) -> List<(Text, Int)> {
   tops
 }
 
+// Walks out along each side of an item's 24" box, and returns the inches of it at which each pipe
+// on the next wall stands in that box.
+fn pipes_at_sides(room: Kitchen, at: Size, item: Item) -> List<(Str, Int, Int)> {
+  (previous, next) = ((at + room.walls.size - 1) % room.walls.size, (at + 1) % room.walls.size)
+  var found = List<(Str, Int, Int)>()
+  for (side, wall, has_corner, corner) in [
+    ("left", previous, meets_previous(room, at), room.walls[at].corner),
+    ("right", next, meets_next(room, at), room.walls[next].corner),
+  ] {
+    if not has_corner or corner.base is not :nothing { continue }
+
+    for pipe in room.walls[wall].items.filter(other => other.kind is :pipe) {
+      taken = tiles(room, wall, pipe.start / inch, pipe.end() / inch, 1)
+      met = List.filled_by(24, out => out).filter(out => {
+        tiles(room, at, item.start / inch, item.end() / inch, out + 1, out)
+          .any(tile => taken.has(tile))
+      })
+
+      if (met.first(), met.last()) is (some(from), some(to)) { found.push((side, from, to + 1)) }
+    }
+  }
+
+  found
+}
+
 fn expected_cut_outs(room: Kitchen, at: Size) -> List<Text> {
   var lines = List<Text>()
   for item in room.walls[at].items {
@@ -179,6 +210,33 @@ fn expected_cut_outs(room: Kitchen, at: Size) -> List<Text> {
       if (behind.first(), behind.last()) is (some(from), some(to)) {
         lines.push("wall {at + 1} | {item.label()} | {from}\" to {to + 1}\" from its left side")
       }
+    }
+
+    for (side, from, to) in pipes_at_sides(room, at, item) {
+      lines.push(
+        "wall {at + 1} | {item.label()} | in its {side} side, {from}\" to {to}\" from the back"
+      )
+    }
+  }
+
+  lines
+}
+
+fn expected_pipe_warnings(room: Kitchen, at: Size) -> List<Text> {
+  has_pipes = room.walls.any(wall => wall.items.any(item => item.kind is :pipe))
+  piped = inches_taken(room.walls[at], :pipes)
+  var lines = List<Text>()
+  for item in room.walls[at].items.filter(item => item.kind is :drawers | :dishwasher | :sink) {
+    is_behind = piped[item.start / inch..item.end() / inch].has(:pipe)
+    is_beside = not pipes_at_sides(room, at, item).is_empty()
+    subject = "Wall {at + 1}: the {item.label()}"
+    if item.kind is :sink {
+      if has_pipes and not is_behind and not is_beside {
+        lines.push("{subject} isn't in front of a pipe.")
+      }
+    } else {
+      if is_behind { lines.push("{subject} has no room for the pipe behind it.") }
+      if is_beside { lines.push("{subject} has no room for the pipe beside it.") }
     }
   }
 
@@ -231,5 +289,19 @@ test "the order lists what's drawn, with nothing missing and nothing twice" (see
     var top_lines = tops.map(top => copy top.0)
     if tops.size > 1 { top_lines.push("{show(tops.sum(top => top.1))} | in all") }
     expect printed(text, `Countertops, 25 1/2" deep`) == top_lines.sorted()
+  }
+}
+
+test "each pipe has its cut-outs and warnings, whichever wall it's on" (seed: u64) {
+  set_time_limit(120s)
+  var rng = random.new(seed)
+  for _ in 0..10 {
+    room = plumbed_room(edit rng)
+    expect printed(order.parts(room), "Cut-outs for pipes")
+      == on_each_wall(room, expected_cut_outs).sorted()
+
+    messages = checks.problems(room).map(problem => problem.message)
+    expect messages.filter(message => message.contains(" pipe")).sorted()
+      == on_each_wall(room, expected_pipe_warnings).sorted()
   }
 }

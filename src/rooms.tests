@@ -110,6 +110,28 @@ pub fn random_room(edit rng: random.Rng, fills: Bool = false) -> Kitchen {
   room
 }
 
+// Has many pipes, and something of any kind at or near each end of each wall.
+pub fn plumbed_room(edit rng: random.Rng) -> Kitchen {
+  var room = random_walls(edit rng)
+  if rng.below(2) == 0 { remodel(edit room, edit rng) }
+
+  kinds = Kind.all.filter(kind => not kind.is_corner_part()) + [:drawers, :sink, :dishwasher]
+  for edit wall in room.walls {
+    length = wall.length / inch
+    var items = List.filled_by(rng.below(4), _ => loose(:pipe, rng.below(length), 1 + rng.below(6)))
+    for is_left in [true, false] {
+      (width, from_end) = (min(9 + rng.below(28), length - 1), rng.below(4) / 3)
+      start = if is_left { from_end } else { length - from_end - width }
+      items.push(loose(kinds[rng.below(kinds.size)], start, width))
+    }
+
+    for item in items { _ = wall.place(item) catch _ { 0 } }
+  }
+
+  close_spaces(edit room, edit rng)
+  room
+}
+
 // Declares each open space a gap. With `fills`, most are filled instead.
 pub fn close_spaces(edit room: Kitchen, edit rng: random.Rng, fills: Bool = false) {
   for edit wall in room.walls {
