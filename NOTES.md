@@ -1,7 +1,6 @@
 # Notes
 
 ## Open questions
-- **Does a pipe on a side wall need a cut-out?** Today a pipe only counts for what stands on its own wall. One that's within 24" of a corner with no fitting can be behind the side of the other wall's cabinet, and gets neither a cut-out nor a warning.
 - **Should the first wall forget its corner while the room is open?** Today it keeps the fittings, which `W` only shows once the room is closed. If a doorway or a pinned item has been put there since, the closing wall is refused until that's moved.
 
 ## Rules that must always hold
@@ -35,7 +34,8 @@
 - Drawers pull out 21", an oven door 22", and a dishwasher's 27". A door needs its own width, and a cabinet over 24" has two. A refrigerator has one door.
 - A corner cabinet is selected and marked on each of its two walls, so it can get two warnings for one doorway or window.
 - Pipes don't stop a cabinet from sliding. They give a cut-out in the order, and a warning if they're behind drawers or an appliance that has no room for them.
-- If the plan has any pipe, a sink with none behind it gets a warning.
+- At an inside corner with nothing in the base row, a pipe is beside the base-row item on the other wall if that item is at the very end of its wall, and some of the pipe is less than 24" from the corner. A cabinet gets a cut-out in its side for the part that's within those 24". A drawer base or a dishwasher gets one warning for all such pipes, besides any for a pipe behind it.
+- If the plan has any pipe, a sink with none behind or beside it gets a warning.
 - End panels are thin skins that go on a cabinet's side, and use none of the wall's length.
 - A cabinet's side gets an end panel unless a wall, a dead corner or a cabinet covers it, looking past any filler. An appliance covers a base cabinet's side too. Only a wall, a pantry or a refrigerator covers a pantry's. A dishwasher gets a panel where no cabinet, wall or dead corner is beside it.
 - A side wall only covers a side if it's at least 24" long, or 12" in the upper row. Beside a shorter one there's a panel, whatever stands on the wall beyond.

@@ -86,7 +86,8 @@ Each of these holds whenever the program doesn't crash. That it never does isn't
 - That a slide goes as far as it can, against a model that moves 1/16" at a time.
 - That a tie between suggestions goes to the fewest cabinets, and which end the filler goes to.
 - Overlaps between walls, drawers and doors that can't open, and blocked doorways and windows, in random rooms, against models that tile the floor in square inches.
-- The checks on pipes, and on walls that cross. A closed room gets the same cabinets whichever wall is drawn first.
+- The cut-outs and warnings for pipes, behind an item or on the wall beside it, in random rooms, against such a model.
+- The check on walls that cross. A closed room gets the same cabinets whichever wall is drawn first.
 - The printed order of random rooms, read back and compared with a model: cabinets, end panels, filler strips, countertops, cut-outs, appliances and sums.
 - Saving, with kills, Ctrl-Z, disk faults and two copies at once, and that a random room reads back exactly.
 - Which edit each key makes, the dialogs and both drawings.

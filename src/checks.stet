@@ -2,8 +2,9 @@
 import ./clearance { Blockage, Clash }
 import ./floor
 import ./inches { show }
-import ./item { Item, cabinet_rows }
+import ./item { cabinet_rows }
 import ./kitchen { Kitchen, Spot }
+import ./plumbing { has_pipe_behind, pipes_beside }
 import ./run
 
 // A plan with an error or an unfinished run gets no order. A warning is printed on the order.
@@ -24,9 +25,10 @@ pub fn problems(kitchen: Kitchen) -> List<Problem> {
     crossed_walls(kitchen) + clearance.clashes(kitchen).map(clash => describe(kitchen, clash))
   found.sort_by(problem => Int(problem.severity))
   found.append(blocked_openings(kitchen))
+  lines = floor.lay_out(kitchen.walls)
   for wall in 0..kitchen.walls.size {
     for at in 0..kitchen.walls[wall].items.size {
-      check_item(kitchen, Spot { wall, at }, edit found)
+      check_item(kitchen, lines, Spot { wall, at }, edit found)
     }
   }
 
@@ -84,27 +86,33 @@ pub fn warn_of(kitchen: Kitchen, blockage: Blockage) -> Problem {
   about(kitchen, blockage.spot, :warning, "blocks {blocked} by {show(blockage.covered)}")
 }
 
-fn check_item(kitchen: Kitchen, spot: Spot, edit found: List<Problem>) {
+fn check_item(kitchen: Kitchen, lines: [floor.Line], spot: Spot, edit found: List<Problem>) {
   item = kitchen.item(spot)
   if item.kind.stock_row() is some(row)
       and not kitchen.catalog.for_row(row).any(width => width == item.width) {
     found.push(about(kitchen, spot, :warning, "isn't a width in the catalog"))
   }
 
-  if item.kind is :drawers | :dishwasher and has_pipe_behind(kitchen, spot.wall, item) {
-    found.push(about(kitchen, spot, :warning, "has no room for the pipe behind it"))
-  }
+  if item.kind is not :drawers | :dishwasher | :sink { return }
 
-  // A plan with no pipes at all says nothing about the plumbing.
-  if item.kind is :sink
-      and not has_pipe_behind(kitchen, spot.wall, item)
-      and kitchen.walls.any(wall => wall.items.any(other => other.kind is :pipe)) {
+  is_behind = has_pipe_behind(kitchen.walls[spot.wall], item)
+  is_beside = not pipes_beside(kitchen, lines, spot.wall, item).is_empty()
+  if item.kind is not :sink {
+    if is_behind {
+      found.push(about(kitchen, spot, :warning, "has no room for the pipe behind it"))
+    }
+
+    if is_beside {
+      found.push(about(kitchen, spot, :warning, "has no room for the pipe beside it"))
+    }
+  } else if not is_behind and not is_beside and has_pipes(kitchen) {
     found.push(about(kitchen, spot, :warning, "isn't in front of a pipe"))
   }
 }
 
-fn has_pipe_behind(kitchen: Kitchen, wall: Size, item: Item) -> Bool {
-  kitchen.walls[wall].items.any(other => other.kind is :pipe and other.lines_up_with(item))
+// A plan with no pipes at all says nothing about the plumbing.
+fn has_pipes(kitchen: Kitchen) -> Bool {
+  kitchen.walls.any(wall => wall.items.any(item => item.kind is :pipe))
 }
 
 // Such as "the stove on wall 2".

@@ -1,5 +1,6 @@
 import ./corner { Corner }
 import ./inches { inch }
+import ./item { Item }
 import ./samples {
   dead_corner, doorway_by_corner, filled, kitchen_of, loose, put, window_by_corner,
 }
@@ -90,6 +91,17 @@ test "a dishwasher has no room for a pipe" {
   put(edit room.walls[0], [loose(:dishwasher, 0, 24), loose(:pipe, 23, 2)])
   expect messages(room, :warning)
     == [`Wall 1: the 24" dishwasher at 0" has no room for the pipe behind it.`]
+}
+
+test "pipes on both sides of a drawer base get one warning, and one behind it gets another" {
+  var room = kitchen_of([96, 24, 96])
+  put(edit room.walls[0], [loose(:pipe, 80, 2), loose(:pipe, 90, 2)])
+  put(edit room.walls[1], [loose(:drawers, 0, 24), loose(:pipe, 10, 2)])
+  put(edit room.walls[2], [loose(:pipe, 0, 2)])
+  expect messages(room, :warning) == [
+    `Wall 2: the 24" drawer base at 0" has no room for the pipe behind it.`,
+    `Wall 2: the 24" drawer base at 0" has no room for the pipe beside it.`,
+  ]
 }
 
 test "a cabinet that's dropped from the catalog is pointed out" {

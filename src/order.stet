@@ -3,9 +3,11 @@ import unicode
 import ./cabinets
 import ./checks { Problem }
 import ./clearance
+import ./floor
 import ./inches { show }
 import ./item { cabinet_rows }
 import ./kitchen { Kitchen }
+import ./plumbing
 import ./run
 import ./takeoff
 
@@ -115,6 +117,7 @@ fn countertop_lines(kitchen: Kitchen) -> Lines {
 }
 
 fn cut_out_lines(kitchen: Kitchen) -> Lines {
+  layout = floor.lay_out(kitchen.walls)
   var lines = Lines()
   for at, wall in kitchen.walls {
     for pipe in wall.items.filter(item => item.kind is :pipe) {
@@ -128,6 +131,16 @@ fn cut_out_lines(kitchen: Kitchen) -> Lines {
             "{show(from)} to {show(to)} from its left side",
           ])
         }
+      }
+    }
+
+    for item in wall.items.filter(item => item.kind.role is :cabinet) {
+      for pipe in plumbing.pipes_beside(kitchen, layout, at, item) {
+        lines.push([
+          "wall {at + 1}",
+          item.label(),
+          "in its {pipe.side.name} side, {show(pipe.from)} to {show(pipe.to)} from the back",
+        ])
       }
     }
   }

@@ -180,6 +180,14 @@ test "a corner cabinet gets one cut-out for a pipe" {
     == [`wall 2  36" base corner cabinet at 0"  10" to 12" from its left side`]
 }
 
+test "a corner cabinet that reaches the next corner is cut out for a pipe there" {
+  var room = kitchen_of([120, 36], corner_cabinets)
+  room.add_wall(96 * inch, Corner {})
+  put(edit room.walls[2], [loose(:pipe, 10, 2)])
+  expect cut_out_lines(room).map(line => line.join("  "))
+    == [`wall 2  36" base corner cabinet at 0"  in its right side, 10" to 12" from the back`]
+}
+
 test "a top that's cut back past the edge of its sink still has the sink" {
   var room = kitchen_of([24, 60])
   put(edit room.walls[0], [Item { ..loose(:dishwasher, 0, 24), depth: 24 * inch }])

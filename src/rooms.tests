@@ -125,7 +125,9 @@ pub fn plumbed_room(edit rng: random.Rng) -> Kitchen {
       items.push(loose(kinds[rng.below(kinds.size)], start, width))
     }
 
-    for item in items { _ = wall.place(item) catch _ { 0 } }
+    for item in items {
+      _ = wall.place(item) catch _ { 0 }
+    }
   }
 
   close_spaces(edit room, edit rng)
