@@ -1,15 +1,24 @@
-import ./inches
+import ./corner { Corner }
+import ./inches { inch }
+import ./item { Item, Kind }
 import ./kitchen { Kitchen }
-import ./samples { doorway_by_corner, filled, kitchen_of, l_shape, loose, put, window_by_corner }
+import ./samples {
+  corner_cabinets, doorway_by_corner, filled, kitchen_of, l_shape, layout, loose, put,
+  window_by_corner,
+}
 import ./storage
 
-// Returns the text on the screen after these keys are typed.
-fn screen_after(plan: Kitchen, keys: Str, size: (Int, Int) = (80, 24)) -> Text {
+// Returns the state, and the text on the screen, after these keys are typed.
+fn type_keys(plan: Kitchen, keys: Str, size: (Int, Int) = (80, 24)) -> (Screen, Text) {
   var screen = Screen { app: App(plan) }, session = ui.Session.new(size)
   session.send_keys(keys, uses_alt: false)
   frame =
     session.render((edit provider) => with ui.View = edit provider { show_screen(edit screen) })
-  frame.text()
+  (screen, frame.text())
+}
+
+fn screen_after(plan: Kitchen, keys: Str, size: (Int, Int) = (80, 24)) -> Text {
+  type_keys(plan, keys, size).1
 }
 
 const right = "\x1b[C"
@@ -179,6 +188,40 @@ test "a wall is added with the corner that's chosen" {
 test "either half of a corner opens that corner" {
   expect screen_after(l_shape(), each("\te", "\t\x1b[De")).contains("Its corner with wall 1")
   expect screen_after(kitchen_of([120, 96, 120, 96]), "W").contains("Its corner with wall 4")
+}
+
+// Four walls had corner cabinets all round, and then the last was removed. These items have been
+// put on the first wall since.
+fn reopened_room(items: [Item]) -> Kitchen {
+  var room = kitchen_of([144, 120, 144, 120], corner_cabinets)
+  room.change_wall(0, 144 * inch, corner_cabinets)
+  room.remove_wall(3)
+  put(edit room.walls[0], items)
+  room
+}
+
+test "a room closes with those of the first wall's fittings that have room, and says so" {
+  remark = "The corner of walls 4 and 1 had no room, so it has nothing in"
+  (kind, corner, first_wall, notice) = each(
+    (Kind.doorway, Corner {}, "doorway@2", "{remark} either row."),
+    (Kind.window, Corner { base: :cabinet }, "base_corner@0 window@2", "{remark} the upper row."),
+    (Kind.pipe, corner_cabinets, "base_corner@0 upper_corner@0 pipe@2", ""),
+  )
+  room = reopened_room([loose(kind, 2, 32)])
+  (screen, text) = type_keys(room, "w120\r")
+  walls = screen.app.plan.walls
+  expect screen.dialog is none and walls.size == 4 and walls[0].corner == corner
+  expect layout(walls[0]) == "{first_wall} base_corner@108 upper_corner@120"
+  expect walls[3].items.size == 2 + corner.items().size
+  expect screen.notice == notice and text.contains(notice)
+  expect type_keys(room, "w120\ru").0.app.plan.value == room
+}
+
+test "a fitting that's chosen for the first wall's corner is refused if it has no room" {
+  room = reopened_room([loose(:doorway, 2, 32)])
+  (screen, text) = type_keys(room, "w120\r\tW\t\x1b[D\x1b[D\r")
+  expect text.contains("No room on wall 1: the doorway is in the way.")
+  expect screen.app.plan.walls.size == 4 and screen.app.plan.walls[0].corner == Corner {}
 }
 
 test "a new catalog changes the suggestion" {
