@@ -69,7 +69,7 @@ fn random_walls(edit rng: random.Rng) -> Kitchen {
   room
 }
 
-fn random_item(edit rng: random.Rng, wall_inches: Int) -> Item {
+pub fn random_item(edit rng: random.Rng, wall_inches: Int) -> Item {
   kinds: List<Kind> = if rng.below(3) == 0 {
     [:doorway, :window]
   } else {
