@@ -1,7 +1,7 @@
 # Notes
 
 ## Open questions
-- **Should the first wall forget its corner while the room is open?** Today it keeps the fittings, which `W` only shows once the room is closed. If a doorway or a pinned item has been put there since, the closing wall is refused until that's moved.
+None.
 
 ## Rules that must always hold
 1. My cabinets, appliances, fillers, declared gaps and bare wall add up exactly to each wall's length, and nothing overlaps. No space that a cabinet would fit passes as filler or bare wall.
@@ -13,10 +13,12 @@
 7. The order lists what I drew, with nothing missing and nothing twice.
 8. My saved plan isn't lost or overwritten by mistake.
 9. Every strip of leftover filler in my order has a cabinet, an appliance or a filler beside it.
+10. Closing a room never moves something that I pinned, or a doorway, a window or a pipe.
 
 ## Other rules
 - Lengths are inches, exact to 1/16. A length is at most 1200", and a catalog width at least 3". A length between sixteenths is refused, and never rounded.
 - Walls follow each other clockwise, and meet at right angles, inside or outside. If the last wall ends where the first begins, they meet too, and `W` on the first wall fits that corner if it's an inside one. They can't meet in a straight line, so a closed room has to be drawn from a corner.
+- The first wall remembers that corner's fittings while the room is open, and they come back when a wall that's added, changed or removed closes it. The base row is tried first, after every other corner. If one has no room, even by pushing, the room closes with nothing in that row of that corner, and the screen says so until the next key. A fitting that's chosen in a dialog is refused if it has no room.
 - A corner cabinet takes 36" of both walls, or 24" in the upper row. A dead corner takes 24" or 12", and a 3" filler on each wall. With nothing in a corner, both runs reach into it, and an overlap is an error.
 - A space that's too narrow for any cabinet of its row is filler if a cabinet, an appliance or another filler is beside it in that row, on that wall. It changes as its neighbors slide. It may be behind the next wall's cabinets, and that isn't an overlap.
 - Any other such space is bare wall, which isn't ordered, blocks nothing and doesn't stop the order. It's drawn blank, and a filler can still be added there.

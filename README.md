@@ -65,7 +65,7 @@ Each of these holds whenever the program doesn't crash. That it never does isn't
 - Filling a space puts in just the suggested cabinets, from its own row's widths, side by side within it. Nothing else on the wall moves.
 - Filling them all adds only catalog cabinets, moves nothing, and leaves no place where another would fit. That it takes the suggestion for each space is only tested.
 
-**Pushing.** These hold when you slide, add, edit, resize or carry an item, and when you add, change or remove a wall. They leave out the item that you add, edit, resize or carry, a wall that you remove, and the fittings of corners, which follow their corners. That a change which fits is accepted is only tested.
+**Pushing.** These hold when you slide, add, edit, resize or carry an item, and when you add, change or remove a wall, even if that closes the room. They leave out the item that you add, edit, resize or carry, a wall that you remove, and the fittings of corners, which follow their corners. That a change which fits is accepted is only tested.
 - No pinned item, window, doorway or pipe moves.
 - Nothing is lost, doubled or resized.
 - An item that you widen where it stands has the same neighbors on each side of it as before.
@@ -88,6 +88,7 @@ Each of these holds whenever the program doesn't crash. That it never does isn't
 - Overlaps between walls, drawers and doors that can't open, and blocked doorways and windows, in random rooms, against models that tile the floor in square inches.
 - The cut-outs and warnings for pipes, behind an item or on the wall beside it, in random rooms, against such a model.
 - The check on walls that cross. A closed room gets the same cabinets whichever wall is drawn first.
+- Which of the first wall's fittings come back when a room closes, in random rooms and by each way of closing one.
 - The printed order of random rooms, read back and compared with a model: cabinets, end panels, filler strips, countertops, cut-outs, appliances and sums.
 - Saving, with kills, Ctrl-Z, disk faults and two copies at once, and that a random room reads back exactly.
 - Which edit each key makes, the dialogs and both drawings.

@@ -3,7 +3,6 @@ import extra/term_ui as ui
 import extra/tui { Style }
 import ./app { App, Refusal }
 import ./corner { Fitting, Turn }
-import ./floor
 import ./forms { CatalogForm, ItemForm, WallForm }
 import ./inches { plain }
 import ./item { Kind }
@@ -25,7 +24,7 @@ pub type Dialog =
 pub data OrderPage { lines: Frozen<List<Text>>, is_ready: Bool }
 
 // What a dialog wants after this pass.
-type Outcome = stay | close | open(Dialog) | print_order
+type Outcome = stay | close | close_with(notice: Text) | open(Dialog) | print_order
 
 const menu: [(Char, Kind)] = [
   ('b', :base),
@@ -61,6 +60,7 @@ pub fn show(edit screen: Screen) {
   match outcome {
     :stay => {}
     :close => (screen.dialog, screen.notice) = (none, "")
+    :close_with(notice) => (screen.dialog, screen.notice) = (none, notice)
     :open(next) => screen.dialog = next
     :print_order => {
       screen.wants_order = true
@@ -118,8 +118,8 @@ fn wall_dialog(edit form: WallForm, edit app: App, edit notice: Text) -> Outcome
     if at > 0 {
       ui.label("Its corner with wall {at}:")
       choice("Turns", Turn.all, Turn.all.map(turn => turn.name), edit form.corner.turn)
-    } else if floor.left_neighbor(floor.lay_out(app.plan.walls), 0) is some(last) {
-      ui.label("Its corner with wall {last + 1}:")
+    } else if app.plan.has_closing_corner() {
+      ui.label("Its corner with wall {app.plan.walls.size}:")
     } else {
       return is_entered
     }
@@ -134,7 +134,9 @@ fn wall_dialog(edit form: WallForm, edit app: App, edit notice: Text) -> Outcome
     is_entered
   })
 
-  settle(answer, edit notice, () => form.submit(edit app))
+  var remark = ""
+  outcome = settle(answer, edit notice, () => { remark = form.submit(edit app) })
+  if outcome is :close { :close_with(remark) } else { outcome }
 }
 
 fn catalog_dialog(edit form: CatalogForm, edit app: App, edit notice: Text) -> Outcome {

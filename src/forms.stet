@@ -6,7 +6,7 @@ import ./corner { Corner }
 import ./edits { is_put, name_of, refusal }
 import ./inches { Length, Width, inch, plain, show }
 import ./item { Item, Kind }
-import ./kitchen { NoRoom, Spot, all_only_pushed }
+import ./kitchen { Kitchen, NoRoom, Spot, all_only_pushed }
 
 fn read_length(name: Str, typed: Str, offered: Length) -> Length {
   if typed.is_blank() { return offered }
@@ -101,10 +101,12 @@ pub fn WallForm.changing(app: App, at: Size) -> WallForm {
   WallForm { at, offered: app.plan.walls[at].length, corner: app.plan.walls[at].corner }
 }
 
-pub fn WallForm.submit(self, edit app: App) {
+// This and `remove_wall` return a notice for the user, which is usually empty.
+pub fn WallForm.submit(self, edit app: App) -> Text {
   claim all_only_pushed(old app.plan.walls, app.plan.walls)
 
   length = read_width("Length", @length, @offered)
+  remembered = if @at == 0 { @corner } else { app.plan.walls[0].corner }
   var plan = copy app.plan.value, cursor = app.cursor
   if @at is some(at) {
     plan.change_wall(at, length, @corner) catch e { fail explain(e) }
@@ -114,9 +116,10 @@ pub fn WallForm.submit(self, edit app: App) {
   }
 
   app.commit(plan, cursor)
+  lost_fittings(remembered, app.plan.value)
 }
 
-pub fn remove_wall(edit app: App) {
+pub fn remove_wall(edit app: App) -> Text {
   claim if fails { app.plan.value == old app.plan.value }
   claim if succeeds {
     all_only_pushed((old app.plan.walls).without(old app.cursor.wall), app.plan.walls)
@@ -124,12 +127,27 @@ pub fn remove_wall(edit app: App) {
 
   if app.plan.walls.size == 1 { fail refusal("A kitchen needs at least one wall.") }
 
+  remembered = app.plan.walls[if app.cursor.wall == 0 { 1 } else { 0 }].corner
   var plan = copy app.plan.value
   plan.remove_wall(app.cursor.wall) catch e {
     fail refusal("The walls on either side can't meet: {name_of(e.obstacle)} is in the way.")
   }
 
   app.commit(plan, app.cursor)
+  lost_fittings(remembered, app.plan.value)
+}
+
+// Says which of the fittings that the first wall remembered were given up to close the room.
+fn lost_fittings(remembered: Corner, plan: Kitchen) -> Text {
+  corner = plan.walls[0].corner
+  rows = match (corner.base != remembered.base, corner.upper != remembered.upper) {
+    (false, false) => return ""
+    (true, false) => "the base row"
+    (false, true) => "the upper row"
+    (true, true) => "either row"
+  }
+
+  "The corner of walls {plan.walls.size} and 1 had no room, so it has nothing in {rows}."
 }
 
 fn explain(no_room: NoRoom) -> Refusal {

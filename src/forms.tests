@@ -77,16 +77,16 @@ test "a window that's moved clear of its old place parts the cabinets that it la
 
 test "walls are added, changed and removed" {
   var app = App(kitchen_of([120]))
-  WallForm { ..WallForm.adding(), length: "90" }.submit(edit app)
+  expect WallForm { ..WallForm.adding(), length: "90" }.submit(edit app) == ""
   expect app.cursor.wall == 1 and app.wall().length == 90 * inch
 
-  WallForm { ..WallForm.changing(app, 1), corner: dead_corner }.submit(edit app)
+  expect WallForm { ..WallForm.changing(app, 1), corner: dead_corner }.submit(edit app) == ""
   expect app.wall().length == 90 * inch and layout(app.wall()).contains("base_void")
   expect WallForm { ..WallForm.changing(app, 1), length: "20" }.submit(edit app) fails Refusal {
     message: "No room on wall 2: the end of the wall is in the way.",
   }
 
-  remove_wall(edit app)
+  expect remove_wall(edit app) == ""
   expect app.plan.value == kitchen_of([120]) and app.cursor.wall == 0
   expect remove_wall(edit app) fails Refusal { .. }
 }

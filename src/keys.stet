@@ -63,7 +63,7 @@ fn press(edit screen: Screen, key: Key, mods: Mods) -> Bool {
     (:char('e') | :enter, :plain) => screen.dialog = dialog_for_selection(app)
     (:char('w'), :plain) => screen.dialog = :wall(WallForm.adding())
     (:char('W'), :plain) => screen.dialog = :wall(WallForm.changing(app, app.cursor.wall))
-    (:char('X'), :plain) => forms.remove_wall(edit app)
+    (:char('X'), :plain) => screen.notice = forms.remove_wall(edit app)
     (:char('c'), :plain) => screen.dialog = :catalog(CatalogForm(app.plan.catalog))
     (:char('o'), :plain) => screen.dialog = :order(OrderPage(app.plan.value))
     (:char('?'), :plain) => screen.dialog = :help

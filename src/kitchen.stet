@@ -47,7 +47,7 @@ pub fn Kitchen.add_wall(edit self, length: Width, corner: Corner) {
 
   claim all_only_pushed(old @walls, @walls)
 
-  @walls = with_corners((copy @walls) + [Wall(length, corner)])
+  @walls = @refitted((copy @walls) + [Wall(length, corner)])
 }
 
 pub fn Kitchen.change_wall(edit self, at: Size, length: Width, corner: Corner) {
@@ -58,7 +58,7 @@ pub fn Kitchen.change_wall(edit self, at: Size, length: Width, corner: Corner) {
   walls[at].remove_corner_parts()
   walls[at].set_length(length) catch obstacle { fail NoRoom { wall: at, obstacle } }
   walls[at].corner = corner
-  @walls = with_corners(walls)
+  @walls = @refitted(walls)
 }
 
 pub fn Kitchen.remove_wall(edit self, at: Size) {
@@ -68,7 +68,44 @@ pub fn Kitchen.remove_wall(edit self, at: Size) {
     @walls.size == (old @walls).size - 1 and all_only_pushed((old @walls).without(at), @walls)
   }
 
-  @walls = with_corners(@walls[..at] + @walls[at + 1..])
+  @walls = @refitted(@walls[..at] + @walls[at + 1..])
+}
+
+// Until the last wall meets the first at an inside corner, that corner's fittings are only
+// remembered, and no dialog shows them.
+pub fn Kitchen.has_closing_corner(self) -> Bool {
+  floor.left_neighbor(floor.lay_out(@walls), 0) is not none
+}
+
+// Fits the corners of `walls`, which are to replace this kitchen's. If they close the room, a
+// fitting that the first wall remembers is given up if it has no room. The base row comes first.
+fn Kitchen.refitted(self, take walls: List<Wall>) -> List<Wall> {
+  require walls.size > 0
+  claim if succeeds {
+    result.size == (old walls).size and all_only_pushed(old walls, result)
+  }
+
+  claim if succeeds {
+    every at, wall in result { wall.length == (old walls)[at].length }
+  }
+
+  // A fitting that the user could see is never given up.
+  claim if succeeds {
+    every at, wall in result {
+      wall.corner == (old walls)[at].corner or (at == 0 and not @has_closing_corner())
+    }
+  }
+
+  if @has_closing_corner() { return with_corners(walls) }
+
+  both = walls[0].corner
+  for corner in [both, Corner { ..both, upper: :nothing }, Corner { ..both, base: :nothing }] {
+    walls[0].corner = corner
+    return with_corners(copy walls) catch _ { continue }
+  }
+
+  walls[0].corner = Corner { turn: both.turn }
+  with_corners(walls)
 }
 
 // Returns the walls with the fittings of just those corners that exist now.
@@ -78,7 +115,9 @@ pub fn with_corners(take walls: List<Wall>) -> List<Wall> {
   }
 
   claim if succeeds {
-    every at, wall in result { wall.length == (old walls)[at].length }
+    every at, wall in result {
+      wall.length == (old walls)[at].length and wall.corner == (old walls)[at].corner
+    }
   }
 
   for edit wall in walls { wall.remove_corner_parts() }

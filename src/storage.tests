@@ -68,6 +68,13 @@ test "a file that breaks a rule is refused, and not mended" {
   expect decode(encode(room).replace(from, to)) fails Damaged { .. }
 }
 
+test "a closed room whose last corner has no room is refused, and not mended" {
+  var room = kitchen_of([96, 96, 96, 96])
+  put(edit room.walls[0], [loose(:doorway, 2, 32)])
+  room.walls[0].corner.base = :cabinet
+  expect decode(encode(room)) fails Damaged { .. }
+}
+
 test "a file whose stove has no depth is refused" {
   var room = kitchen_of([96])
   put(edit room.walls[0], [loose(:stove, 10, 30)])

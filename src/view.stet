@@ -18,7 +18,7 @@ const alert = Style { color: :red, bold: true }
 // Which drawings are shown. A small terminal gives more detail to one at a time.
 pub type Layout = both | above | front
 
-// `notice` says why the last key did nothing.
+// `notice` says why the last key did nothing, or less than was asked.
 pub data Screen {
   app: App,
   dialog: Dialog? = none,

@@ -3,7 +3,7 @@ import ./inches { inch }
 import ./item { Item, Kind }
 import ./kitchen { Kitchen }
 import ./samples {
-  corner_cabinets, doorway_by_corner, filled, kitchen_of, l_shape, layout, loose, put,
+  corner_cabinets, doorway_by_corner, filled, kitchen_of, l_shape, layout, loose, pinned, put,
   window_by_corner,
 }
 import ./storage
@@ -215,6 +215,24 @@ test "a room closes with those of the first wall's fittings that have room, and 
   expect walls[3].items.size == 2 + corner.items().size
   expect screen.notice == notice and text.contains(notice)
   expect type_keys(room, "w120\ru").0.app.plan.value == room
+}
+
+test "however a room is closed, the screen says which fitting had no room" {
+  cases: List<(List<Int>, Int, Str)> = [
+    ([140, 120, 144, 120], 0, "W144\r"),
+    ([144, 120, 144, 100], 0, "\t\t\tW120\r"),
+    ([144, 120, 144, 120, 50], 0, "\t\t\t\tX"),
+    ([50, 144, 120, 144, 120], 1, "X"),
+  ]
+  (lengths, first, keys) = each(cases)
+  var room = kitchen_of(lengths)
+  room.change_wall(first, lengths[first] * inch, Corner { ..corner_cabinets, turn: :outside })
+  put(edit room.walls[first], [pinned(:sink, 0, 36)])
+  (screen, text) = type_keys(room, keys)
+  expect layout(screen.app.plan.walls[0]) == "sink@0 upper_corner@0"
+  expect text.contains(
+    "The corner of walls 4 and 1 had no room, so it has nothing in the base row."
+  )
 }
 
 test "a fitting that's chosen for the first wall's corner is refused if it has no room" {
