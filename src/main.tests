@@ -73,6 +73,19 @@ test "a change is saved however the program ends" {
   expect order.write(stored()) == order.write(filled(l_shape()))
 }
 
+test "the first wall is saved if it's accepted as it's offered" {
+  run_as_written()
+  Stdin.after(1s, "\rq")
+  expect main() == 0 and Fs.files.has("kitchen.json") and stored() == Kitchen(120 * inch)
+}
+
+test "no file is made if the first wall isn't accepted" {
+  run_as_written()
+  Stdin.after(1s, "\x1b")
+  Stdin.after(2s, "q")
+  expect main() == 0 and not Fs.files.has("kitchen.json")
+}
+
 test "a plan that can't be saved is printed at the end" {
   run_as_written()
   store(l_shape())
