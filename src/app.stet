@@ -20,8 +20,9 @@ pub type App {
   pub readonly cursor: Cursor,
   // Kept so that they aren't looked for again in every frame.
   pub readonly problems: Frozen<List<Problem>>,
-  // Goes up whenever the plan changes.
+  // Goes up whenever the plan changes, and when one that was only offered is accepted.
   pub readonly revision: Int = 0,
+  is_offered: Bool = false,
   past: List<Version> = [],
   undone: List<Version> = [],
 }
@@ -38,6 +39,14 @@ pub fn App.new(take plan: Kitchen) -> App {
     plan: Frozen.of(plan),
     cursor: Cursor { wall: 0, row: :base, position: 0 },
   }
+}
+
+// Starts from a plan that isn't the user's until it's changed or accepted.
+pub fn App.offering(take plan: Kitchen) -> App { App { ..App(plan), is_offered: true } }
+
+// An offered plan then needs saving, even if the user has changed nothing in it.
+pub fn App.accept_offer(edit self) {
+  if @is_offered { (@is_offered, @revision) = (false, @revision + 1) }
 }
 
 pub fn App.wall(self) -> read Wall { @plan.walls[@cursor.wall] }

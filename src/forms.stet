@@ -116,6 +116,7 @@ pub fn WallForm.submit(self, edit app: App) -> Text {
   }
 
   app.commit(plan, cursor)
+  app.accept_offer()
   lost_fittings(remembered, app.plan.value)
 }
 

@@ -67,7 +67,10 @@ fn print_order(plan: Kitchen) {
 
 fn plan_on_screen(take file: PlanFile, take saved: Kitchen?) -> u8 {
   is_new = saved is none
-  var screen = Screen { app: App(saved else Kitchen(first_wall)) }
+  var screen = Screen {
+    app: if saved is some(plan) { App(plan) } else { App.offering(Kitchen(first_wall)) },
+  }
+
   if is_new { screen.dialog = :wall(WallForm.changing(screen.app, 0)) }
 
   var state = State { screen, file }
