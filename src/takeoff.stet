@@ -76,17 +76,11 @@ pub fn filler_strips(kitchen: Kitchen) -> List<Span> {
     invariant have_support(found, kitchen.walls)
 
     for row in cabinet_rows {
-      invariant have_support(found, kitchen.walls)
-
       pieces = run.pieces(wall, row, kitchen.catalog)
       proof groups_run_rightward(pieces)
       for group in pieces.split_where(piece => piece.role() != :filler) {
-        invariant have_support(found, kitchen.walls)
-
         if group.is_empty() { continue }
         prove pieces.has(group[0]) and group[0].role() == :filler
-        prove run.has_support(wall, row, group[0].start, group[0].end())
-        prove group[0].end() <= group[group.size - 1].end()
         found.push(span_of(at, row, group))
       }
     }

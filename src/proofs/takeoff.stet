@@ -15,6 +15,7 @@ proof fn groups_run_rightward(pieces: [Piece]) {
     runs_rightward(pieces[..end])
     groups_run_rightward(pieces[end + 1..])
   } else {
+    // They're all filler, and so make one group.
     runs_rightward(pieces)
   }
 }
