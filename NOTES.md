@@ -14,6 +14,9 @@ None.
 8. My saved plan isn't lost or overwritten by mistake.
 9. Every strip of leftover filler in my order has a cabinet, an appliance or a filler beside it.
 10. Closing a room never moves something that I pinned, or a doorway, a window or a pipe.
+11. A suggested cabinet never stops a change, or alters where anything of mine ends up.
+12. Refilling never moves, resizes or removes anything of mine.
+13. A refilled stretch has only my catalog's widths, and the least filler possible.
 
 ## Other rules
 - Lengths are inches, exact to 1/16. A length is at most 1200", and a catalog width at least 3". A length between sixteenths is refused, and never rounded.
@@ -23,7 +26,13 @@ None.
 - A space that's too narrow for any cabinet of its row is filler if a cabinet, an appliance or another filler is beside it in that row, on that wall. It changes as its neighbors slide. It may be behind the next wall's cabinets, and that isn't an overlap.
 - Any other such space is bare wall, which isn't ordered, blocks nothing and doesn't stop the order. It's drawn blank, and a filler can still be added there.
 - Windows, doorways, dead corners and bare wall count among the gaps in a wall's sums.
-- Among suggestions with equal filler, the fewest cabinets win, and then the most even widths. The filler goes toward the nearer end of the wall.
+- Among suggestions with equal filler, the fewest cabinets win, and then the most even widths.
+- An end of a space is exposed if, in its row, it's at a window, a doorway, a declared gap, a stove's hood, or a wall's end with no inside corner. If just one end is exposed, the filler goes at the other. Otherwise it goes toward the nearer end of the wall.
+- A suggested cabinet that I change is mine before the change begins. So the stretches on each side of it are compared separately, and if it was its row's last suggested cabinet, that change refills nothing. Accepting its `e` dialog as it is makes it mine too.
+- With a suggested cabinet selected, a new item is offered the free place nearest the left end of that stretch, as it would be if the stretch were empty.
+- `g` declares just the selected space a gap, and not its whole stretch.
+- Listing a row's same catalog widths in another order refills nothing.
+- A file in which anything but an unpinned base cabinet or upper cabinet is suggested is damaged.
 - A pantry, a refrigerator, a doorway and a stove (for its hood) take both rows, so none goes at a window.
 - A pinned item can't be slid or carried, but `e` can give it a new place, and `+` and `-` a new width. A declared gap starts out pinned. Windows, doorways and pipes never slide.
 - An item that's widened pushes its neighbors ahead of it, and is refused if they have no room on their own side. One that `e` moves off any of its old place parts what it lands on, as a new one does.
