@@ -13,8 +13,7 @@ test "a run is unfinished until it's filled or declared a gap" {
   var room = kitchen_of([100])
   put(edit room.walls[0], [loose(:base, 0, 24), loose(:upper_gap, 0, 100)])
   expect messages(room, :unfinished) == [`Wall 1: 76" of the base row is open.`]
-  run.fill_all(edit room.walls[0], room.catalog)
-  expect problems(room).is_empty()
+  expect problems(filled(room)).is_empty()
 }
 
 test "a blocked drawer is a warning" {

@@ -1,8 +1,7 @@
 import ./corner { Corner, Fitting }
 import ./inches
 import ./item { Kind }
-import ./run
-import ./samples { dead_corner, kitchen_of, loose, put }
+import ./samples { dead_corner, filled, kitchen_of, loose, put }
 
 test "a filled room has no clashes, whatever fits its corners" {
   corner = Corner {
@@ -12,7 +11,7 @@ test "a filled room has no clashes, whatever fits its corners" {
 
   var room = kitchen_of([144, 120, 144, 120], corner)
   room.change_wall(0, 144 * inch, corner)
-  for edit wall in room.walls { run.fill_all(edit wall, room.catalog) }
+  room = filled(room)
   expect clashes(room).is_empty()
 }
 

@@ -2,6 +2,7 @@
 // fails with a Refusal has changed nothing.
 import ./app { App, Refusal }
 import ./catalog { suggest }
+import ./floor
 import ./inches { Length, Width, inch, show }
 import ./item { Item, Kind }
 import ./kitchen { Kitchen, Spot, all_only_pushed }
@@ -258,7 +259,8 @@ pub fn fill(edit app: App) {
   }
 
   var plan = copy app.plan.value
-  run.fill(edit plan.walls[app.cursor.wall], app.cursor.row, piece, plan.catalog)
+  corners = floor.inside_corners(floor.lay_out(plan.walls), app.cursor.wall)
+  run.fill(edit plan.walls[app.cursor.wall], app.cursor.row, piece, plan.catalog, corners)
   app.commit(plan, app.cursor)
 }
 
@@ -271,7 +273,11 @@ pub fn fill_all(edit app: App) {
   }
 
   var plan = copy app.plan.value
-  for edit wall in plan.walls { run.fill_all(edit wall, plan.catalog) }
+  lines = floor.lay_out(plan.walls)
+  for at, edit wall in plan.walls {
+    run.fill_all(edit wall, plan.catalog, floor.inside_corners(lines, at))
+  }
+
   if plan == app.plan.value { fail refusal("There's no open space to fill.") }
   app.commit(plan, app.cursor)
 }

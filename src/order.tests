@@ -30,7 +30,7 @@ test "the whole order for an L" {
       1 x  24"  upper cabinet
 
     End panels
-      base panel   wall 1 at 1"    left of the base cabinet
+      base panel   wall 1 at 0"    left of the base cabinet
       upper panel  wall 1 at 1"    left of the upper cabinet
       upper panel  wall 1 at 40"   right of the upper cabinet
       upper panel  wall 1 at 76"   left of the upper cabinet
@@ -40,7 +40,7 @@ test "the whole order for an L" {
       upper panel  wall 2 at 72"   right of the upper cabinet
 
     Filler strips
-      1"  base filler   wall 1 at 0"
+      1"  base filler   wall 1 at 39"
       3"  base filler   wall 1 at 118"
       1"  upper filler  wall 1 at 0"
       3"  upper filler  wall 1 at 130"

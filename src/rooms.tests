@@ -2,6 +2,7 @@
 // their lengths are whole inches.
 import random
 import ./corner { Corner, Fitting }
+import ./floor
 import ./inches { inch }
 import ./item { Item, Kind, cabinet_rows }
 import ./kitchen { Kitchen }
@@ -136,11 +137,12 @@ pub fn plumbed_room(edit rng: random.Rng) -> Kitchen {
 
 // Declares each open space a gap. With `fills`, most are filled instead.
 pub fn close_spaces(edit room: Kitchen, edit rng: random.Rng, fills: Bool = false) {
-  for edit wall in room.walls {
+  lines = floor.lay_out(room.walls)
+  for at, edit wall in room.walls {
     for row in cabinet_rows {
       for space in run.pieces(wall, row, room.catalog).filter(piece => piece.content is :open) {
         if fills and rng.below(4) > 0 {
-          run.fill(edit wall, row, space, room.catalog)
+          run.fill(edit wall, row, space, room.catalog, floor.inside_corners(lines, at))
         } else {
           put(edit wall, [
             Item(if row is :upper { :upper_gap } else { :base_gap }, space.start, space.width),

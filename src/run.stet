@@ -1,8 +1,9 @@
 // A run is one row of one wall, from end to end: its items, and the spaces between them.
 import ./catalog { Catalog, StockWidth, suggest }
+import ./floor { InsideCorners }
 import ./inches { Length, Width }
 import ./item { Item, Kind, Role, Row, cabinet_rows }
-import ./wall { Wall }
+import ./wall { Direction, Wall }
 
 pub type Content =
   // The item at this index of the wall.
@@ -284,9 +285,31 @@ spec fn is_stock(item: Item, row: Row, catalog: Catalog) -> Bool {
   is_plain_cabinet(item, row) and stock_of(catalog, row).any(stock => stock == item.width)
 }
 
-// Puts the suggested cabinets in an open space. The filler goes at the end that's nearer a corner,
-// where it gives doors and drawers room.
-pub fn fill(edit wall: Wall, row: Row, space: Piece, catalog: Catalog) {
+// Returns whether a run that ends at this item is open to view. Over a stove, it ends at the hood.
+fn exposes(item: Item, row: Row) -> Bool {
+  match item.kind {
+    :window | :doorway | :base_gap | :upper_gap => item.is_in(row)
+    :stove => row is :upper
+    else => false
+  }
+}
+
+// Filler keeps away from an exposed end. If that doesn't decide, it goes toward the nearer end of
+// the wall, where it gives doors and drawers room.
+fn filler_side(wall: Wall, row: Row, space: Piece, corners: InsideCorners) -> Direction {
+  is_left_exposed = (space.start == 0 and not corners.on_left)
+    or wall.items.any(item => item.end() == space.start and exposes(item, row))
+  is_right_exposed = (space.end() == wall.length and not corners.on_right)
+    or wall.items.any(item => item.start == space.end() and exposes(item, row))
+  match (is_left_exposed, is_right_exposed) {
+    (true, false) => :right
+    (false, true) => :left
+    else => if space.start <= wall.length - space.end() { :left } else { :right }
+  }
+}
+
+// Puts the suggested cabinets in an open space.
+pub fn fill(edit wall: Wall, row: Row, space: Piece, catalog: Catalog, corners: InsideCorners) {
   require row is not :pipes and space.content is :open
   proved require is_free(wall, row, space.start, space.end())
   claim is_filled(old wall, wall, row, space, suggest(space.width, stock_of(catalog, row)))
@@ -305,8 +328,8 @@ pub fn fill(edit wall: Wall, row: Row, space: Piece, catalog: Catalog) {
   }
 
   widths = suggest(space.width, catalog.for_row(row))
-  is_nearer_left = space.start <= wall.length - space.end()
-  var start: Int = if is_nearer_left { space.end() - widths.sum() } else { space.start }
+  side = filler_side(wall, row, space, corners)
+  var start: Int = if side is :left { space.end() - widths.sum() } else { space.start }
   spec first = start
   spec var added = List<Item>()
   for at, width in widths {
@@ -330,14 +353,14 @@ pub fn fill(edit wall: Wall, row: Row, space: Piece, catalog: Catalog) {
   }
 }
 
-pub fn fill_all(edit wall: Wall, catalog: Catalog) {
+pub fn fill_all(edit wall: Wall, catalog: Catalog, corners: InsideCorners) {
   claim only_stock_added(old wall, wall, catalog)
   claim is_full(wall, :base, catalog) and is_full(wall, :upper, catalog)
 
-  for row in cabinet_rows { fill_row(edit wall, row, catalog) }
+  for row in cabinet_rows { fill_row(edit wall, row, catalog, corners) }
 }
 
-fn fill_row(edit wall: Wall, row: Row, catalog: Catalog) {
+fn fill_row(edit wall: Wall, row: Row, catalog: Catalog, corners: InsideCorners) {
   require row is not :pipes
   claim only_stock_added(old wall, wall, catalog) and is_full(wall, row, catalog)
 
@@ -349,6 +372,6 @@ fn fill_row(edit wall: Wall, row: Row, catalog: Catalog) {
       (old wall).items.has(item) or (at > 0 and item.end() <= run[at - 1].end())
     }
 
-    if piece.content is :open { fill(edit wall, row, piece, catalog) }
+    if piece.content is :open { fill(edit wall, row, piece, catalog, corners) }
   }
 }

@@ -1,5 +1,6 @@
 // Short ways to build things in tests. All lengths here are whole inches.
 import ./corner { Corner }
+import ./floor
 import ./inches { inch }
 import ./item { Item, Kind }
 import ./kitchen { Kitchen }
@@ -65,7 +66,11 @@ pub fn window_by_corner() -> Kitchen {
 }
 
 pub fn filled(take made: Kitchen) -> Kitchen {
-  for edit wall in made.walls { run.fill_all(edit wall, made.catalog) }
+  lines = floor.lay_out(made.walls)
+  for at, edit wall in made.walls {
+    run.fill_all(edit wall, made.catalog, floor.inside_corners(lines, at))
+  }
+
   made
 }
 

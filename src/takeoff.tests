@@ -1,7 +1,7 @@
 import ./corner { Corner, Fitting }
 import ./inches { plain }
 import ./item { Item }
-import ./samples { dead_corner, kitchen_of, loose, put }
+import ./samples { dead_corner, filled, kitchen_of, loose, put }
 
 fn one_wall(length: Int, items: [Item]) -> Kitchen {
   var room = kitchen_of([length])
@@ -84,13 +84,13 @@ test "a countertop covers a dishwasher and fillers, and stops at a stove or a ga
 test "each corner is covered by exactly one countertop" {
   corner = Corner { ..dead_corner, base: each(Fitting.cabinet, Fitting.dead) }
   var room = kitchen_of([120, 96, 120], corner)
-  for edit wall in room.walls { run.fill_all(edit wall, room.catalog) }
+  room = filled(room)
   expect span_list(countertops(room)) == "1:0-120, 2:25 1/2-96, 3:25 1/2-120"
   expect panels(room).size == 4
 
   room = kitchen_of([120, 96, 120, 96], corner)
   room.change_wall(0, 120 * inch, corner)
-  for edit wall in room.walls { run.fill_all(edit wall, room.catalog) }
+  room = filled(room)
   expect countertops(room).size == 4 and countertops(room).all(top => top.start == counter_depth)
   expect panels(room).is_empty()
 }

@@ -26,22 +26,24 @@ const up = "\x1b[A"
 
 test "an open space shows its suggestion, and f takes it" {
   expect screen_after(l_shape(), "").contains(`40" open. Suggested: 21" + 18", with 1" of filler`)
-  expect screen_after(l_shape(), "f{right}").contains(`21" base cabinet from 1" to 22"`)
+  expect screen_after(l_shape(), "f").contains(`21" base cabinet from 0" to 21"`)
 }
 
 test "the front shows each piece to scale" {
-  screen = screen_after(filled(l_shape()), right)
+  screen = screen_after(filled(l_shape()), "")
   expect screen.contains(
     "│▒│   21    ││   18   │║     window      ║│    24     ││   21    ││    24     ││"
   )
   expect screen.contains(
-    "│▒┏━━━━━━━━━┓┌────────┐┌*────────────────┐┌───────────┐┌──────!┐▒▒┌╌╌╌╌╌╌╌╌╌╌╌┐│"
+    "│┏━━━━━━━━━┓┌────────┐▒┌*────────────────┐┌───────────┐┌──────!┐▒▒┌╌╌╌╌╌╌╌╌╌╌╌┐│"
   )
 }
 
 test "keys slide a cabinet, and the screen says what stops it" {
-  expect screen_after(filled(l_shape()), "{right}<<").contains(`from 7/8" to 21 7/8"`)
-  expect screen_after(filled(l_shape()), "{right}.").contains("Stopped by the pinned sink base.")
+  var room = l_shape()
+  put(edit room.walls[0], [loose(:base, 1, 21), loose(:base, 22, 18)])
+  expect screen_after(room, "{right}<<").contains(`from 7/8" to 21 7/8"`)
+  expect screen_after(room, "{right}.").contains("Stopped by the pinned sink base.")
 }
 
 // Types these keys with a 24" cabinet selected, which is 24" along the first of two walls. Lists
