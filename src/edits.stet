@@ -4,7 +4,7 @@ import ./app { App, Refusal }
 import ./catalog { suggest }
 import ./floor
 import ./inches { Length, Width, inch, show }
-import ./item { Item, Kind }
+import ./item { Item, Kind, can_be_suggested }
 import ./kitchen { Kitchen, Spot, all_only_pushed }
 import ./pushing { keeps_sides, only_pushed }
 import ./run
@@ -18,7 +18,8 @@ pub fn name_of(obstacle: Obstacle) -> Text {
   if item.is_pinned { "the pinned {item.kind.title}" } else { "the {item.kind.title}" }
 }
 
-// Returns the selected item, if it's one that the user may change.
+// Returns the selected item, if it's one that the user may change. A suggested cabinet is returned
+// as mine, since any change makes it so.
 pub fn own_item(app: App) -> (Spot, Item) {
   spot = app.selected() else fail refusal("Select a cabinet, an appliance or a fixture first.")
   item = app.plan.item(spot)
@@ -26,7 +27,7 @@ pub fn own_item(app: App) -> (Spot, Item) {
     fail refusal("That's part of the corner. Press e to change the corner.")
   }
 
-  (spot, item)
+  (spot, item.kept())
 }
 
 pub fn slide(edit app: App, direction: Direction, distance: Length) {
@@ -69,6 +70,17 @@ pub fn toggle_pin(edit app: App) {
 
   var plan = copy app.plan.value
   plan.walls[spot.wall].set_pinned(spot.at, not item.is_pinned)
+  app.commit(plan, app.cursor)
+}
+
+pub fn toggle_suggested(edit app: App) {
+  no_cabinet = refusal("Select a base cabinet or an upper cabinet that isn't pinned.")
+  spot = app.selected() else fail no_cabinet
+  item = app.plan.item(spot)
+  if not can_be_suggested(item.kind, item.is_pinned) { fail no_cabinet }
+
+  var plan = copy app.plan.value
+  plan.walls[spot.wall].set_suggested(spot.at, not item.is_suggested)
   app.commit(plan, app.cursor)
 }
 

@@ -164,12 +164,14 @@ fn draw_item(
     center(edit frame, area, bands.counter, ["▙▁▁▁▁▟", "▙▁▟"], style)
   }
 
-  if item.is_pinned {
-    frame.put(area.left + min(1, area.width - 1), area.top, "*", style)
-  }
+  (left, right) = (area.left + min(1, area.width - 1), area.left + max(area.width - 2, 0))
+  has_problem = looks.has_problem(app, spot)
+  if item.is_pinned { frame.put(left, area.top, "*", style) }
+  if has_problem { frame.put(right, area.top, "!", looks.style_of(app, spot)) }
 
-  if looks.has_problem(app, spot) {
-    frame.put(area.left + max(area.width - 2, 0), area.top, "!", looks.style_of(app, spot))
+  // A narrow cabinet has room for only one mark on its top.
+  if item.is_suggested {
+    frame.put(left, if has_problem and left == right { area.top + 1 } else { area.top }, "~", style)
   }
 }
 

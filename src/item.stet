@@ -71,12 +71,28 @@ pub fn Kind.stock_row(self) -> Row? {
   }
 }
 
-// `start` is measured from the wall's left end, as you face it.
-pub data Item { kind: Kind, start: Length, width: Width, depth: Length, is_pinned: Bool }
+// `start` is measured from the wall's left end, as you face it. A suggested cabinet gives way to
+// everything else, which is called "mine".
+pub data Item {
+  kind: Kind,
+  start: Length,
+  width: Width,
+  depth: Length,
+  is_pinned: Bool,
+  is_suggested: Bool = false,
+}
+  where not is_suggested or can_be_suggested(kind, is_pinned),
+    "only an unpinned base cabinet or upper cabinet can be suggested"
+
+pub fn can_be_suggested(kind: Kind, is_pinned: Bool) -> Bool {
+  kind is :base | :upper and not is_pinned
+}
 
 pub fn Item.new(kind: Kind, start: Length, width: Width) -> Item {
   Item { kind, start, width, depth: Int(kind.depth) * inch, is_pinned: false }
 }
+
+pub fn Item.kept(self) -> Item { Item { ..self, is_suggested: false } }
 
 pub fn Item.end(self) -> Int { @start + @width }
 

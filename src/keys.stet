@@ -15,12 +15,14 @@ pub const help = """
   Items    a  add a cabinet, appliance, window, doorway or pipe
            e  edit it     x  remove it           m  carry to the next wall
            p  pin it      + -  its width         d  doors or drawers
+           k  keep a suggested cabinet, or let it give way again
   Slide    , .  an inch   < >  1/16 inch         [ ]  up to its neighbor
   Spaces   f  fill this   F  fill them all       g  declare a gap
   Plan     c  catalog     o  order               v  one drawing at a time
            u  undo        r  redo                q  quit
 
-  * is pinned, ! has a problem, and ▒ is filler. Changes are saved.
+  * is pinned, ~ is suggested, ! has a problem, and ▒ is filler.
+  Suggested cabinets give way to yours. Changes are saved.
   """
 
 pub fn listen(edit screen: Screen) {
@@ -53,6 +55,7 @@ fn press(edit screen: Screen, key: Key, mods: Mods) -> Bool {
     (:char('+' | '='), :plain) => edits.resize(edit app, 1)
     (:char('-'), :plain) => edits.resize(edit app, -1)
     (:char('p'), :plain) => edits.toggle_pin(edit app)
+    (:char('k'), :plain) => edits.toggle_suggested(edit app)
     (:char('d'), :plain) => edits.toggle_drawers(edit app)
     (:char('m'), :plain) => edits.move_to_next_wall(edit app)
     (:char('x') | :delete, :plain) => edits.remove(edit app)

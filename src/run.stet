@@ -269,7 +269,7 @@ spec fn are_laid_in(cabinets: [Item], row: Row, space: Piece, widths: [StockWidt
 
 spec fn is_plain_cabinet(item: Item, row: Row) -> Bool {
   (row, item.kind) is (:base, :base) | (:upper, :upper)
-    and item == Item(item.kind, item.start, item.width)
+    and item == Item { ..Item(item.kind, item.start, item.width), is_suggested: true }
 }
 
 // Nothing has moved or gone, and whatever is new is a cabinet in one of its row's widths.
@@ -341,7 +341,8 @@ pub fn fill(edit wall: Wall, row: Row, space: Piece, catalog: Catalog, corners: 
     invariant is_free(wall, row, start, space.end())
     invariant every x in first..start { not is_free(wall, row, x, x + 1) }
 
-    cabinet = Item(if row is :upper { :upper } else { :base }, start, width)
+    kind: Kind = if row is :upper { :upper } else { :base }
+    cabinet = Item { ..Item(kind, start, width), is_suggested: true }
     _ = wall.place(cabinet) catch _ { panic("a suggestion fits its space") }
     start += width
     spec added = added + [cabinet]

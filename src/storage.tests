@@ -6,7 +6,7 @@ import ./inches { longest }
 import ./item { Kind }
 import ./kitchen { Spot }
 import ./rooms { random_room }
-import ./samples { filled, kitchen_of, l_shape, layout, loose, put }
+import ./samples { filled, kitchen_of, l_shape, layout, loose, pinned, put }
 
 with Fs, Disk, FileInfo, FileControl = FakeDisk.new()
 
@@ -38,12 +38,12 @@ test "any plan that can be drawn reads back" (
     == room.walls.map(wall => layout(wall))
 }
 
-test "any room reads back with every item's size, depth and pin" (seed: u64) {
+test "any room reads back with every item's size, depth and pin, and whose it is" (seed: u64) {
   var rng = random.new(seed)
   var room = random_room(edit rng, fills: true)
   for edit wall in room.walls {
     for at in 0..wall.items.size {
-      if not wall.items[at].kind.is_fixed { wall.set_pinned(at, rng.below(2) == 0) }
+      if not wall.items[at].kind.is_fixed and rng.below(2) == 0 { wall.set_pinned(at, true) }
     }
   }
 
@@ -73,6 +73,15 @@ test "a closed room whose last corner has no room is refused, and not mended" {
   put(edit room.walls[0], [loose(:doorway, 2, 32)])
   room.walls[0].corner.base = :cabinet
   expect decode(encode(room)) fails Damaged { .. }
+}
+
+test "a file in which anything but an unpinned base or upper cabinet is suggested is refused" {
+  var room = kitchen_of([96])
+  put(edit room.walls[0], [
+    each(loose(:stove, 10, 30), loose(:window, 10, 30), pinned(:base, 10, 30)),
+  ])
+  contents = encode(room).replace(`"is_suggested":false`, `"is_suggested":true`)
+  expect decode(contents) fails Damaged { .. }
 }
 
 test "a file whose stove has no depth is refused" {

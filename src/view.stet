@@ -98,7 +98,18 @@ fn selection_line(app: App) -> Text {
   piece = app.piece()
   place = "from {show(piece.start)} to {show(piece.end())}"
   match piece.content {
-    :item(at, kind) => "{show(piece.width)} {kind.title} {place}{if app.wall().items[at].is_pinned { ", pinned" } else { "" }}"
+    :item(at, kind) => {
+      item = app.wall().items[at]
+      state = if item.is_pinned {
+        ", pinned"
+      } else if item.is_suggested {
+        ", suggested"
+      } else {
+        ""
+      }
+
+      "{show(piece.width)} {kind.title} {place}{state}"
+    }
     :leftover => "{show(piece.width)} filler {place}"
     :bare => "{show(piece.width)} bare wall {place}"
     :open if app.cursor.row is :pipes => "No pipes {place}"

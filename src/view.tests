@@ -7,22 +7,7 @@ import ./samples {
   window_by_corner,
 }
 import ./storage
-
-// Returns the state, and the text on the screen, after these keys are typed.
-fn type_keys(plan: Kitchen, keys: Str, size: (Int, Int) = (80, 24)) -> (Screen, Text) {
-  var screen = Screen { app: App(plan) }, session = ui.Session.new(size)
-  session.send_keys(keys, uses_alt: false)
-  frame =
-    session.render((edit provider) => with ui.View = edit provider { show_screen(edit screen) })
-  (screen, frame.text())
-}
-
-fn screen_after(plan: Kitchen, keys: Str, size: (Int, Int) = (80, 24)) -> Text {
-  type_keys(plan, keys, size).1
-}
-
-const right = "\x1b[C"
-const up = "\x1b[A"
+import ./typing { right, screen_after, type_keys, up }
 
 test "an open space shows its suggestion, and f takes it" {
   expect screen_after(l_shape(), "").contains(`40" open. Suggested: 21" + 18", with 1" of filler`)
@@ -35,7 +20,7 @@ test "the front shows each piece to scale" {
     "│▒│   21    ││   18   │║     window      ║│    24     ││   21    ││    24     ││"
   )
   expect screen.contains(
-    "│┏━━━━━━━━━┓┌────────┐▒┌*────────────────┐┌───────────┐┌──────!┐▒▒┌╌╌╌╌╌╌╌╌╌╌╌┐│"
+    "│┏~━━━━━━━━┓┌~───────┐▒┌*────────────────┐┌───────────┐┌~─────!┐▒▒┌╌╌╌╌╌╌╌╌╌╌╌┐│"
   )
 }
 
@@ -96,6 +81,14 @@ test plan_after {
   "\x1b[Cg"    => "[24 base@24, 48 base_gap@48*] []"
   "ag\t60\r"   => "[24 base@24, 24 base_gap@60*] []"
   "aG\t60\r"   => "[24 base@24, 24 upper_gap@60*] []"
+}
+
+test "a suggested cabinet is marked however narrow it's drawn, even if it has a problem" {
+  var room = kitchen_of([234])
+  put(edit room.walls[0], [loose(:base, 0, each(3, 6, 9, 12))])
+  room.catalog.base = [36 * inch]
+  screen = screen_after(room, "k")
+  expect screen.count("~") == 1 and screen.count("!") == 1
 }
 
 test "the thinnest filler shows" {
@@ -257,6 +250,7 @@ test "o shows the order, or what stands in its way" {
 
 test "? lists the keys" {
   expect screen_after(l_shape(), "?").contains("m  carry to the next wall")
+  expect screen_after(l_shape(), "?").contains(each("k  keep a suggested", "~ is suggested"))
 }
 
 // Keys that do something, and a few whole commands, since random keys seldom finish a dialog.
@@ -264,7 +258,7 @@ const steps: List<Str> = [
   "\x1b[A", "\x1b[B", "\x1b[C", "\x1b[C", "\x1b[D", "\t", "\r", "\x1b", ",", ".", "<", ">", "[",
   "]", "+", "-", "p", "d", "m", "x", "g", "f", "F", "u", "r", "v", "X", "o", "a", "e", "c", "w",
   "W", "1", "7", "0", "ab\r", "au\r", "at\r", "ao\r", "aw\r", "ap\r", "af\r", "w\r",
-  "w60\t\x1b[C\r", "W100\r",
+  "w60\t\x1b[C\r", "W100\r", "k",
 ]
 
 type Choices = List<u8> where it.size <= 60

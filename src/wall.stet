@@ -223,10 +223,17 @@ pub fn Wall.remove_corner_parts(edit self) {
   @items.retain(item => not item.kind.is_corner_part())
 }
 
+// This makes a suggested cabinet mine.
 pub fn Wall.set_pinned(edit self, at: Size, is_pinned: Bool) {
   require at < @items.size
 
-  @items[at].is_pinned = is_pinned
+  @items[at] = Item { ..@items[at].kept(), is_pinned }
+}
+
+pub fn Wall.set_suggested(edit self, at: Size, is_suggested: Bool) {
+  require at < @items.size
+
+  @items[at].is_suggested = is_suggested
 }
 
 // Returns the items with a new one among them, and its index. Those whose middles are before
