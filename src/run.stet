@@ -343,7 +343,7 @@ pub fn fill(edit wall: Wall, row: Row, space: Piece, catalog: Catalog, corners: 
 
     kind: Kind = if row is :upper { :upper } else { :base }
     cabinet = Item { ..Item(kind, start, width), is_suggested: true }
-    _ = wall.place(cabinet) catch _ { panic("a suggestion fits its space") }
+    wall.add_suggested(cabinet)
     start += width
     spec added = added + [cabinet]
   }

@@ -71,6 +71,14 @@ test "a window doesn't expose the base row under it" {
   expect layout(wall) == "base@0 upper@2 sink@14 window@14"
 }
 
+test "filling keeps each row in order after an item has slid past one in the other row" {
+  var wall = wall_of(96, [loose(:base, 0, 24), loose(:upper, 12, 12)])
+  _ = wall.snap(0, :right)
+  fill_all(edit wall, standard, alcove)
+  expect pieces(wall, :base, standard).map(piece => piece.start / inch) == [0, 36, 72]
+  expect pieces(wall, :upper, standard).map(piece => piece.start / inch) == [0, 12, 24, 60]
+}
+
 test "a push squeezes the filler out to the other side" {
   var wall = wall_of(38, [])
   fill(edit wall, :base, pieces(wall, :base, standard)[0], standard, alcove)

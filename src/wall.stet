@@ -107,6 +107,20 @@ pub fn Wall.place(edit self, item: Item) -> Size {
   at
 }
 
+// Adds a suggested cabinet at a free place. Unlike `place`, this leaves the others in their order,
+// and takes time in proportion to their number.
+pub fn Wall.add_suggested(edit self, cabinet: Item) {
+  proved require cabinet.is_suggested
+    and cabinet.end() <= @length
+    and overlaps_none(@items, cabinet)
+
+  // Warnings are listed in this order, so it goes by middles as far as the cabinet's row allows.
+  next = @items.find_where(other => other.shares_row(cabinet) and other.start > cabinet.start)
+  previous =
+    @items[..next else @items.size].find_last_where(other => other.middle() < cabinet.middle())
+  @items.insert(if previous is some(at) { at + 1 } else { 0 }, cabinet)
+}
+
 // Changes the item at `at`, and pushes its neighbors away on the sides that they're on.
 pub fn Wall.reshape(edit self, at: Size, item: Item) {
   require at < @items.size
