@@ -51,10 +51,13 @@ pub fn App.accept_offer(edit self) {
 
 pub fn App.wall(self) -> read Wall { @plan.walls[@cursor.wall] }
 
-fn App.run(self) -> List<Piece> { run.pieces(@wall(), @cursor.row, @plan.catalog) }
+pub fn App.piece(self) -> Piece { @piece_on(@wall()) }
 
-pub fn App.piece(self) -> Piece {
-  @run().first_where(piece => @cursor.position < piece.end())
+// Returns the piece that would be selected if there were no suggested cabinets.
+pub fn App.piece_among_mine(self) -> Piece { @piece_on(@wall().mine()) }
+
+fn App.piece_on(self, wall: Wall) -> Piece {
+  run.pieces(wall, @cursor.row, @plan.catalog).first_where(piece => @cursor.position < piece.end())
     else panic("the cursor is on its wall")
 }
 

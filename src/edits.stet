@@ -7,6 +7,7 @@ import ./inches { Length, Width, inch, show }
 import ./item { Item, Kind, can_be_suggested }
 import ./kitchen { Kitchen, Spot, all_only_pushed }
 import ./pushing { keeps_sides, only_pushed }
+import ./refill { refilled }
 import ./run
 import ./wall { Direction, Obstacle, Pushed, Wall }
 
@@ -52,14 +53,16 @@ fn push_with(edit app: App, push: fn(edit Wall, Size) -> Pushed) {
     fail refusal("The {item.kind.title} is pinned. Press p to unpin it.")
   }
 
-  var plan = copy app.plan.value
-  pushed = push(edit plan.walls[spot.wall], spot.at)
+  before = app.plan.keeping(spot)
+  own = before.among_mine(spot)
+  var plan = before.mine()
+  pushed = push(edit plan.walls[own.wall], own.at)
   if pushed.distance == 0 and pushed.stopped_by is some(obstacle) {
     fail refusal("Stopped by {name_of(obstacle)}.")
   }
 
-  cursor = app.cursor_on(spot.wall, plan.item(spot))
-  app.commit(plan, cursor)
+  cursor = app.cursor_on(spot.wall, plan.item(own))
+  app.commit(refilled(plan, before), cursor)
 }
 
 pub fn toggle_pin(edit app: App) {
@@ -87,8 +90,10 @@ pub fn toggle_suggested(edit app: App) {
 pub fn remove(edit app: App) {
   (spot, _) = own_item(app)
   var plan = copy app.plan.value
-  _ = plan.walls[spot.wall].remove(spot.at)
-  app.commit(plan, app.cursor)
+  removed = plan.walls[spot.wall].remove(spot.at)
+  if removed.is_suggested { return app.commit(plan, app.cursor) }
+
+  app.commit(refilled(plan.mine(), app.plan.value), app.cursor)
 }
 
 // `item` is on its wall just as it's given, and the one that it's `replacing` has gone. The rest of
@@ -142,17 +147,19 @@ spec fn changed_in_place(plan: Kitchen, wall: Size, item: Item, replacing: Spot?
 
 // Puts an item on a wall and selects it. If it's `replacing` another, that one goes first.
 pub fn put(edit app: App, wall: Size, item: Item, replacing: Spot? = none) {
+  require not item.is_suggested
   claim if fails { app.plan.value == old app.plan.value }
   claim if succeeds {
     is_put(old app.plan.value, app.plan.value, wall, item, replacing)
   }
 
-  var plan = copy app.plan.value
-  put_in(edit plan, wall, item, replacing) catch obstacle {
+  before = app.plan.keeping(replacing)
+  var plan = before.mine()
+  put_in(edit plan, wall, item, replacing.map(spot => before.among_mine(spot))) catch obstacle {
     fail refusal("No room: {name_of(obstacle)} is in the way.")
   }
 
-  app.commit(plan, app.cursor_on(wall, item))
+  app.commit(refilled(plan, before), app.cursor_on(wall, item))
 }
 
 fn put_in(edit plan: Kitchen, wall: Size, item: Item, replacing: Spot?) {
@@ -237,7 +244,7 @@ pub fn move_to_next_wall(edit app: App) {
   count = app.plan.walls.size
   for step in 1..count {
     wall = (spot.wall + step) % count
-    start = app.plan.walls[wall].nearest_free_start(Item { ..item, start: 0 }) else continue
+    start = app.plan.walls[wall].mine().nearest_free_start(Item { ..item, start: 0 }) else continue
     return put(edit app, wall, Item { ..item, start }, spot)
   }
 

@@ -45,7 +45,8 @@ pub fn ItemForm.adding(app: App, kind: Kind) -> ItemForm {
     usual
   }
 
-  item = Item { ..Item(kind, app.piece().start, width), is_pinned: kind is :base_gap | :upper_gap }
+  start = app.piece_among_mine().start
+  item = Item { ..Item(kind, start, width), is_pinned: kind is :base_gap | :upper_gap }
   ItemForm { item, replacing: none }
 }
 
@@ -59,7 +60,7 @@ pub fn ItemForm.offered_start(self, app: App) -> Length {
   if @replacing is not none { return @item.start }
 
   width = read_width("Width", @width, @item.width) catch _ { @item.width }
-  app.wall().nearest_free_start(Item { ..@item, width }) else @item.start
+  app.wall().mine().nearest_free_start(Item { ..@item, width }) else @item.start
 }
 
 pub fn ItemForm.submit(self, edit app: App) {

@@ -22,6 +22,23 @@ pub fn Kitchen.new(first_length: Width) -> Kitchen {
 
 pub fn Kitchen.item(self, spot: Spot) -> Item { @walls[spot.wall].items[spot.at] }
 
+// Returns the plan without its suggested cabinets.
+pub fn Kitchen.mine(self) -> Kitchen {
+  Kitchen { walls: @walls.map(wall => wall.mine()), catalog: @catalog }
+}
+
+// Returns where an item of mine is in `mine()`.
+pub fn Kitchen.among_mine(self, spot: Spot) -> Spot {
+  Spot { ..spot, at: @walls[spot.wall].items[..spot.at].count(item => not item.is_suggested) }
+}
+
+// Returns the plan with this item, if any, made mine.
+pub fn Kitchen.keeping(self, kept: Spot?) -> Kitchen {
+  var plan = copy self
+  if kept is some(spot) { plan.walls[spot.wall].set_suggested(spot.at, false) }
+  plan
+}
+
 // If the item is part of a corner's fitting, returns the wall that has that corner at its left end.
 pub fn Kitchen.corner_of(self, lines: [floor.Line], spot: Spot) -> Size? {
   item = @item(spot)

@@ -72,6 +72,90 @@ test "k is refused for anything but an unpinned base or upper cabinet" {
     == "Select a base cabinet or an upper cabinet that isn't pinned."
 }
 
+test "the cabinets beside a stove give way when it's edited, in one step of undo" {
+  plan = each(first_kitchen(), storage.decode(storage.encode(first_kitchen())))
+  moved = after(plan, "{to_stove}e\t51\r")
+  expect rows(moved, 2)
+    == "corner, ~15, stove, ~9, refrigerator | corner, ~27, stove, 9 filler, refrigerator"
+  expect moved.walls[0] == plan.walls[0]
+  expect after(plan, "{to_stove}e\t51\ru") == plan
+  expect storage.encode(after(plan, "{to_stove}e\t51\re\t48\r")) == storage.encode(plan)
+
+  expect notice_after(plan, "{to_stove}e\t61\r")
+    == "No room: the pinned refrigerator is in the way."
+  expect after(plan, "{to_stove}e\t61\r") == plan
+}
+
+test "a snap passes over suggested cabinets, but not over one that's kept" {
+  expect rows(after(first_kitchen(), "{to_stove}p]"), 2)
+    == "corner, ~24, stove, refrigerator | corner, ~36, stove, refrigerator"
+
+  kept = after(first_kitchen(), "{to_stove}p{right}k")
+  expect notice_after(kept, "{to_stove}]") == "Stopped by the pinned refrigerator."
+  expect after(kept, "{to_stove}]") == kept
+}
+
+const first_uppers = "~21, ~21, window, ~21, ~21, corner"
+
+test "adding, removing and resizing refill, but removing a suggested cabinet leaves its place" {
+  (keys, begins) = each(
+    ("ah\t18\r", "~18, dishwasher"),
+    ("ah\t18\rx", "~21, ~21"),
+    ("+", "24, ~18"),
+    ("+{right}x", "24, 18 open"),
+    ("xg", "base_gap, ~21"),
+    ("d", "drawers, ~21"),
+    ("e\r", "21, ~21"),
+    (".", "1 filler, 21, 2 filler, ~18"),
+    ("]", "~21, 21"),
+  )
+  expect rows(after(first_kitchen(), keys), 1) == "{begins}, sink, ~30, corner | {first_uppers}"
+}
+
+test "declaring a gap refills the rest of its stretch" {
+  plan = after(kitchen_of([100]), "f{right}xg")
+  expect rows(plan, 1) == "base_gap, ~33, ~33 | 100 open"
+  expect rows(after(kitchen_of([108]), "fx{right}{right}xg"), 1) == "~36, ~36, base_gap | 108 open"
+}
+
+test "what's mine is pushed just the same, and only a row that was filled is refilled" {
+  plan = after(kitchen_of([120]), "ao\t30\rad\t60\r")
+  expect rows(after(plan, "F{right}."), 1)
+    == "~30, 1 filler, stove, drawers, 2 filler, ~33 | 1 filler, ~30, stove, ~30, ~27, 2 filler"
+  expect rows(after(plan, "{right}."), 1)
+    == "31 open, stove, drawers, 35 open | 31 open, stove, 59 open"
+  expect rows(after(plan, "f{right}."), 1)
+    == "~30, 1 filler, stove, drawers, 2 filler, ~33 | 31 open, stove, 59 open"
+}
+
+test "a row that loses its last suggested cabinet isn't refilled" {
+  plan = after(kitchen_of([39]), "ao\rF")
+  expect rows(plan, 1) == "stove, ~9 | stove, 9 filler"
+  expect rows(after(plan, ".,"), 1) == "stove, 9 open | stove, 9 filler"
+  expect rows(after(kitchen_of([36]), "fe12\r"), 1) == "12, 24 open | 36 open"
+}
+
+test "a cabinet that's carried becomes mine, and both walls are refilled" {
+  plan = after(first_kitchen(), "\t{right}m")
+  expect rows(plan, 1) == "12, ~30, sink, ~30, corner | {first_uppers}"
+  expect rows(plan, 2) == rows(first_kitchen(), 2)
+}
+
+test "a new item is offered the place that it would be if the stretch were empty" {
+  plan = after(first_kitchen(), "{each("", right)}ah\r")
+  expect rows(plan, 1) == "dishwasher, ~18, sink, ~30, corner | {first_uppers}"
+}
+
+test "a change that's refused or canceled leaves a suggested cabinet suggested" {
+  keys = each(",", "[", "m", "e\x1b", "e\t30\r", "e20\r", "{up}d", "\t{right}+")
+  expect after(first_kitchen(), keys) == first_kitchen()
+}
+
+test "accepting a dialog of mine as it is leaves nothing to undo" {
+  keys = each("{to_stove}e\r", "W\r", "\tW\r", "c\r")
+  expect notice_after(first_kitchen(), "{keys}u") == "There's nothing to undo."
+}
+
 // The first kitchen and its order, as they were written before cabinets could be suggested.
 const older_file: [u8] = embed "older/first_kitchen.json"
 const older_order: [u8] = embed "older/first_order.txt"
@@ -80,4 +164,14 @@ test "in an older file every cabinet is mine, and the order is the same either w
   plan = storage.decode(older_file)
   expect not screen_after(plan, each("", "\t")).contains("~")
   expect order.write(plan) == older_order and order.write(first_kitchen()) == older_order
+}
+
+test "an older file's cabinets are in the way until k makes them suggested" {
+  plan = storage.decode(older_file)
+  expect notice_after(plan, "{to_stove}e\t51\r")
+    == "No room: the pinned refrigerator is in the way."
+
+  freed = after(plan, "{to_stove}{right}k{up}k")
+  expect rows(after(freed, "{to_stove}e\t51\r"), 2)
+    == "corner, 12, 3 filler, stove, ~9, refrigerator | corner, 24, 3 filler, stove, 9 filler, refrigerator"
 }

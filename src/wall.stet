@@ -60,6 +60,11 @@ pub fn Wall.new(length: Width, corner: Corner = Corner {}) -> Wall {
   Wall { length, items: [], corner }
 }
 
+// Returns the wall without its suggested cabinets.
+pub fn Wall.mine(self) -> Wall {
+  Wall { length: @length, items: @items.filter(item => not item.is_suggested), corner: @corner }
+}
+
 // Moves the wall's right end. If that comes in, it pushes the items ahead of it.
 pub fn Wall.set_length(edit self, length: Width) {
   claim @length == if succeeds { length } else { old @length }
