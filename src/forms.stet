@@ -7,6 +7,7 @@ import ./edits { is_put, name_of, refusal }
 import ./inches { Length, Width, inch, plain, show }
 import ./item { Item, Kind }
 import ./kitchen { Kitchen, NoRoom, Spot, all_only_pushed }
+import ./refill { refilled }
 
 fn read_length(name: Str, typed: Str, offered: Length) -> Length {
   if typed.is_blank() { return offered }
@@ -108,7 +109,7 @@ pub fn WallForm.submit(self, edit app: App) -> Text {
 
   length = read_width("Length", @length, @offered)
   remembered = if @at == 0 { @corner } else { app.plan.walls[0].corner }
-  var plan = copy app.plan.value, cursor = app.cursor
+  var plan = app.plan.mine(), cursor = app.cursor
   if @at is some(at) {
     plan.change_wall(at, length, @corner) catch e { fail explain(e) }
   } else {
@@ -116,7 +117,7 @@ pub fn WallForm.submit(self, edit app: App) -> Text {
     cursor = Cursor { wall: plan.walls.size - 1, row: :base, position: length / 2 }
   }
 
-  app.commit(plan, cursor)
+  app.commit(refilled(plan, app.plan.value), cursor)
   app.accept_offer()
   lost_fittings(remembered, app.plan.value)
 }
@@ -130,12 +131,13 @@ pub fn remove_wall(edit app: App) -> Text {
   if app.plan.walls.size == 1 { fail refusal("A kitchen needs at least one wall.") }
 
   remembered = app.plan.walls[if app.cursor.wall == 0 { 1 } else { 0 }].corner
-  var plan = copy app.plan.value
+  var plan = app.plan.mine()
   plan.remove_wall(app.cursor.wall) catch e {
     fail refusal("The walls on either side can't meet: {name_of(e.obstacle)} is in the way.")
   }
 
-  app.commit(plan, app.cursor)
+  others = app.plan.walls[..app.cursor.wall] + app.plan.walls[app.cursor.wall + 1..]
+  app.commit(refilled(plan, Kitchen { walls: others, catalog: app.plan.catalog }), app.cursor)
   lost_fittings(remembered, app.plan.value)
 }
 

@@ -156,6 +156,29 @@ test "accepting a dialog of mine as it is leaves nothing to undo" {
   expect notice_after(first_kitchen(), "{keys}u") == "There's nothing to undo."
 }
 
+test "a wall's new length refills only the stretches whose ends have moved" {
+  expect rows(after(first_kitchen(), "+{right}xW141\r"), 1)
+    == "24, 18 open, sink, ~27, corner | ~21, ~21, window, ~21, ~18, corner"
+
+  plan = after(first_kitchen(), "W142 1/2\r")
+  expect rows(plan, 1)
+    == "~21, ~21, sink, ~27, 1 1/2 filler, corner | ~21, ~21, window, ~21, ~18, 1 1/2 filler, corner"
+  expect rows(plan, 2) == rows(first_kitchen(), 2)
+}
+
+test "a new wall's corner takes the place of suggested cabinets, and that wall isn't filled" {
+  plan = after(kitchen_of([120]), "as\t30\rFw96\r")
+  expect rows(plan, 1) == "~30, sink, ~18, corner | ~33, ~33, ~30, corner"
+  expect rows(plan, 2) == "corner, 60 open | corner, 72 open"
+}
+
+test "removing a wall refills where its corner was, and leaves the other stretches alone" {
+  expect rows(after(first_kitchen(), "x\tX"), 1)
+    == "21 open, ~21, sink, ~33, ~33 | ~21, ~21, window, ~33, ~33"
+  expect rows(after(first_kitchen(), "{to_stove}{right}x\tX"), 1)
+    == "~24, ~24, stove, 12 open, refrigerator | ~24, ~24, stove, ~12, refrigerator"
+}
+
 // The first kitchen and its order, as they were written before cabinets could be suggested.
 const older_file: [u8] = embed "older/first_kitchen.json"
 const older_order: [u8] = embed "older/first_order.txt"
