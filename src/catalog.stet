@@ -27,6 +27,12 @@ pub fn Catalog.for_row(self, row: Row) -> [StockWidth] {
   }
 }
 
+// A file may list a row's widths in any order, and more than once.
+pub fn Catalog.has_same_widths(self, other: Catalog, row: Row) -> Bool {
+  (ours, theirs) = (@for_row(row), other.for_row(row))
+  ours.all(width => theirs.has(width)) and theirs.all(width => ours.has(width))
+}
+
 fn stock(whole_inches: Int) -> StockWidth { whole_inches * inch }
 
 // The best way that's known to make one exact total. `last` is one of its widths, and the rest are

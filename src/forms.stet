@@ -165,9 +165,9 @@ pub fn CatalogForm.new(catalog: Catalog) -> CatalogForm {
 }
 
 pub fn CatalogForm.submit(self, edit app: App) {
-  var plan = copy app.plan.value
+  var plan = app.plan.mine()
   plan.catalog = Catalog { base: read_widths("Base", @base), upper: read_widths("Upper", @upper) }
-  app.commit(plan, app.cursor)
+  app.commit(refilled(plan, app.plan.value), app.cursor)
 }
 
 fn list_widths(widths: [StockWidth]) -> Text { widths.map(width => plain(width)).join(", ") }

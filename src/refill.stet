@@ -16,26 +16,38 @@ pub fn refilled(take plan: Kitchen, before: Kitchen) -> Kitchen {
   lines = floor.lay_out(plan.walls)
   for at, was in before.walls {
     // Laying its cabinets again could reorder them, which would look like a change.
-    if plan.walls[at] == was.mine() {
+    if plan.walls[at] == was.mine() and plan.catalog == before.catalog {
       plan.walls[at] = was
       continue
     }
 
+    corners = floor.inside_corners(lines, at)
     for row in cabinet_rows {
-      refill_row(edit plan.walls[at], was, row, plan.catalog, floor.inside_corners(lines, at))
+      has_new_widths = not plan.catalog.has_same_widths(before.catalog, row)
+      refill_row(edit plan.walls[at], was, row, plan.catalog, has_new_widths, corners)
     }
   }
 
   plan
 }
 
-fn refill_row(edit wall: Wall, was: Wall, row: Row, catalog: Catalog, corners: InsideCorners) {
+fn refill_row(
+  edit wall: Wall,
+  was: Wall,
+  row: Row,
+  catalog: Catalog,
+  has_new_widths: Bool,
+  corners: InsideCorners,
+) {
   if not was.items.any(item => item.is_suggested and item.is_in(row)) { return }
 
   earlier = stretches(was, row, catalog)
   for stretch in stretches(wall, row, catalog) {
-    if earlier.any(other => other.start == stretch.start and other.end() == stretch.end()) {
-      for cabinet in suggested_in(was, row, stretch) { wall.add_suggested(cabinet) }
+    cabinets = suggested_in(was, row, stretch)
+    has_same_ends =
+      earlier.any(other => other.start == stretch.start and other.end() == stretch.end())
+    if has_same_ends and (cabinets.is_empty() or not has_new_widths) {
+      for cabinet in cabinets { wall.add_suggested(cabinet) }
     } else if stretch.content is :open {
       run.fill(edit wall, row, stretch, catalog, corners)
     }

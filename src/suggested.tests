@@ -179,6 +179,28 @@ test "removing a wall refills where its corner was, and leaves the other stretch
     == "~24, ~24, stove, 12 open, refrigerator | ~24, ~24, stove, ~12, refrigerator"
 }
 
+const new_base_widths = "c\x1512, 18, 24, 36\r"
+
+test "new widths refill their row, around a cabinet that's kept" {
+  (screen, _) = type_keys(first_kitchen(), "{to_sink}{right}k{new_base_widths}")
+  plan = screen.app.plan.value
+  expect rows(plan, 1) == "~24, ~18, sink, 30, corner | {first_uppers}"
+  expect rows(plan, 2) == rows(first_kitchen(), 2)
+  expect screen.app.problems.value.map(problem => problem.message)
+    == [`Wall 1: the 30" base cabinet at 78" isn't a width in the catalog.`]
+}
+
+test "new widths leave alone the other row, and a stretch that has no suggested cabinet" {
+  plan = after(first_kitchen(), "x{up}x\t\t\x1b[B{to_sink}{right}x{new_base_widths}")
+  expect rows(plan, 1) == "~24, ~18, sink, 30 open, corner | 21 open, ~21, window, ~21, ~21, corner"
+}
+
+test "the same widths in another order refill nothing" {
+  var plan = after(first_kitchen(), "x")
+  plan.catalog.base = plan.catalog.base.reversed()
+  expect rows(after(plan, "c\r"), 1) == rows(plan, 1)
+}
+
 // The first kitchen and its order, as they were written before cabinets could be suggested.
 const older_file: [u8] = embed "older/first_kitchen.json"
 const older_order: [u8] = embed "older/first_order.txt"
