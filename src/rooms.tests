@@ -45,7 +45,7 @@ pub fn meets_next(room: Kitchen, left: Size) -> Bool {
   tiles(room, left, end - 1, end, 2) == tiles(room, (left + 1) % room.walls.size, 0, 2, 1)
 }
 
-fn random_corner(edit rng: random.Rng) -> Corner {
+pub fn random_corner(edit rng: random.Rng) -> Corner {
   Corner {
     turn: if rng.below(4) == 0 { :outside } else { :inside },
     base: if rng.below(2) == 0 { :nothing } else { Fitting.all[rng.below(3)] },
