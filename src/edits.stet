@@ -32,13 +32,25 @@ pub fn own_item(app: App) -> (Spot, Item) {
 }
 
 pub fn slide(edit app: App, direction: Direction, distance: Length) {
-  claim all_only_pushed(old app.plan.walls, app.plan.walls)
+  claim if fails { app.plan.value == old app.plan.value }
+  claim if succeeds {
+    all_only_pushed(
+      (old app).plan.keeping((old app).selected()).mine().walls,
+      app.plan.mine().walls,
+    )
+  }
 
   push_with(edit app, (edit wall, at) => wall.push(at, direction, distance))
 }
 
 pub fn snap(edit app: App, direction: Direction) {
-  claim all_only_pushed(old app.plan.walls, app.plan.walls)
+  claim if fails { app.plan.value == old app.plan.value }
+  claim if succeeds {
+    all_only_pushed(
+      (old app).plan.keeping((old app).selected()).mine().walls,
+      app.plan.mine().walls,
+    )
+  }
 
   push_with(edit app, (edit wall, at) => wall.snap(at, direction))
 }
@@ -96,15 +108,26 @@ pub fn remove(edit app: App) {
   app.commit(refilled(plan.mine(), app.plan.value), app.cursor)
 }
 
-// `item` is on its wall just as it's given, and the one that it's `replacing` has gone. The rest of
-// that wall has been pushed at most, and nothing on another wall has moved.
-pub spec fn is_put(
+// As `is_put`, where only what's mine counts. That includes the item that it's `replacing`.
+pub spec fn is_put_among_mine(
   before: Kitchen,
   after: Kitchen,
   wall: Size,
   item: Item,
   replacing: Spot?,
 ) -> Bool {
+  spot = replacing else return is_put(before.mine(), after.mine(), wall, item, none)
+  if spot.wall >= before.walls.size or spot.at >= before.walls[spot.wall].items.size {
+    return false
+  }
+
+  kept = before.keeping(spot)
+  is_put(kept.mine(), after.mine(), wall, item, kept.among_mine(spot))
+}
+
+// `item` is on its wall just as it's given, and the one that it's `replacing` has gone. The rest of
+// that wall has been pushed at most, and nothing on another wall has moved.
+spec fn is_put(before: Kitchen, after: Kitchen, wall: Size, item: Item, replacing: Spot?) -> Bool {
   if wall >= before.walls.size or after.walls.size != before.walls.size { return false }
 
   every other in 0..before.walls.size {
@@ -150,7 +173,7 @@ pub fn put(edit app: App, wall: Size, item: Item, replacing: Spot? = none) {
   require not item.is_suggested
   claim if fails { app.plan.value == old app.plan.value }
   claim if succeeds {
-    is_put(old app.plan.value, app.plan.value, wall, item, replacing)
+    is_put_among_mine(old app.plan.value, app.plan.value, wall, item, replacing)
   }
 
   before = app.plan.keeping(replacing)
@@ -190,8 +213,8 @@ pub fn resize(edit app: App, step: Int) {
   claim if fails { app.plan.value == old app.plan.value }
   claim if succeeds {
     (old app).selected() is some(spot) and any resized: Item {
-      is_resized(old app.plan.item(spot), resized, step)
-        and is_put(old app.plan.value, app.plan.value, spot.wall, resized, spot)
+      is_resized(old app.plan.item(spot).kept(), resized, step)
+        and is_put_among_mine(old app.plan.value, app.plan.value, spot.wall, resized, spot)
     }
   }
 
@@ -229,9 +252,15 @@ pub fn move_to_next_wall(edit app: App) {
   claim if succeeds {
     (old app).selected() is some(spot) and any wall: Size {
       any start: Length {
-        item = old app.plan.item(spot)
+        item = old app.plan.item(spot).kept()
         not item.is_pinned
-          and is_put(old app.plan.value, app.plan.value, wall, Item { ..item, start }, spot)
+          and is_put_among_mine(
+            old app.plan.value,
+            app.plan.value,
+            wall,
+            Item { ..item, start },
+            spot,
+          )
       }
     }
   }

@@ -3,7 +3,7 @@
 import ./app { App, Cursor, Refusal }
 import ./catalog { Catalog, StockWidth, Widths, narrowest }
 import ./corner { Corner }
-import ./edits { is_put, name_of, refusal }
+import ./edits { is_put_among_mine, name_of, refusal }
 import ./inches { Length, Width, inch, plain, show }
 import ./item { Item, Kind }
 import ./kitchen { Kitchen, NoRoom, Spot, all_only_pushed }
@@ -70,7 +70,13 @@ pub fn ItemForm.submit(self, edit app: App) {
     any item: Item {
       item.kind == @item.kind
         and item.is_pinned == @item.is_pinned
-        and is_put(old app.plan.value, app.plan.value, old app.cursor.wall, item, @replacing)
+        and is_put_among_mine(
+          old app.plan.value,
+          app.plan.value,
+          old app.cursor.wall,
+          item,
+          @replacing,
+        )
     }
   }
 
@@ -105,7 +111,8 @@ pub fn WallForm.changing(app: App, at: Size) -> WallForm {
 
 // This and `remove_wall` return a notice for the user, which is usually empty.
 pub fn WallForm.submit(self, edit app: App) -> Text {
-  claim all_only_pushed(old app.plan.walls, app.plan.walls)
+  claim if fails { app.plan.value == old app.plan.value }
+  claim all_only_pushed((old app).plan.mine().walls, app.plan.mine().walls)
 
   length = read_width("Length", @length, @offered)
   remembered = if @at == 0 { @corner } else { app.plan.walls[0].corner }
@@ -125,7 +132,7 @@ pub fn WallForm.submit(self, edit app: App) -> Text {
 pub fn remove_wall(edit app: App) -> Text {
   claim if fails { app.plan.value == old app.plan.value }
   claim if succeeds {
-    all_only_pushed((old app.plan.walls).without(old app.cursor.wall), app.plan.walls)
+    all_only_pushed((old app).plan.mine().walls.without(old app.cursor.wall), app.plan.mine().walls)
   }
 
   if app.plan.walls.size == 1 { fail refusal("A kitchen needs at least one wall.") }
@@ -165,6 +172,8 @@ pub fn CatalogForm.new(catalog: Catalog) -> CatalogForm {
 }
 
 pub fn CatalogForm.submit(self, edit app: App) {
+  claim app.plan.mine().walls == (old app).plan.mine().walls
+
   var plan = app.plan.mine()
   plan.catalog = Catalog { base: read_widths("Base", @base), upper: read_widths("Upper", @upper) }
   app.commit(refilled(plan, app.plan.value), app.cursor)

@@ -29,11 +29,26 @@ pub fn Kitchen.mine(self) -> Kitchen {
 
 // Returns where an item of mine is in `mine()`.
 pub fn Kitchen.among_mine(self, spot: Spot) -> Spot {
-  Spot { ..spot, at: @walls[spot.wall].items[..spot.at].count(item => not item.is_suggested) }
+  require spot.wall < @walls.size and spot.at < @walls[spot.wall].items.size
+  claim @item(spot).is_suggested or @mine().walls[result.wall].items.get(result.at) == @item(spot)
+
+  items = @walls[spot.wall].items
+  prove items[..] == items[..spot.at] + items[spot.at..]
+  proof filter_join(items[..spot.at], items[spot.at..], item => not item.is_suggested)
+  Spot { ..spot, at: items[..spot.at].count(item => not item.is_suggested) }
 }
 
 // Returns the plan with this item, if any, made mine.
 pub fn Kitchen.keeping(self, kept: Spot?) -> Kitchen {
+  claim result.catalog == @catalog and result.walls.size == @walls.size
+  claim every wall, was in @walls {
+    items = result.walls[wall].items
+    items.size == was.items.size and every at, item in was.items {
+      items[at]
+        == if kept == Spot { wall, at } { Item { ..item, is_suggested: false } } else { item }
+    }
+  }
+
   var plan = copy self
   if kept is some(spot) { plan.walls[spot.wall].set_suggested(spot.at, false) }
   plan

@@ -257,7 +257,7 @@ pub spec fn is_filled(
   }
 }
 
-spec fn are_laid_in(cabinets: [Item], row: Row, space: Piece, widths: [StockWidth]) -> Bool {
+pub spec fn are_laid_in(cabinets: [Item], row: Row, space: Piece, widths: [StockWidth]) -> Bool {
   cabinets.size == widths.size and every i, cabinet in cabinets {
     is_plain_cabinet(cabinet, row)
       and cabinet.width == widths[i]
@@ -308,12 +308,12 @@ fn filler_side(wall: Wall, row: Row, space: Piece, corners: InsideCorners) -> Di
   }
 }
 
-// Puts the suggested cabinets in an open space.
+// Puts the suggested cabinets in a space. One that's too narrow gets none.
 pub fn fill(edit wall: Wall, row: Row, space: Piece, catalog: Catalog, corners: InsideCorners) {
-  require row is not :pipes and space.content is :open
+  require row is not :pipes
   proved require is_free(wall, row, space.start, space.end())
   claim is_filled(old wall, wall, row, space, suggest(space.width, stock_of(catalog, row)))
-  claim only_stock_added(old wall, wall, catalog)
+  claim only_stock_added(old wall, wall, catalog) and wall.mine() == (old wall).mine()
 
   // What's left of the space is too narrow for any cabinet.
   claim every start in space.start..space.end() {
@@ -336,6 +336,7 @@ pub fn fill(edit wall: Wall, row: Row, space: Piece, catalog: Catalog, corners: 
     invariant wall.length == (old wall).length
       and is_permutation(wall.items, (old wall).items + added)
     invariant start == first + widths[..at].sum() and start + widths[at..].sum() <= space.end()
+    invariant wall.mine() == (old wall).mine()
     invariant are_laid_in(added, row, space, widths[..at])
     invariant if at == 0 { start == first } else { start == added[at - 1].end() }
     invariant is_free(wall, row, start, space.end())

@@ -62,6 +62,15 @@ pub fn Wall.new(length: Width, corner: Corner = Corner {}) -> Wall {
 
 // Returns the wall without its suggested cabinets.
 pub fn Wall.mine(self) -> Wall {
+  claim every item: Item {
+    result.items.has(item) == (@items.has(item) and not item.is_suggested)
+  }
+
+  // So a rule about what's mine covers all that's pinned or fixed.
+  claim every item in @items {
+    if item.is_pinned or item.kind.is_fixed { result.items.has(item) }
+  }
+
   Wall { length: @length, items: @items.filter(item => not item.is_suggested), corner: @corner }
 }
 
@@ -118,6 +127,8 @@ pub fn Wall.add_suggested(edit self, cabinet: Item) {
   proved require cabinet.is_suggested
     and cabinet.end() <= @length
     and overlaps_none(@items, cabinet)
+  claim is_permutation(@items, old @items + [cabinet])
+  claim @mine() == (old self).mine()
 
   // Warnings are listed in this order, so it goes by middles as far as the cabinet's row allows.
   next = @items.find_where(other => other.shares_row(cabinet) and other.start > cabinet.start)
