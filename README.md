@@ -4,19 +4,19 @@ A full-screen terminal program. You draw a kitchen's walls, windows and pipes, p
 
 ```text
 ╭ Wall 1 of 2 from the front, 145" ────────────────────────────────────────────╮
-│▒┌─────────┐┌────────┐╔═════════════════╗┌───────────┐┌─────────┐┌───────────┐│
+│▒┌~────────┐┌~───────┐╔═════════════════╗┌~──────────┐┌~────────┐┌───────────┐│
 │▒│   21    ││   18   │║     window      ║│    24     ││   21    ││    24     ││
 │▒└─────────┘└────────┘║       36        ║└───────────┘└─────────┘└───────────┘│
 │                      ╚═════════════════╝                                     │
 │▄▄▄▄▄▄▄▄▄▄▄▄▄▄▄▄▄▄▄▄▄▄▄▄▄▄▄▄▙▁▁▁▁▟▄▄▄▄▄▄▄▄▄▄▄▄▄▄▄▄▄▄▄▄▄▄▄▄▄▄▄▄▄▄▄▄▄▄▄▄▄▄▄▄▄▄▄▄│
-│▒┌─────────┐┌────────┐┌*────────────────┐┌───────────┐┏━━━━━━!┓▒▒┌╌╌╌╌╌╌╌╌╌╌╌┐│
-│▒│   ──    ││   ──   ││      sink       ││dishwasher │┃  ──   ┃▒▒╎   dead    ╎│
-│▒│   21    ││   18   ││       36        ││    24     │┃  18   ┃▒▒╎    24     ╎│
-│▒└─────────┘└────────┘└─────────────────┘└───────────┘┗━━━━━━━┛▒▒└╌╌╌╌╌╌╌╌╌╌╌┘│
+│┌~────────┐┌~───────┐▒┌*────────────────┐┌───────────┐┏~━━━━━!┓▒▒┌╌╌╌╌╌╌╌╌╌╌╌┐│
+││   ──    ││   ──   │▒│      sink       ││dishwasher │┃  ──   ┃▒▒╎   dead    ╎│
+││   21    ││   18   │▒│       36        ││    24     │┃  18   ┃▒▒╎    24     ╎│
+│└─────────┘└────────┘▒└─────────────────┘└───────────┘┗━━━━━━━┛▒▒└╌╌╌╌╌╌╌╌╌╌╌┘│
 │                              ╨╨                                              │
 ╰──────────────────────────────────────────────────────────────────────────────╯
 ```
-`*` is pinned, `!` has a problem, and `▒` is filler. The room is also drawn from above.
+`*` is pinned, `~` is suggested, `!` has a problem, and `▒` is filler. The room is also drawn from above.
 
 ## Running it
 Build it with `stet build`. It's meant for a terminal of at least 80 by 24.
@@ -37,7 +37,14 @@ Lengths are inches, such as `30`, `29 7/8` or `29.5`. For a first kitchen, type 
 | `a` `r` Enter `]` `p` | Adds a refrigerator, slides it to the end, and pins it. |
 | `F` `o` `p` | Fills every gap, shows the order, and prints it. |
 
-The arrows select, `,` and `.` slide, `c` edits the catalog, `u` undoes, and `?` lists all the keys. Where you want no cabinets, as at the end of a galley, declare a gap with `g`. A space that's too narrow for a cabinet becomes filler, or bare wall if there's nothing beside it to fix a strip to.
+The arrows select, `,` and `.` slide, `k` keeps a suggested cabinet, `c` edits the catalog, `u` undoes, and `?` lists all the keys. Where you want no cabinets, as at the end of a galley, declare a gap with `g`. A space that's too narrow for a cabinet becomes filler, or bare wall if there's nothing beside it to fix a strip to.
+
+## Changing your mind
+A cabinet that filling puts in is *suggested*, and everything else is yours. Suggested cabinets give way: you move, add and resize things, and change walls, as though they weren't there. One becomes yours when you slide, pin, edit, resize or carry it, or give it drawers. `k` switches an unpinned base cabinet or upper cabinet between suggested and yours. In a plan that an earlier version saved, all are yours.
+
+A *stretch* is all of a row from one thing of yours, or the wall's end, to the next. After a change, a stretch with the same two ends stays as it was, so removing a suggested cabinet just leaves its place empty. Any other is filled afresh, if that row of that wall had a suggested cabinet. **A row that loses its last suggested cabinet has to be filled again,** with `f` or `F`. When you change a row's catalog widths, each of its stretches that has a suggested cabinet is filled afresh. One `u` undoes a change and its refills.
+
+An end of a space is *exposed* if it's at a window, a doorway, a declared gap, a stove's hood, or a wall's end with no inside corner. If just one end is exposed, the filler goes at the other. Otherwise it goes toward the nearer end of the wall.
 
 ## Doorways and windows
 A doorway keeps the space in front of it clear for 30" out from its wall, in both rows. A window does so for 12", in the upper row only. A cabinet or appliance on any other wall blocks it if, closed and with its handles, it stands in that space. Touching the space's edge is fine. In the upper row a stove counts only as its hood. Fillers and gaps block nothing.
@@ -64,8 +71,10 @@ Each of these holds whenever the program doesn't crash. That it never does isn't
 - A suggestion fits its gap and uses only the widths that it's given, and no other combination of them leaves less filler.
 - Filling a space puts in just the suggested cabinets, from its own row's widths, side by side within it. Nothing else on the wall moves.
 - Filling them all adds only catalog cabinets, moves nothing, and leaves no place where another would fit. That it takes the suggestion for each space is only tested.
+- Refilling never moves, resizes, removes or adds anything of yours.
+- A stretch that's refilled has just the suggestion for its whole width, from its own row's widths. Which stretches are refilled, and that the others stay as they were, is only tested.
 
-**Pushing.** These hold when you slide, add, edit, resize or carry an item, and when you add, change or remove a wall, even if that closes the room. They leave out the item that you add, edit, resize or carry, a wall that you remove, and the fittings of corners, which follow their corners. That a change which fits is accepted is only tested.
+**Pushing.** These hold when you slide, add, edit, resize or carry an item, and when you add, change or remove a wall, even if that closes the room. They leave out suggested cabinets, the item that you add, edit, resize or carry, a wall that you remove, and the fittings of corners, which follow their corners. That a change which fits is accepted is only tested.
 - No pinned item, window, doorway or pipe moves.
 - Nothing is lost, doubled or resized.
 - An item that you widen where it stands has the same neighbors on each side of it as before.
@@ -85,6 +94,7 @@ Each of these holds whenever the program doesn't crash. That it never does isn't
 ## What's only tested
 - That a slide goes as far as it can, against a model that moves 1/16" at a time.
 - That a tie between suggestions goes to the fewest cabinets, and which end the filler goes to.
+- That a suggested cabinet never stops a change or alters where anything of yours ends up, by making random changes with and without them. Their refills are compared with a model.
 - Overlaps between walls, drawers and doors that can't open, and blocked doorways and windows, in random rooms, against models that tile the floor in square inches.
 - The cut-outs and warnings for pipes, behind an item or on the wall beside it, in random rooms, against such a model.
 - The check on walls that cross. A closed room gets the same cabinets whichever wall is drawn first.
@@ -94,4 +104,4 @@ Each of these holds whenever the program doesn't crash. That it never does isn't
 - Which edit each key makes, the dialogs and both drawings.
 
 ## What's checked as it runs
-A file's contents are checked each time it's read, and one is refused if its items don't fit as they're given, or if a cabinet, an appliance or a filler has no depth. Before each save, the file is checked for another program's changes.
+A file's contents are checked each time it's read, and one is refused if its items don't fit as they're given, if a cabinet, an appliance or a filler has no depth, or if anything but an unpinned base cabinet or upper cabinet is suggested. Before each save, the file is checked for another program's changes.
