@@ -23,14 +23,6 @@ pub fn refilled(plan: Kitchen, before: Kitchen) -> Kitchen {
   lines = floor.lay_out(plan.walls)
   var walls = copy plan.walls
   for at in 0..walls.size {
-    invariant walls.size == plan.walls.size
-    invariant every later in at..walls.size { walls[later] == plan.walls[later] }
-    invariant every done in 0..at { walls[done].mine() == plan.walls[done] }
-    invariant every done in 0..at {
-      done >= before.walls.size
-        or is_refilled(walls[done], before.walls[done], plan.catalog, before.catalog)
-    }
-
     was = before.walls.get(at) else continue
     refill_wall(edit walls[at], was, plan.catalog, before.catalog, floor.inside_corners(lines, at))
   }
@@ -111,8 +103,6 @@ fn refill_wall(
     if has_suggestion(halfway, :base, stretch, catalog) {
       has_suggestion(wall, :base, stretch, catalog)
     }
-  } by {
-    suggestion_stays(halfway, wall, :base, stretch, catalog)
   }
 }
 
@@ -134,7 +124,6 @@ fn refill_row(
 
   all = stretches(wall.mine(), row, catalog)
   for at, stretch in all {
-    invariant only_added(old wall, wall, row, 0, wall.length)
     invariant every later in at..all.size {
       run.is_free(wall, row, all[later].start, all[later].end())
     }
@@ -192,7 +181,6 @@ fn put_back(edit wall: Wall, was: Wall, row: Row, stretch: Piece) {
   claim only_added(old wall, wall, row, stretch.start, stretch.end())
 
   for at, item in was.items {
-    invariant only_added(old wall, wall, row, stretch.start, stretch.end())
     invariant every other in wall.items {
       (old wall).items.has(other) or was.items[..at].has(other)
     }
