@@ -1,7 +1,8 @@
 # Notes
 
 ## Open questions
-None.
+- Should changing a row's only suggested cabinet refill around it? It doesn't now, since the cabinet is mine "just before" the change.
+- Should a new item be offered the selected suggested cabinet's own place? It's now offered the left end of that stretch, just as if the suggested cabinets weren't there.
 
 ## Rules that must always hold
 1. My cabinets, appliances, fillers, declared gaps and bare wall add up exactly to each wall's length, and nothing overlaps. No space that a cabinet would fit passes as filler or bare wall.
