@@ -1,8 +1,7 @@
 # Notes
 
 ## Open questions
-- Should changing a row's only suggested cabinet refill around it? It doesn't now, since the cabinet is mine "just before" the change.
-- Should a new item be offered the selected suggested cabinet's own place? It's now offered the left end of that stretch, just as if the suggested cabinets weren't there.
+- Should `n` offer a number of cabinets that leaves more filler than `f` does? The ticket has them take up as much "as that many cabinets can", but SPEC.md and rule 2 say that a suggestion leaves the least filler possible, so such a number is skipped. With only 9" and 21" widths, 42" is offered 21 + 21, and never 21 + 9 + 9. The standard catalog has no such case.
 
 ## Rules that must always hold
 1. My cabinets, appliances, fillers, declared gaps and bare wall add up exactly to each wall's length, and nothing overlaps. No space that a cabinet would fit passes as filler or bare wall.
@@ -18,6 +17,8 @@
 11. A suggested cabinet never stops a change, or alters where anything of mine ends up.
 12. Refilling never moves, resizes or removes anything of mine.
 13. A refilled stretch has only my catalog's widths, and the least filler possible.
+14. `n` changes nothing of mine, and nothing outside the selected cabinet's stretch.
+15. Pressing `n` again and again always comes round to the first suggestion.
 
 ## Other rules
 - Lengths are inches, exact to 1/16. A length is at most 1200", and a catalog width at least 3". A length between sixteenths is refused, and never rounded.
@@ -31,6 +32,8 @@
 - An end of a space is exposed if, in its row, it's at a window, a doorway, a declared gap, a stove's hood, or a wall's end with no inside corner. If just one end is exposed, the filler goes at the other. Otherwise it goes toward the nearer end of the wall.
 - A suggested cabinet that I change is mine before the change begins. So the stretches on each side of it are compared separately, and if it was its row's last suggested cabinet, that change refills nothing. Accepting its `e` dialog as it is makes it mine too.
 - With a suggested cabinet selected, a new item is offered the free place nearest the left end of that stretch, as it would be if the stretch were empty.
+- `n` gives the next larger number of cabinets that can leave the least filler. As for `f`, the most even widths are those with the smallest sum of squares.
+- If `k` has made a cabinet suggested in a stretch that no catalog width fits, the first suggestion has no cabinets, so `n` removes it.
 - `g` declares just the selected space a gap, and not its whole stretch.
 - Listing a row's same catalog widths in another order refills nothing.
 - A file in which anything but an unpinned base cabinet or upper cabinet is suggested is damaged.
