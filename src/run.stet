@@ -328,6 +328,19 @@ pub fn fill(edit wall: Wall, row: Row, space: Piece, catalog: Catalog, corners: 
   }
 
   widths = suggest(space.width, catalog.for_row(row))
+  lay(edit wall, row, space, widths, corners)
+  prove every stock in stock_of(catalog, row) { widths.sum() + stock > space.width } by {
+    prove (widths + [stock]).all(width => stock_of(catalog, row).has(width))
+    prove (widths + [stock]).sum() == widths.sum() + stock
+  }
+}
+
+// Puts suggested cabinets of these widths side by side in a space, from left to right.
+pub fn lay(edit wall: Wall, row: Row, space: Piece, widths: [StockWidth], corners: InsideCorners) {
+  require row is not :pipes
+  proved require is_free(wall, row, space.start, space.end()) and widths.sum() <= space.width
+  claim is_filled(old wall, wall, row, space, widths) and wall.mine() == (old wall).mine()
+
   side = filler_side(wall, row, space, corners)
   var start: Int = if side is :left { space.end() - widths.sum() } else { space.start }
   spec first = start
@@ -347,11 +360,6 @@ pub fn fill(edit wall: Wall, row: Row, space: Piece, catalog: Catalog, corners: 
     wall.add_suggested(cabinet)
     start += width
     spec added = added + [cabinet]
-  }
-
-  prove every stock in stock_of(catalog, row) { widths.sum() + stock > space.width } by {
-    prove (widths + [stock]).all(width => stock_of(catalog, row).has(width))
-    prove (widths + [stock]).sum() == widths.sum() + stock
   }
 }
 
