@@ -312,6 +312,26 @@ pub fn fill(edit app: App) {
   app.commit(plan, app.cursor)
 }
 
+// Fills the selected cabinet's stretch the next way, and selects the leftmost of the new cabinets.
+pub fn fill_next(edit app: App) {
+  if app.selected() is not some(spot) or not app.plan.item(spot).is_suggested {
+    fail refusal("Select a suggested cabinet first.")
+  }
+
+  (wall, row, stretch) = (app.cursor.wall, app.cursor.row, app.piece_among_mine())
+  var plan = copy app.plan.value
+  corners = floor.inside_corners(floor.lay_out(plan.walls), wall)
+  refill.fill_next(edit plan.walls[wall], row, stretch, plan.catalog, corners)
+
+  // The same cabinets can come back elsewhere in the wall's list, so the plans can't be compared.
+  cabinets = refill.suggested_in(plan.walls[wall], row, stretch)
+  if cabinets == refill.suggested_in(app.wall(), row, stretch) {
+    fail refusal("There's no other way to fill this stretch.")
+  }
+
+  app.commit(plan, cabinets.first().map(leftmost => app.cursor_on(wall, leftmost)) else app.cursor)
+}
+
 pub fn fill_all(edit app: App) {
   claim app.plan.walls.size == (old app.plan.walls).size
   claim every at, wall in app.plan.walls {

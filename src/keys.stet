@@ -16,6 +16,7 @@ pub const help = """
            e  edit it     x  remove it           m  carry to the next wall
            p  pin it      + -  its width         d  doors or drawers
            k  keep a suggested cabinet, or let it give way again
+           n  the next way to fill a suggested cabinet's stretch
   Slide    , .  an inch   < >  1/16 inch         [ ]  up to its neighbor
   Spaces   f  fill this   F  fill them all       g  declare a gap
   Plan     c  catalog     o  order               v  one drawing at a time
@@ -62,6 +63,7 @@ fn press(edit screen: Screen, key: Key, mods: Mods) -> Bool {
     (:char('g'), :plain) => edits.declare_gap(edit app)
     (:char('f'), :plain) => edits.fill(edit app)
     (:char('F'), :plain) => edits.fill_all(edit app)
+    (:char('n'), :plain) => edits.fill_next(edit app)
     (:char('a'), :plain) => screen.dialog = :add
     (:char('e') | :enter, :plain) => screen.dialog = dialog_for_selection(app)
     (:char('w'), :plain) => screen.dialog = :wall(WallForm.adding())

@@ -2,7 +2,8 @@
 // then this module puts suggested cabinets back around that.
 //
 // A stretch is all of a row from one thing of mine, or the wall's end, to the next.
-import ./catalog { Catalog, suggest }
+import ./alternatives { suggest_after }
+import ./catalog { Catalog, StockWidth, suggest }
 import ./floor { InsideCorners }
 import ./item { Item, Row, cabinet_rows }
 import ./kitchen { Kitchen }
@@ -187,6 +188,34 @@ fn put_back(edit wall: Wall, was: Wall, row: Row, stretch: Piece) {
 
     if is_suggested_in(item, row, stretch) { wall.add_suggested(item) }
   }
+}
+
+// Fills a stretch with the suggestion that follows the cabinets that it has now.
+pub fn fill_next(
+  edit wall: Wall,
+  row: Row,
+  stretch: Piece,
+  catalog: Catalog,
+  corners: InsideCorners,
+) {
+  require row is not :pipes
+
+  widths = next_widths(wall, row, stretch, catalog)
+  wall.remove_suggested(row, stretch.start, stretch.end())
+  run.lay(edit wall, row, stretch, widths, corners)
+}
+
+fn next_widths(wall: Wall, row: Row, stretch: Piece, catalog: Catalog) -> List<StockWidth> {
+  has_open_space = run.pieces(wall, row, catalog)
+    .any(piece => piece.content is :open and stretch.start <= piece.start < stretch.end())
+  if has_open_space { return suggest(stretch.width, catalog.for_row(row)) }
+
+  suggest_after(suggested_in(wall, row, stretch).size, stretch.width, catalog.for_row(row))
+}
+
+// Returns a stretch's cabinets from left to right.
+pub fn suggested_in(wall: Wall, row: Row, stretch: Piece) -> List<Item> {
+  wall.items.filter(item => is_suggested_in(item, row, stretch))
 }
 
 // `mine` is a wall without its suggested cabinets.

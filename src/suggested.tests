@@ -220,3 +220,98 @@ test "an older file's cabinets are in the way until k makes them suggested" {
   expect rows(after(freed, "{to_stove}e\t51\r"), 2)
     == "corner, 12, 3 filler, stove, ~9, refrigerator | corner, 24, 3 filler, stove, 9 filler, refrigerator"
 }
+
+// Returns the rows of the first kitchen's wall 1, if this is what's left of the sink.
+fn left_of_sink(cabinets: Str) -> Text { "{cabinets}, sink, ~30, corner | {first_uppers}" }
+
+test "n steps through the ways to fill a stretch, each in one step of undo" {
+  (keys, cabinets) = each(
+    ("n", "~15, ~15, ~12"),
+    ("nn", "~12, ~12, ~9, ~9"),
+    ("nnn", "~21, ~21"),
+    ("nnnu", "~12, ~12, ~9, ~9"),
+  )
+  app = type_keys(first_kitchen(), "{right}{keys}").0.app
+  expect rows(app.plan.value, 1) == left_of_sink(cabinets) and app.piece().start == 0
+  expect app.plan.walls[1] == first_kitchen().walls[1]
+}
+
+test "the order has the cabinets that n chose" {
+  printed = order.write(after(first_kitchen(), "{right}n"))
+  lines = printed.lines().map(line => line.words().list().join(" "))
+  expect lines.filter(line => line.ends_with(`" base cabinet`))
+    == [`3 x 12" base cabinet`, `2 x 15" base cabinet`, `1 x 30" base cabinet`]
+}
+
+test "n takes the upper row's widths there, and selects the leftmost cabinet" {
+  keys = "{up}{right.repeat(4)}n"
+  expect rows(after(first_kitchen(), keys), 1)
+    == "~21, ~21, sink, ~30, corner | ~21, ~21, window, ~15, ~15, ~12, corner"
+  expect screen_after(first_kitchen(), keys).contains(`upper cabinet from 78" to 93", suggested`)
+  expect rows(after(first_kitchen(), "{keys}n"), 1) == rows(first_kitchen(), 1)
+}
+
+test "n leaves the filler where f puts it" {
+  (keys, cabinets) = each(("n", "~15, ~12"), ("nn", "~9, ~9, ~9"), ("nnn", "~27"))
+  plan = after(first_kitchen(), "W142 1/2\r")
+  expect rows(after(plan, "{to_sink}{right}{keys}"), 1)
+    == rows(plan, 1).replace("~27, 1 1/2 filler, corner", "{cabinets}, 1 1/2 filler, corner")
+  expect rows(after(kitchen_of([28]), "f{right}{keys}"), 1) == "1 filler, {cabinets} | 28 open"
+}
+
+const no_other_way = "There's no other way to fill this stretch."
+const not_suggested = "Select a suggested cabinet first."
+
+test "n is refused with no other way or no suggested cabinet, and that's no step of undo" {
+  (keys, notice) = each(
+    ("\t{right}", no_other_way),
+    ("{to_sink}", not_suggested),
+    ("{to_sink}{up}", not_suggested),
+    ("\t", not_suggested),
+    ("\x1b[B", not_suggested),
+  )
+  unfilled = first_kitchen().mine()
+  expect notice_after(unfilled, "F{keys}n") == notice
+  expect after(unfilled, "F{keys}n") == first_kitchen() and after(unfilled, "F{keys}nu") == unfilled
+}
+
+test "a cabinet that's kept ends the stretch that n fills" {
+  expect notice_after(first_kitchen(), "kn") == not_suggested
+  expect rows(after(first_kitchen(), "k{right}n"), 1) == left_of_sink("21, ~12, ~9")
+  expect rows(after(first_kitchen(), "k{right}nn"), 1) == left_of_sink("21, ~21")
+}
+
+test "n gives a stretch that has open space its first suggestion" {
+  plan = after(first_kitchen(), "n{right}{right}x")
+  expect notice_after(plan, "{right}{right}n") == not_suggested
+  expect rows(after(plan, "{each("", right)}n"), 1) == left_of_sink("~21, ~21")
+}
+
+test "what n chose is saved and stays, until a refill forgets it" {
+  plan = storage.decode(storage.encode(after(first_kitchen(), "n")))
+  (keys, cabinets) = each(
+    ("", "~15, ~15, ~12"),
+    ("W141\r", "~15, ~15, ~12"),
+    ("W141\rah\t18\r", "~18, dishwasher"),
+    ("W141\rah\t18\rx", "~21, ~21"),
+  )
+  expect rows(after(plan, keys), 1).starts_with("{cabinets}, sink")
+}
+
+test "n takes its widths from the catalog" {
+  keys = "{new_base_widths}{each("", right)}n"
+  expect rows(after(first_kitchen(), keys), 1).starts_with("~18, ~12, ~12, sink")
+  expect rows(after(first_kitchen(), "{keys}n"), 1).starts_with("~24, ~18, sink")
+}
+
+test "n never offers more filler than f" {
+  expect notice_after(first_kitchen(), "c\x159, 21\rn") == no_other_way
+  expect rows(after(kitchen_of([36]), "c\x159, 36\rfn"), 1) == "~9, ~9, ~9, ~9 | 36 open"
+}
+
+test "n replaces cabinets that k made suggested, even with none if no catalog width fits" {
+  expect rows(after(first_kitchen(), ".kn"), 1) == left_of_sink("~15, ~15, ~12")
+  expect rows(after(first_kitchen(), "\t{right}-kn"), 2) == rows(first_kitchen(), 2)
+  expect rows(after(first_kitchen(), "\t{right}kc\x1515\rkn"), 2)
+    .starts_with("corner, 12 filler, stove")
+}

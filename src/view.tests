@@ -253,12 +253,18 @@ test "? lists the keys" {
   expect screen_after(l_shape(), "?").contains(each("k  keep a suggested", "~ is suggested"))
 }
 
+test "the help has n, and all of it fits 80 by 24" {
+  screen = screen_after(l_shape(), "?", (80, 24))
+  expect screen.contains("n  the next way to fill")
+  for line in keys.help.lines() { expect screen.contains(line) }
+}
+
 // Keys that do something, and a few whole commands, since random keys seldom finish a dialog.
 const steps: List<Str> = [
   "\x1b[A", "\x1b[B", "\x1b[C", "\x1b[C", "\x1b[D", "\t", "\r", "\x1b", ",", ".", "<", ">", "[",
   "]", "+", "-", "p", "d", "m", "x", "g", "f", "F", "u", "r", "v", "X", "o", "a", "e", "c", "w",
   "W", "1", "7", "0", "ab\r", "au\r", "at\r", "ao\r", "aw\r", "ap\r", "af\r", "w\r",
-  "w60\t\x1b[C\r", "W100\r", "k",
+  "w60\t\x1b[C\r", "W100\r", "k", "n",
 ]
 
 type Choices = List<u8> where it.size <= 60

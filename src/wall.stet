@@ -1,7 +1,7 @@
 // One wall and the items along it. Only this module moves an item.
 import ./corner { Corner }
 import ./inches { Length, Width }
-import ./item { Item }
+import ./item { Item, Row }
 import ./pushing { keeps_sides, only_pushed }
 
 part proofs/wall
@@ -251,6 +251,16 @@ pub fn Wall.remove_corner_parts(edit self) {
   claim @length == old @length and only_pushed(old @items, @items)
 
   @items.retain(item => not item.kind.is_corner_part())
+}
+
+// Removes the suggested cabinets from this part of a row.
+pub fn Wall.remove_suggested(edit self, row: Row, start: Int, end: Int) {
+  @items.retain(
+    item => not (item.is_suggested
+      and item.is_in(row)
+      and start <= item.start
+      and item.end() <= end)
+  )
 }
 
 // This makes a suggested cabinet mine.
