@@ -1,8 +1,9 @@
 // Makes random changes in random rooms. Each is also made in a twin room that has no suggested
 // cabinets, and its refills are compared with a model that walks along each row an inch at a time.
 import random
+import ./alternatives { suggest_after }
 import ./app { App }
-import ./catalog { suggest }
+import ./catalog { StockWidth, suggest }
 import ./edits
 import ./forms { CatalogForm, ItemForm, WallForm }
 import ./inches { inch }
@@ -93,6 +94,17 @@ fn stretches(wall: Wall, row: Row) -> List<(Int, Int)> {
 }
 
 fn filled_afresh(room: Kitchen, at: Size, row: Row, left: Int, right: Int) -> List<Item> {
+  laid(room, at, row, left, right, suggest((right - left) * inch, room.catalog.for_row(row)))
+}
+
+fn laid(
+  room: Kitchen,
+  at: Size,
+  row: Row,
+  left: Int,
+  right: Int,
+  chosen: [StockWidth],
+) -> List<Item> {
   (wall, length) = (room.walls[at], room.walls[at].length / inch)
   exposing: List<Kind> = if row is :upper {
     [:window, :doorway, :upper_gap, :stove]
@@ -110,7 +122,7 @@ fn filled_afresh(room: Kitchen, at: Size, row: Row, left: Int, right: Int) -> Li
     is_right_exposed
   }
 
-  widths = suggest((right - left) * inch, room.catalog.for_row(row)).map(width => width / inch)
+  widths = chosen.map(width => width / inch)
   var start = if has_filler_first { right - widths.sum() } else { left }, cabinets = List<Item>()
   for width in widths {
     cabinet = loose(if row is :upper { :upper } else { :base }, start, width)
@@ -181,6 +193,11 @@ fn check(edit app: App, change: Change, seed: u64) {
   }
 }
 
+fn wander(edit app: App, edit rng: random.Rng) {
+  app.select_row(rng.below(5) / 2 - Int(app.cursor.row))
+  for _ in 0..rng.below(4) { app.select_next(:right) }
+}
+
 test "suggested cabinets never affect what's mine, and are refilled as the model says" (seed: u64) {
   set_time_limit(120s)
   var rng = random.new(seed)
@@ -194,8 +211,80 @@ test "suggested cabinets never affect what's mine, and are refilled as the model
       edits.toggle_suggested(edit app) catch _ {}
     }
 
-    app.select_row(rng.below(5) / 2 - Int(app.cursor.row))
-    for _ in 0..rng.below(4) { app.select_next(:right) }
+    if rng.below(3) == 0 {
+      edits.fill_next(edit app) catch _ {}
+    }
+
+    wander(edit app, edit rng)
     check(edit app, Change.all[rng.below(Change.all.size)], u64(rng.below(1_000_000)))
+  }
+}
+
+fn widest_space(cabinets: [Item], left: Int, right: Int) -> Int {
+  var widest = 0, reached = left * inch
+  for cabinet in cabinets {
+    (widest, reached) = (max(widest, cabinet.start - reached), cabinet.end())
+  }
+
+  max(widest, right * inch - reached)
+}
+
+// Presses n on a suggested cabinet, and returns whether its stretch now has the first suggestion.
+fn check_next(edit app: App) -> Bool {
+  (before, at, row) = (app.plan.value, app.cursor.wall, app.cursor.row)
+  (left, right) = stretches(app.wall(), row)
+      .first_where(((_, end)) => app.cursor.position < end * inch)
+    else panic("a suggested cabinet is in a stretch")
+  had = suggested(app.wall(), row).filter(item => left * inch <= item.start < right * inch)
+  (stock, first) = (before.catalog.for_row(row), filled_afresh(before, at, row, left, right))
+  wanted = if stock.any(width => width <= widest_space(had, left, right)) {
+    first
+  } else {
+    laid(before, at, row, left, right, suggest_after(had.size, (right - left) * inch, stock))
+  }
+
+  if wanted == had {
+    expect edits.fill_next(edit app) fails _
+    expect app.plan.value == before
+    return wanted == first
+  }
+
+  edits.fill_next(edit app)
+  expect app.wall().items.filter(item => wanted.has(item)) == wanted
+  expect wanted.is_empty() or app.selected().map(spot => app.plan.item(spot)) == wanted[0]
+  for other, wall in app.plan.walls {
+    expect wall.items.filter(item => other != at or not wanted.has(item))
+      == before.walls[other].items.filter(item => other != at or not had.has(item))
+  }
+
+  app.undo()
+  expect app.plan.value == before
+  app.redo()
+  wanted == first
+}
+
+test "n changes just its stretch, and comes round to the first suggestion" (seed: u64) {
+  set_time_limit(120s)
+  var rng = random.new(seed)
+  var app = App(random_room(edit rng, fills: true))
+  for _ in 0..15 {
+    change = Change.all[rng.below(Change.all.size)]
+    _ = make(edit app, change, u64(rng.below(1_000_000))) catch _ { "" }
+    if rng.below(2) == 0 {
+      edits.toggle_suggested(edit app) catch _ {}
+    } else {
+      wander(edit app, edit rng)
+    }
+
+    if app.selected() is not some(spot) or not app.plan.item(spot).is_suggested {
+      expect edits.fill_next(edit app) fails _
+      continue
+    }
+
+    var presses = 0
+    while not check_next(edit app) {
+      presses += 1
+      expect presses <= app.wall().length / catalog.narrowest
+    }
   }
 }
