@@ -1,6 +1,8 @@
 // The other ways to fill a gap, which have more cabinets than its first suggestion.
-import ./catalog { StockWidth, suggest }
+import ./catalog { StockWidth, narrowest, suggest }
 import ./inches { Length }
+
+part proofs/alternatives
 
 // For one number of cabinets, this has the smallest sum of squared widths that makes each total, or
 // none if that many can't make it. The smallest sum has the most even widths.
@@ -9,22 +11,82 @@ type Layer = List<u32?>
 // Returns the suggestion that follows one of `count` cabinets, widest first. A number of cabinets
 // that would leave more filler than the first suggestion is skipped.
 pub fn suggest_after(count: Size, gap: Length, widths: [StockWidth]) -> List<StockWidth> {
+  claim result.sum() <= gap and is_from(result, widths)
+  claim every i in 1..result.size { result[i - 1] >= result[i] }
+
+  // No combination that fits leaves less filler.
+  claim every other: List<StockWidth> {
+    if is_from(other, widths) and other.sum() <= gap { other.sum() <= result.sum() }
+  }
+
+  // The number only rises, and can't rise forever, so it comes round to the first suggestion.
+  claim count < result.size <= gap / narrowest or result == suggest(gap, widths)
+
+  // No number that leaves as little filler is skipped.
+  claim every other: List<StockWidth> {
+    if is_from(other, widths) and other.sum() == result.sum() {
+      if suggest(gap, widths).size <= count < other.size {
+        count < result.size and is_as_good(result, other)
+      }
+    }
+  }
+
+  claim if count < suggest(gap, widths).size { result == suggest(gap, widths) }
+
   first = suggest(gap, widths)
   if count < first.size { return first }
 
   split(first.sum(), widths, more_than: count) else first
 }
 
+spec fn is_from(combination: [StockWidth], widths: [StockWidth]) -> Bool {
+  combination.all(width => widths.has(width))
+}
+
+spec fn squares_of(combination: [StockWidth]) -> Int { combination.sum(width => width * width) }
+
+// It has fewer cabinets, or as many that are at least as even.
+spec fn is_as_good(chosen: [StockWidth], other: [StockWidth]) -> Bool {
+  chosen.size < other.size
+    or (chosen.size == other.size and squares_of(chosen) <= squares_of(other))
+}
+
 // Returns the most even of the shortest combinations that have more than this many cabinets, and
 // make exactly `total`.
 fn split(total: Length, widths: [StockWidth], more_than: Size) -> List<StockWidth>? {
+  claim if result is some(chosen) {
+    is_from(chosen, widths)
+      and chosen.sum() == total
+      and chosen.size > more_than
+      and every i in 1..chosen.size { chosen[i - 1] >= chosen[i] }
+  }
+
+  claim every other: List<StockWidth> {
+    if is_from(other, widths) and other.sum() == total and other.size > more_than {
+      result is some(chosen) and is_as_good(chosen, other)
+    }
+  }
+
   var no_cabinets: Layer = List.filled(total + 1, none)
   no_cabinets[0] = 0
 
   most = total / (try widths.min())
   var layers: List<Layer> = [no_cabinets]
   for count in 1..most + 1 {
+    invariant layers.size == count and are_layers(layers, total, widths)
+    invariant every other: List<StockWidth> {
+      if is_from(other, widths) and other.sum() == total { not (more_than < other.size < count) }
+    }
+
     layers.push(next_layer(layers[count - 1], widths))
+    prove every other: List<StockWidth> {
+      if is_from(other, widths) and other.sum() == total and other.size == count {
+        layers[count][total] is some(best) and best <= squares_of(other)
+      }
+    } by {
+      is_covered(layers, total, widths, other)
+    }
+
     if count > more_than and layers[count][total] is not none {
       return read_back(layers, total, widths)
     }
@@ -35,11 +97,25 @@ fn split(total: Length, widths: [StockWidth], more_than: Size) -> List<StockWidt
 
 // Returns the layer for one more cabinet.
 fn next_layer(layer: Layer, widths: [StockWidth]) -> Layer {
+  claim misses_nothing(layer, result, widths) and leads_back(layer, result, widths)
+
   var next: Layer = List.filled(layer.size, none)
   for total, entry in layer {
+    invariant next.size == layer.size and leads_back(layer, next, widths)
+    invariant every done in 0..total {
+      every width in widths { has_tried(layer, next, done, width) }
+    }
+
     // With widths in whole inches, few totals can be made, so this skips most of the work.
     rest = entry else continue
-    for width in widths {
+    for at, width in widths {
+      invariant next.size == layer.size and leads_back(layer, next, widths)
+      invariant every done in 0..total {
+        every other in widths { has_tried(layer, next, done, other) }
+      }
+
+      invariant every tried in 0..at { has_tried(layer, next, total, widths[tried]) }
+
       if total + width >= next.size { continue }
 
       squares = rest + u32(width * width)
@@ -52,8 +128,20 @@ fn next_layer(layer: Layer, widths: [StockWidth]) -> Layer {
 
 // Returns the cabinets that make `total` in the last layer, widest first.
 fn read_back(layers: [Layer], total: Length, widths: [StockWidth]) -> List<StockWidth> {
+  proved require are_layers(layers, total, widths) and layers[layers.size - 1][total] is not none
+  claim is_from(result, widths) and result.sum() == total and result.size == layers.size - 1
+  claim layers[layers.size - 1][total] is some(best) and squares_of(result) == best
+  claim every i in 1..result.size { result[i - 1] >= result[i] }
+
   var chosen = List<StockWidth>(), left: Int = total
   for count in reverse 1..layers.size {
+    invariant 0 <= left <= total
+      and chosen.sum() + left == total
+      and chosen.size == layers.size - count
+    invariant layers[count - 1][left] is some(rest)
+      and layers[layers.size - 1][total] is some(best)
+      and squares_of(chosen) + rest == best
+
     width = widths.first_where(
       last => last <= left
         and layers[count - 1][left - last] is some(rest)
