@@ -57,6 +57,9 @@ pub fn App.piece(self) -> Piece { @piece_on(@wall()) }
 pub fn App.piece_among_mine(self) -> Piece { @piece_on(@wall().mine()) }
 
 fn App.piece_on(self, wall: Wall) -> Piece {
+  claim result.start <= @cursor.position < result.end()
+  claim run.is_true_to(result, wall, @cursor.row)
+
   run.pieces(wall, @cursor.row, @plan.catalog).first_where(piece => @cursor.position < piece.end())
     else panic("the cursor is on its wall")
 }

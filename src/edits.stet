@@ -1,6 +1,6 @@
 // The changes that the user can make to what's selected. Each is one step of undo, and one that
 // fails with a Refusal has changed nothing.
-import ./app { App, Refusal }
+import ./app { App, Cursor, Refusal }
 import ./catalog { suggest }
 import ./floor
 import ./inches { Length, Width, inch, show }
@@ -312,8 +312,34 @@ pub fn fill(edit app: App) {
   app.commit(plan, app.cursor)
 }
 
+// Whatever has come or gone is in the cursor's row, with nothing of mine between it and the cursor.
+spec fn only_changed_around(before: Wall, after: Wall, cursor: Cursor) -> Bool {
+  every item: Item {
+    if before.items.has(item) != after.items.has(item) {
+      (start, end) = (min(item.start, cursor.position), max(item.end(), cursor.position + 1))
+      item.is_in(cursor.row) and run.is_free(before.mine(), cursor.row, start, end)
+    }
+  }
+}
+
 // Fills the selected cabinet's stretch the next way, and selects the leftmost of the new cabinets.
 pub fn fill_next(edit app: App) {
+  claim if fails { app.plan.value == old app.plan.value }
+  claim app.plan.mine() == (old app).plan.mine()
+  claim every at, was in old app.plan.walls {
+    if at == old app.cursor.wall {
+      only_changed_around(was, app.plan.walls[at], old app.cursor)
+    } else {
+      app.plan.walls[at] == was
+    }
+  }
+
+  claim if succeeds {
+    (cursor, space) = (old app.cursor, (old app).piece_among_mine())
+    widths = refill.next_widths((old app).wall(), cursor.row, space, app.plan.catalog)
+    refill.has_just(app.plan.walls[cursor.wall], cursor.row, space, widths)
+  }
+
   if app.selected() is not some(spot) or not app.plan.item(spot).is_suggested {
     fail refusal("Select a suggested cabinet first.")
   }

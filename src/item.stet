@@ -109,6 +109,10 @@ pub fn Item.is_in(self, row: Row) -> Bool {
   }
 }
 
+pub fn Item.is_suggested_in(self, row: Row, start: Int, end: Int) -> Bool {
+  @is_suggested and @is_in(row) and start <= @start and @end() <= end
+}
+
 // Returns whether the two cover some of the same stretch of wall, in any rows.
 pub fn Item.lines_up_with(self, other: Item) -> Bool {
   @start < other.end() and other.start < @end()

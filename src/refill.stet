@@ -60,8 +60,13 @@ spec fn is_row_refilled(
 spec fn has_suggestion(wall: Wall, row: Row, stretch: Piece, catalog: Catalog) -> Bool {
   opaque
 
+  has_just(wall, row, stretch, suggest(stretch.width, run.stock_of(catalog, row)))
+}
+
+// The stretch has suggested cabinets of these widths, side by side, and nothing else.
+pub spec fn has_just(wall: Wall, row: Row, stretch: Piece, widths: [StockWidth]) -> Bool {
   any cabinets: List<Item> {
-    run.are_laid_in(cabinets, row, stretch, suggest(stretch.width, run.stock_of(catalog, row)))
+    run.are_laid_in(cabinets, row, stretch, widths)
       and every cabinet in cabinets { wall.items.has(cabinet) }
       and every item in wall.items { cabinets.has(item) or not reaches(item, row, stretch) }
   }
@@ -199,13 +204,32 @@ pub fn fill_next(
   corners: InsideCorners,
 ) {
   require row is not :pipes
+  proved require run.is_free(wall.mine(), row, stretch.start, stretch.end())
+  proved require every item in wall.items {
+    if reaches(item, row, stretch) { is_suggested_in(item, row, stretch) }
+  }
+
+  claim wall.mine() == (old wall).mine()
+  claim every item: Item {
+    wall.items.has(item) == (old wall).items.has(item) or is_suggested_in(item, row, stretch)
+  }
+
+  claim has_just(wall, row, stretch, next_widths(old wall, row, stretch, catalog))
 
   widths = next_widths(wall, row, stretch, catalog)
   wall.remove_suggested(row, stretch.start, stretch.end())
   run.lay(edit wall, row, stretch, widths, corners)
 }
 
-fn next_widths(wall: Wall, row: Row, stretch: Piece, catalog: Catalog) -> List<StockWidth> {
+pub fn next_widths(wall: Wall, row: Row, stretch: Piece, catalog: Catalog) -> List<StockWidth> {
+  require row is not :pipes
+  claim result == suggest(stretch.width, run.stock_of(catalog, row))
+    or result == suggest_after(
+      suggested_in(wall, row, stretch).size,
+      stretch.width,
+      run.stock_of(catalog, row),
+    )
+
   has_open_space = run.pieces(wall, row, catalog)
     .any(piece => piece.content is :open and stretch.start <= piece.start < stretch.end())
   if has_open_space { return suggest(stretch.width, catalog.for_row(row)) }
@@ -233,10 +257,7 @@ fn has_suggested(wall: Wall, row: Row) -> Bool {
 }
 
 fn is_suggested_in(item: Item, row: Row, stretch: Piece) -> Bool {
-  item.is_suggested
-    and item.is_in(row)
-    and stretch.start <= item.start
-    and item.end() <= stretch.end()
+  item.is_suggested_in(row, stretch.start, stretch.end())
 }
 
 proof fn suggestion_stays(before: Wall, after: Wall, row: Row, stretch: Piece, catalog: Catalog) {

@@ -156,7 +156,7 @@ spec fn are_end_to_end(run: [Piece], length: Int) -> Bool {
     and every i in 1..run.size { run[i].start == run[i - 1].end() }
 }
 
-spec fn is_true_to(piece: Piece, wall: Wall, row: Row) -> Bool {
+pub spec fn is_true_to(piece: Piece, wall: Wall, row: Row) -> Bool {
   if piece.content is :item(at, kind) {
     at < wall.items.size
       and wall.items[at].is_in(row)
@@ -165,6 +165,7 @@ spec fn is_true_to(piece: Piece, wall: Wall, row: Row) -> Bool {
       and piece.width == wall.items[at].width
   } else {
     is_free(wall, row, piece.start, piece.end())
+      and not is_free(wall, row, piece.start - 1, piece.start)
       and not is_free(wall, row, piece.end(), piece.end() + 1)
   }
 }

@@ -255,12 +255,10 @@ pub fn Wall.remove_corner_parts(edit self) {
 
 // Removes the suggested cabinets from this part of a row.
 pub fn Wall.remove_suggested(edit self, row: Row, start: Int, end: Int) {
-  @items.retain(
-    item => not (item.is_suggested
-      and item.is_in(row)
-      and start <= item.start
-      and item.end() <= end)
-  )
+  claim @mine() == (old self).mine()
+
+  proof mine_are_left(@items, row, start, end)
+  @items.retain(item => not item.is_suggested_in(row, start, end))
 }
 
 // This makes a suggested cabinet mine.

@@ -28,3 +28,12 @@ proof fn one_more(items: [Item], all: [Item], at: Int) {
   require 0 <= at < all.size and is_permutation(all.without(at), items)
   claim is_permutation(all, items + [all[at]])
 }
+
+proof fn mine_are_left(items: [Item], row: Row, start: Int, end: Int) {
+  claim items
+      .filter(item => not item.is_suggested_in(row, start, end))
+      .filter(item => not item.is_suggested)
+    == items.filter(item => not item.is_suggested)
+
+  if items.size > 0 { mine_are_left(items[..items.size - 1], row, start, end) }
+}
