@@ -37,12 +37,14 @@ Lengths are inches, such as `30`, `29 7/8` or `29.5`. For a first kitchen, type 
 | `a` `r` Enter `]` `p` | Adds a refrigerator, slides it to the end, and pins it. |
 | `F` `o` `p` | Fills every gap, shows the order, and prints it. |
 
-The arrows select, `,` and `.` slide, `k` keeps a suggested cabinet, `c` edits the catalog, `u` undoes, and `?` lists all the keys. Where you want no cabinets, as at the end of a galley, declare a gap with `g`. A space that's too narrow for a cabinet becomes filler, or bare wall if there's nothing beside it to fix a strip to.
+The arrows select, `,` and `.` slide, `k` keeps a suggested cabinet, `n` shows the next way to fill its stretch, `c` edits the catalog, `u` undoes, and `?` lists all the keys. Where you want no cabinets, as at the end of a galley, declare a gap with `g`. A space that's too narrow for a cabinet becomes filler, or bare wall if there's nothing beside it to fix a strip to.
 
 ## Changing your mind
 A cabinet that filling puts in is *suggested*, and everything else is yours. Suggested cabinets give way: you move, add and resize things, and change walls, as though they weren't there. One becomes yours when you slide, pin, edit, resize or carry it, or give it drawers. `k` switches an unpinned base cabinet or upper cabinet between suggested and yours. In a plan that an earlier version saved, all are yours.
 
 A *stretch* is all of a row from one thing of yours, or the wall's end, to the next. After a change, a stretch with the same two ends stays as it was, so removing a suggested cabinet just leaves its place empty. Any other is filled afresh, if that row of that wall had a suggested cabinet. **A row that loses its last suggested cabinet has to be filled again,** with `f` or `F`. When you change a row's catalog widths, each of its stretches that has a suggested cabinet is filled afresh. One `u` undoes a change and its refills.
+
+For narrower cabinets, press `n` on a suggested one. Its whole stretch is filled again with one more cabinet, in the most even widths, so 21 + 21 becomes 15 + 15 + 12, and then 12 + 12 + 9 + 9. A number of cabinets that would leave more filler than `f` does is skipped. After the largest number, or if the stretch has open space, `n` gives the first suggestion, which is what `f` gives for the empty stretch. Each press is one step of undo. The new cabinets are still suggested, and a refill doesn't remember how many you chose.
 
 An end of a space is *exposed* if it's at a window, a doorway, a declared gap, a stove's hood, or a wall's end with no inside corner. If just one end is exposed, the filler goes at the other. Otherwise it goes toward the nearer end of the wall.
 
@@ -73,6 +75,10 @@ Each of these holds whenever the program doesn't crash. That it never does isn't
 - Filling them all adds only catalog cabinets, moves nothing, and leaves no place where another would fit. That it takes the suggestion for each space is only tested.
 - Refilling never moves, resizes, removes or adds anything of yours.
 - A stretch that's refilled has just the suggestion for its whole width, from its own row's widths. Which stretches are refilled, and that the others stay as they were, is only tested.
+- `n` changes nothing of yours, and nothing outside the selected cabinet's stretch. If it's refused, the plan is as it was.
+- `n` leaves that stretch with just cabinets of its row's widths, side by side, and no other combination leaves less filler.
+- It gives either the first suggestion or more cabinets than the stretch had, and only so many fit. That each press stays on the same stretch, and so comes round to the first suggestion, is only tested.
+- If it doesn't give the first suggestion, it gives the next number of cabinets that can leave the least filler, in the most even widths. When it goes back to the first, and when it's refused, is only tested.
 
 **Pushing.** These hold when you slide, add, edit, resize or carry an item, and when you add, change or remove a wall, even if that closes the room. They leave out suggested cabinets, the item that you add, edit, resize or carry, a wall that you remove, and the fittings of corners, which follow their corners. That a change which fits is accepted is only tested.
 - No pinned item, window, doorway or pipe moves.
