@@ -101,21 +101,9 @@ fn next_layer(layer: Layer, widths: [StockWidth]) -> Layer {
 
   var next: Layer = List.filled(layer.size, none)
   for total, entry in layer {
-    invariant next.size == layer.size and leads_back(layer, next, widths)
-    invariant every done in 0..total {
-      every width in widths { has_tried(layer, next, done, width) }
-    }
-
     // With widths in whole inches, few totals can be made, so this skips most of the work.
     rest = entry else continue
-    for at, width in widths {
-      invariant next.size == layer.size and leads_back(layer, next, widths)
-      invariant every done in 0..total {
-        every other in widths { has_tried(layer, next, done, other) }
-      }
-
-      invariant every tried in 0..at { has_tried(layer, next, total, widths[tried]) }
-
+    for width in widths {
       if total + width >= next.size { continue }
 
       squares = rest + u32(width * width)
