@@ -60,6 +60,7 @@ The item is marked, and the warning is in Checks and at the top of the order, wh
 ## Limits
 - A corner cabinet's doors aren't checked. One with a refrigerator on each side can't open, and is ordered with no warning.
 - A depth that's been edited in the file is believed, so a wrong one gives wrong warnings. The order doesn't show a cabinet's depth, and the countertop stays 25 1/2" deep.
+- `n` slows down with a huge catalog. On a 1200" stretch it takes under 10 ms with the standard one, but up to 2 s with a width at every 1/16" from 3" to 36".
 
 ## What's proved
 Each of these holds whenever the program doesn't crash. That it never does isn't proved.
