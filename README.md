@@ -76,16 +76,19 @@ Each of these holds whenever the program doesn't crash. That it never does isn't
 - Filling them all adds only catalog cabinets, moves nothing, and leaves no place where another would fit. That it takes the suggestion for each space is only tested.
 - Refilling never moves, resizes, removes or adds anything of yours.
 - A stretch that's refilled has just the suggestion for its whole width, from its own row's widths. Which stretches are refilled, and that the others stay as they were, is only tested.
-- `n` changes nothing of yours, and nothing outside the selected cabinet's stretch. If it's refused, the plan is as it was.
-- `n` leaves that stretch with just cabinets of its row's widths, side by side, and no other combination leaves less filler.
-- It gives either the first suggestion or more cabinets than the stretch had, and only so many fit. That each press stays on the same stretch, and so comes round to the first suggestion, is only tested.
-- If it doesn't give the first suggestion, it gives the next number of cabinets that can leave the least filler, in the most even widths. When it goes back to the first, and when it's refused, is only tested.
 
-**Pushing.** These hold when you slide, add, edit, resize or carry an item, and when you add, change or remove a wall, even if that closes the room. They leave out suggested cabinets, the item that you add, edit, resize or carry, a wall that you remove, and the fittings of corners, which follow their corners. That a change which fits is accepted is only tested.
+**The next way to fill a stretch.**
+- `n` changes nothing of yours, and nothing outside the selected cabinet's stretch. If it's refused, the plan is as it was.
+- It fills the stretch with cabinets of its row's widths, side by side, and no other combination leaves less filler.
+- It gives either the first suggestion, or the next larger number of cabinets that leaves as little filler, in the most even widths.
+- Which of those two it gives, when it's refused, and that pressing it again and again comes round to the first suggestion, are only tested.
+
+**Pushing.** These hold when you slide, add, edit, resize or carry an item, and when you add, change or remove a wall, even if that closes the room. They don't cover where the item that you add, edit, resize or carry ends up, or what's on a wall that you remove. Nor do they cover suggested cabinets or a corner's fittings. It isn't proved that a change which fits is accepted, and adding an item on top of others is sometimes refused when pushing could make room.
 - No pinned item, window, doorway or pipe moves.
 - Nothing is lost, doubled or resized.
 - An item that you widen where it stands has the same neighbors on each side of it as before.
-- Each window has the same upper cabinets on each side of it as before. That goes for a window that you widen or shift too, unless you move it clear of its old place. Neither rule tells apart items that are just alike.
+- Each window has the same upper cabinets on each side of it as before. That goes for a window that you widen or shift too, unless you move it clear of its old place.
+- The proofs of those last two wouldn't notice if two identical items swapped places.
 
 **Warnings.**
 - A base cabinet or drawer base whose drawer can't come out 21" past something on the other wall of an inside corner is always found. That goes by the depths in the plan, and leaves out filler that's only left over. Whether the last wall meets the first is only tested. So is finding doors that can't open, drawers that are blocked by leftover filler or from across the room, and blocked doorways and windows.
@@ -95,8 +98,8 @@ Each of these holds whenever the program doesn't crash. That it never does isn't
 
 **The order.**
 - Each kind and width of cabinet that's drawn has one line, which asks for as many as are drawn, and there's no line for one that isn't. Counting corner cabinets, and printing the lines, is only tested.
-- Each filler strip touches a cabinet, an appliance, or a filler that you or a dead corner put there. The strips' lengths, that none is left out, and printing them are only tested.
-- No two countertops overlap at an inside corner. Which walls meet at one, and that the tops cover the cabinets, is only tested.
+- Each strip of leftover filler touches a cabinet, an appliance, or a filler that you or a dead corner put there. Those fillers are ordered even with nothing to fix them to. The strips' lengths, that none is left out, and printing them are only tested.
+- No two countertops overlap at an inside corner. Which walls meet at one, and that the tops cover the cabinets, are only tested. Nothing checks that a top over leftover filler keeps clear of the next wall's appliances and doorways.
 
 ## What's only tested
 - That a slide goes as far as it can, against a model that moves 1/16" at a time.
@@ -111,4 +114,4 @@ Each of these holds whenever the program doesn't crash. That it never does isn't
 - Which edit each key makes, the dialogs and both drawings.
 
 ## What's checked as it runs
-A file's contents are checked each time it's read, and one is refused if its items don't fit as they're given, if a cabinet, an appliance or a filler has no depth, or if anything but an unpinned base cabinet or upper cabinet is suggested. Before each save, the file is checked for another program's changes.
+A file's contents are checked each time it's read, and one is refused if its items don't fit as they're given, if a cabinet, an appliance or a filler has no depth, or if anything but an unpinned base cabinet or upper cabinet is suggested. Before each save, and only then, the file is checked for another program's changes.
