@@ -37,3 +37,36 @@ These follow README.md or NOTES.md, but could hurt.
 - **Two dishwashers side by side get two end panels** at the one place between them, though there's no space for either.
 - **A filler of yours is ordered with nothing to fix it to.** On a 40" wall with a 32" doorway at 0", add a base filler at 35". The order has one 8" strip, and no cabinet.
 - **A decimal comma in the catalog gives two widths.** `12,5, 15` is taken as 5, 12 and 15.
+
+## 2027-01-07, second review, at 0facaa2
+The program is the one that was reviewed above, so those bugs are still open. Keys are given as above. *Unfitted* stands for Tab Tab Right Right Tab Right Right Enter, which puts nothing in both rows of a new wall's corner. *Gaps* stands for `g` Up `g`.
+
+### What I tried
+- Walls that face an item across the room, at each edge of its reach. Rooms with a boxed-in corner, tops at dead and unfitted corners, typed depths, and pipes behind tall items.
+- 300 runs of 80 random commands. Undoing all gave the first file, and redoing all gave the last. The order that `p` printed had the same lines as `--order`, though once two warnings changed places.
+- Saving with a key held down, at SIGQUIT and SIGTSTP, through a dangling link, in a renamed folder, past a limit on file size, and under long or odd names. Files with a BOM, CRLF, or unknown or doubled fields. No plan was lost.
+- Scrolling, reopening and resizing the order, a catalog longer than its field, and keys typed after `q`. Nothing was wrong.
+
+### Bugs
+**1. A drawer or door that faces a wall gets a smaller warning the closer the wall is, and none if it touches.**
+- Input: `24` Enter, `a` `d` Enter, `a` `G` Enter. Then `w` `26` *unfitted*, *gaps*, `w` `24` *unfitted*, *gaps*, `o`.
+- Right: wall 3 is against the drawer's handle, so none of its 21" can come out, and the order should warn of that. NOTES.md has drawers pull out 21", and rule 5 says that I'm told. With wall 2 at 30", it's 17" short.
+- Seen: Checks says "Every wall adds up, and everything opens", and the order has no warning. With wall 2 at 27" it "hits wall 3 by 1"", just as it rightly does at 46". At 30" it says 4", and giving it those 4" makes that 8".
+- Likewise with `36` Enter, `a` `r` Enter, and then walls of 33" and 36" added as before: the refrigerator gets no warning. With wall 2 at 40" it "hits wall 3 by 7"", where its door is 29" short.
+
+**2. Two countertops overlap around a boxed-in corner, with no warning.**
+- Input: `101` Enter, `w` `24` *unfitted*, *gaps*, `w` `24` Tab Right Enter, *gaps*, `w` `101` *unfitted*, `F` `o`. That's an L with a 24" square chimney in its corner.
+- Right: each top is 25 1/2" deep, so both stand 1 1/2" past the chimney and reach into the same corner. One should be cut back, as NOTES.md has it at an inside corner, or else I should be told. Two tops can't both be fitted there.
+- Seen: "everything opens", and two whole tops, each "from 0" to 101"", which share a square of 1 1/2".
+- With an 18" chimney, wall 1 at 102", and wall 4's first base cabinet put at 8", they share a square of 7 1/2". The only warning then is about a drawer. Unlike bug 2 of the first review, this needs no appliance, and no gap that's too short.
+
+**3. A dishwasher in a corner is left with no countertop.** This is minor, since its door is rightly said to be blocked.
+- Input: `120` Enter, `a` `g` Tab `96` Enter, `a` `G` Tab `96` Enter. Then `w` `120` *unfitted*, `a` `h` Tab `0` Tab `24` Enter, `a` `b` Tab `26` Enter, `F` `o`. The dishwasher is 24" deep.
+- Right: a top covers it, at 0" to 24" on wall 2. The front view draws one there, and by NOTES.md a top is only cut short to butt against one that runs through.
+- Seen: wall 1's top ends at 96" of 120", and wall 2's begins at 25 1/2". The corner has no top, and no warning says so.
+
+### For the owner to decide
+- **An unfitted corner leaves a 1/2" slit between two tops.** On a 120" wall, put a 30" base filler and a 30" upper gap at 90". Add an unfitted wall with a 26" base gap at 0" and a base cabinet at 26", and fill. Its top begins at 26", and wall 1's is 25 1/2" deep. There's no warning.
+- **A stove right after a dead corner gets a top that's 1 1/2" long,** "from 25 1/2" to 27"", as a piece of its own.
+- **A pipe behind a stove or a refrigerator is never mentioned,** even one that's 6" wide. NOTES.md warns of "an appliance that has no room", and only a dishwasher is taken for one.
+- **Filler beside a pantry is ordered as a base strip and an upper strip,** with nothing for the height between them, and no panel for the side that shows there. See a 24" pantry that ends 6" from an unfitted corner.
