@@ -1,0 +1,93 @@
+// Another program changes or removes the plan's file while the planner has it open.
+import tasks
+import extra/tui
+import server/scenarios { HostProcess, read_file, remove_file, start_command, write_file }
+import ./main
+import ./samples { kitchen_of, l_shape }
+import ./storage
+
+const file = "kitchen.json"
+const alarm = "another program has changed the file"
+
+fn pause(time: Duration) { _ = tasks.sleep(time) }
+
+fn start_planner() -> HostProcess {
+  process = start_command("", has_terminal: true)
+  pause(1s)
+  process
+}
+
+fn screen_of(process: HostProcess) -> Text {
+  var pane = tui.Pane.new(80, 24, 0)
+  _ = pane.push(process.terminal_output())
+  pane.frame(0).text()
+}
+
+// Returns the exit code, and the plan that was printed, if any.
+fn end_with(process: HostProcess, keys: Str) -> (Int?, Text?) {
+  process.type_text(keys)
+  code = process.wait_for_exit(10s)
+  output = process.terminal_output()
+  (code, output.find_bytes(`{"catalog"`).map(at => "{output[at..].lines()[0]}\n"))
+}
+
+fn other_plan() -> Text { storage.encode(kitchen_of([50])) }
+
+type Origin = typed | opened
+
+// Returns the planner, and what its file holds. The one that's typed is README.md's first kitchen.
+fn with_saved_kitchen(origin: Origin) -> (HostProcess, Text) {
+  if origin is :opened { write_file(file, storage.encode(l_shape())) }
+
+  process = start_planner()
+  if origin is :typed {
+    process.type_text("144\raw\t42\ras\t42\rpw126\rao\t48\rpar\r]pF")
+  }
+
+  pause(1s)
+  (process, read_file(file) else panic("the plan wasn't saved"))
+}
+
+test "a saved plan is printed at exit if another has been moved over its file" with scenarios {
+  origin = each(Origin.all)
+  scenarios.run(main.main, autostart: false, () => {
+    (process, mine) = with_saved_kitchen(origin)
+    write_file(file, other_plan())
+    pause(2s)
+    expect screen_of(process).contains(alarm)
+    expect end_with(process, "q") == (1, mine) and read_file(file) == other_plan()
+  })
+}
+
+test "the notice goes when my file is put back" with scenarios {
+  origin = each(Origin.all)
+  scenarios.run(main.main, autostart: false, () => {
+    (process, mine) = with_saved_kitchen(origin)
+    for contents in [other_plan(), mine] {
+      write_file(file, contents)
+      pause(2s)
+      expect screen_of(process).contains(alarm) == (contents != mine)
+    }
+
+    expect end_with(process, "q") == (0, none) and read_file(file) == mine
+  })
+}
+
+test "a file that's deleted is written again" with scenarios {
+  origin = each(Origin.all)
+  scenarios.run(main.main, autostart: false, () => {
+    (process, mine) = with_saved_kitchen(origin)
+    remove_file(file)
+    expect end_with(process, "q") == (0, none) and read_file(file) == mine
+  })
+}
+
+test "until a wall is accepted there's nothing to save, even if a file appears" with scenarios {
+  scenarios.run(main.main, autostart: false, () => {
+    process = start_planner()
+    process.type_text("\x1b")
+    write_file(file, other_plan())
+    pause(2s)
+    expect end_with(process, "q") == (0, none) and read_file(file) == other_plan()
+  })
+}
