@@ -91,3 +91,74 @@ test "until a wall is accepted there's nothing to save, even if a file appears" 
     expect end_with(process, "q") == (0, none) and read_file(file) == other_plan()
   })
 }
+
+type Step = change | undo | wait | replace | empty | delete | put_back
+type Steps = List<Step> where it.size <= 8
+type Ending = quit | interrupt
+
+test "whatever happens to the file, my plan ends up in it or printed" (steps: Steps, ending: Ending)
+    with scenarios {
+  set_time_limit(120s)
+  scenarios.run(main.main, autostart: false, () => {
+    write_file(file, storage.encode(kitchen_of([100])))
+    process = start_planner()
+
+    // `theirs` is what another program has left in the file, and `displaced` is what that replaced.
+    var length = 100, theirs: Text? = none, displaced: Text? = none
+    for step in steps {
+      match step {
+        :change => {
+          length += 1
+          process.type_text("W{length}\r")
+        }
+        :undo => {
+          if length > 100 { length -= 1 }
+          process.type_text("u")
+        }
+        :wait => {
+          pause(2s)
+          expect screen_of(process).contains(alarm) == (theirs is not none)
+        }
+        :replace | :empty => {
+          if theirs is none { displaced = read_file(file) }
+          contents = if step is :empty { "" } else { other_plan() }
+          write_file(file, contents)
+          theirs = contents
+        }
+        :delete => {
+          if read_file(file) is not none { remove_file(file) }
+          (theirs, displaced) = (none, none)
+        }
+        :put_back => if displaced.take() is some(contents) {
+          write_file(file, contents)
+          theirs = none
+        }
+      }
+
+      pause(70ms)
+    }
+
+    mine = storage.encode(kitchen_of([length]))
+    (key, usual_code) = if ending is :quit { ("q", 0) } else { ("\x03", 130) }
+    (code, printed) = end_with(process, key)
+    if theirs is none {
+      expect code == usual_code and printed is none and read_file(file) == mine
+    } else {
+      expect code == 1 and printed == mine and read_file(file) == theirs
+    }
+  })
+}
+
+// The u is refused, which leaves a notice of its own.
+test "nothing on the screen hides that the file has been changed" with scenarios {
+  keys = each("u", "a", "ab", "ab5\r", "w", "c", "?", "o", "Fo", "v", "vv")
+  scenarios.run(main.main, autostart: false, () => {
+    (process, _) = with_saved_kitchen(:opened)
+    process.type_text(keys)
+    write_file(file, other_plan())
+    pause(2s)
+    expect screen_of(process).contains(alarm)
+    expect screen_of(process).contains("nothing to undo") == (keys == "u")
+    process.signal(:kill)
+  })
+}
