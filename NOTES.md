@@ -11,7 +11,7 @@
 5. If a drawer can't open past a corner, I'm told before I order.
 6. If a cabinet or appliance blocks a doorway or a window, I'm told before I order.
 7. The order lists what I drew, with nothing missing and nothing twice.
-8. My saved plan isn't lost or overwritten by mistake.
+8. My saved plan isn't lost or overwritten by mistake. When I quit, my plan is either in its file or printed.
 9. Every strip of leftover filler in my order has a cabinet, an appliance or a filler beside it.
 10. Closing a room never moves something that I pinned, or a doorway, a window or a pipe.
 11. A suggested cabinet never stops a change, or alters where anything of mine ends up.
@@ -57,4 +57,5 @@
 - Countertops are 25 1/2" deep and flush at their ends. Where two reach into an inside corner, fitted or not, the earlier wall's top runs through and the next butts against it. It's the other way around if just the next has more than filler to cover there. A stretch of filler alone gets no top.
 - The plan is saved within a second of each change, at Ctrl-Z and at exit. Undo lasts until exit.
 - With no file yet, accepting the first wall saves it, even at the 120" that's offered. If that dialog is canceled, there's no file until a wall is accepted or something is changed.
-- A damaged file is refused and left alone. If a save fails, or another program has changed the file, the screen says so, and at exit the plan is printed and the exit code is 1.
+- A damaged file is refused and left alone. If a save fails, or another program has changed the file, the screen says so within two seconds, and at exit the plan is printed and the exit code is 1. That's so whether or not I've changed anything. The other program's file is left alone, and the notice goes if mine is put back, byte for byte.
+- A file that's gone is written again within a second, or at exit.

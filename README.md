@@ -110,8 +110,8 @@ Each of these holds whenever the program doesn't crash. That it never does isn't
 - The check on walls that cross. A closed room gets the same cabinets whichever wall is drawn first.
 - Which of the first wall's fittings come back when a room closes, in random rooms and by each way of closing one.
 - The printed order of random rooms, read back and compared with a model: cabinets, end panels, filler strips, countertops, cut-outs, appliances and sums.
-- Saving, with kills, Ctrl-Z, disk faults and two copies at once, and that a random room reads back exactly.
+- Saving, with kills, Ctrl-Z, disk faults, two copies at once, and a file that's replaced or deleted at random, and that a random room reads back exactly.
 - Which edit each key makes, the dialogs and both drawings.
 
 ## What's checked as it runs
-A file's contents are checked each time it's read, and one is refused if its items don't fit as they're given, if a cabinet, an appliance or a filler has no depth, or if anything but an unpinned base cabinet or upper cabinet is suggested. Before each save, and only then, the file is checked for another program's changes.
+A file's contents are checked each time it's read, and one is refused if its items don't fit as they're given, if a cabinet, an appliance or a filler has no depth, or if anything but an unpinned base cabinet or upper cabinet is suggested. The file is checked for another program's changes twice a second, before each save and at exit. If there's been one, the screen says so, and at exit the file is left alone, your plan is printed and the exit code is 1. A file that's gone is written again.

@@ -10,7 +10,7 @@ import ./keys
 import ./kitchen { Kitchen }
 import ./looks
 import ./order
-import ./view { Screen }
+import ./view { Screen, alert }
 
 pub type Dialog =
   | add
@@ -54,7 +54,7 @@ pub fn show(edit screen: Screen) {
     :wall(form) => wall_dialog(edit form, edit screen.app, edit screen.notice)
     :catalog(form) => catalog_dialog(edit form, edit screen.app, edit screen.notice)
     :help => help_dialog()
-    :order(page) => order_dialog(page)
+    :order(page) => order_dialog(page, screen.save_error)
   }
 
   match outcome {
@@ -168,12 +168,14 @@ pub fn OrderPage.new(plan: Kitchen) -> OrderPage {
   OrderPage { lines: Frozen.of(text.lines().map(line => "{line}")), is_ready: true }
 }
 
-fn order_dialog(page: OrderPage) -> Outcome {
+// This covers the line on which the planner shows `save_error`.
+fn order_dialog(page: OrderPage, save_error: Text?) -> Outcome {
   var outcome = Outcome.stay
   title = if page.is_ready { "Order" } else { "Not ready to order" }
   ui.dialog("order", title, width: :percent(96), height: :percent(92), () => {
     lines = page.lines.value
     ui.scroll_list("lines", lines.size, at => ui.text(lines[at]))
+    if save_error is some(message) { ui.label(message, style: alert) }
     ui.label(
       "Arrows scroll  {if page.is_ready { "p print and quit  " } else { "" }}Esc back",
       style: looks.faint,

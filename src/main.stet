@@ -30,11 +30,11 @@ const first_wall = 120 * inch
 
 type Failure { message: LogLine }
 
-// The file holds the plan as it was at `saved_revision`.
+// The plan was last read or saved at `saved_revision`.
 type State { screen: Screen, file: PlanFile, saved_revision: Int = 0 }
 
-fn State.save_changes(edit self) {
-  if @screen.app.revision == @saved_revision { return }
+fn State.save(edit self) {
+  if @screen.app.revision == @saved_revision { return @file.keep_saved() }
 
   @file.save(@screen.app.plan.value)
   @saved_revision = @screen.app.revision
@@ -42,7 +42,7 @@ fn State.save_changes(edit self) {
 
 fn State.autosave(edit self) {
   @screen.save_error = none
-  @save_changes() catch e { @screen.save_error = "Not saved: {e}" }
+  @save() catch e { @screen.save_error = "Not saved: {e}" }
 }
 
 fn open(path: Path) -> (PlanFile, Kitchen?) {
@@ -95,7 +95,7 @@ fn plan_on_screen(take file: PlanFile, take saved: Kitchen?) -> u8 {
   (ending, received) = outcome
   if received is some(signal) { Signals.exit_with_signal(signal) }
 
-  state.save_changes() catch e {
+  state.save() catch e {
     Console.print(storage.encode(state.screen.app.plan.value).trim_end())
     fail Failure { message: "can't save the plan, so it's printed above: {e}" }
   }

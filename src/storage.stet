@@ -83,8 +83,19 @@ pub fn open(path: Path) -> (PlanFile, Kitchen?) {
   (PlanFile { path, own_contents: [contents] }, plan)
 }
 
-pub fn PlanFile.save(edit self, plan: Kitchen) {
-  encoded = encode(plan).into_bytes()
+pub fn PlanFile.save(edit self, plan: Kitchen) { @write(encode(plan).into_bytes()) }
+
+// Makes sure that the file still holds what was last read or saved, and writes that again if the
+// file has gone. Otherwise this only reads, so a plan can be viewed in a read-only folder.
+pub fn PlanFile.keep_saved(edit self) {
+  saved = @own_contents.last() else return
+  found = io.stat(@path) else return @write(saved)
+
+  // The size comes first, since reading a pipe or a huge file would hold up the screen.
+  if found.size != saved.size or io.read(@path) != saved { fail ChangedElsewhere {} }
+}
+
+fn PlanFile.write(edit self, take encoded: List<u8>) {
   io.update(@path, wait: 2s, found => {
     if found is some(bytes) and not @own_contents.any(own => own == bytes) and bytes != encoded {
       fail ChangedElsewhere {}

@@ -13,7 +13,7 @@ import ./run
 
 // More than any panel has rows for.
 const most_problems_shown = 100
-const alert = Style { color: :red, bold: true }
+pub const alert = Style { color: :red, bold: true }
 
 // Which drawings are shown. A small terminal gives more detail to one at a time.
 pub type Layout = both | above | front
@@ -41,11 +41,11 @@ pub fn show_screen(edit screen: Screen) {
   })
 
   ui.label(selection_line(screen.app), style: Style { bold: true })
-  if screen.dialog is none and not screen.notice.is_empty() {
-    ui.label(screen.notice, style: alert)
-  } else if screen.save_error is some(message) {
+  has_notice = screen.dialog is none and not screen.notice.is_empty()
+  if has_notice { ui.label(screen.notice, style: alert) }
+  if screen.save_error is some(message) {
     ui.label(message, style: alert)
-  } else {
+  } else if not has_notice {
     ui.label(tally_line(screen.app), style: Style { dim: true })
   }
 

@@ -31,7 +31,8 @@ fn end_with(process: HostProcess, keys: Str) -> (Int?, Text?) {
   (code, output.find_bytes(`{"catalog"`).map(at => "{output[at..].lines()[0]}\n"))
 }
 
-fn other_plan() -> Text { storage.encode(kitchen_of([50])) }
+// It has as many bytes as the empty walls of 100" and more that it replaces.
+fn other_plan() -> Text { storage.encode(kitchen_of([99])) }
 
 type Origin = typed | opened
 
