@@ -7,6 +7,7 @@ import ./item { Item, Kind, Row, cabinet_rows }
 import ./kitchen { Kitchen, Spot }
 import ./rooms { Tile, close_spaces, meets_next, random_room, tiles }
 import ./samples { kitchen_of, loose, put }
+import ./typing { gaps, order_after, unfitted, warnings_in }
 
 fn inches_out(item: Item, row: Row) -> Int {
   if not item.is_in(row) { return 0 }
@@ -202,4 +203,28 @@ test "leftover filler near a corner is reported for just what it stops from open
   set_time_limit(120s)
   var rng = random.new(seed)
   for _ in 0..10 { check_against_model(corner_with_leftover(edit rng)) }
+}
+
+// An item fills wall 1, and wall 3 faces it from this far away.
+fn facing_wall(key: Str, width: Int, distance: Int, length: Int) -> List<Text> {
+  warnings_in(
+    order_after(width, "a{key}\raG\rw{distance}{unfitted}{gaps}w{length}{unfitted}{gaps}")
+  )
+}
+
+test "a drawer that faces a wall is short by the travel that it lacks, or by a slide past it" {
+  (distance, length, amount) =
+    each((26, 24, 21), (27, 24, 20), (30, 24, 17), (46, 24, 1), (30, 10, 10))
+  expect facing_wall("d", 24, distance, length)
+    == ["Wall 1: the 24\" drawer base at 0\" can't open: it hits wall 3 by {amount}\"."]
+}
+
+test "a refrigerator's door that faces a wall is short by the travel that it lacks" {
+  (distance, amount) = each((33, 36), (40, 29))
+  expect facing_wall("r", 36, distance, 36)
+    == ["Wall 1: the 36\" refrigerator at 0\" can't open: it hits wall 3 by {amount}\"."]
+}
+
+test "a drawer or a door may open right up to a wall" {
+  expect facing_wall("d", 24, 47, 24).is_empty() and facing_wall("r", 36, 69, 36).is_empty()
 }

@@ -2,6 +2,8 @@
 import extra/term_ui as ui
 import ./app { App }
 import ./kitchen { Kitchen }
+import ./order
+import ./samples { kitchen_of, read_section }
 import ./view { Screen, show_screen }
 
 // Returns the state, and the text on the screen, after these keys are typed.
@@ -17,5 +19,20 @@ pub fn screen_after(plan: Kitchen, keys: Str, size: (Int, Int) = (80, 24)) -> Te
   type_keys(plan, keys, size).1
 }
 
+// Returns the order after these keys are typed on a first wall of so many inches.
+pub fn order_after(length: Int, keys: Str) -> Text {
+  order.write(type_keys(kitchen_of([length]), keys).0.app.plan.value)
+}
+
+pub fn warnings_in(text: Str) -> List<Text> {
+  read_section(text, "Warnings").map(cells => cells.join("  "))
+}
+
 pub const right = "\x1b[C"
 pub const up = "\x1b[A"
+
+// In a new wall's dialog, these put nothing in both rows of its corner, and accept it.
+pub const unfitted = "\t\t{right}{right}\t{right}{right}\r"
+
+// These declare both rows of an empty wall as gaps.
+pub const gaps = "g{up}g"
