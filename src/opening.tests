@@ -2,10 +2,11 @@
 // its sizes from NOTES.md, and uses neither floor nor clearance.
 import random
 import ./checks
+import ./corner { Corner, Turn }
 import ./inches { inch }
 import ./item { Item, Kind, Row, cabinet_rows }
 import ./kitchen { Kitchen, Spot }
-import ./rooms { Tile, close_spaces, meets_next, random_room, tiles }
+import ./rooms { Tile, close_spaces, meets_next, random_item, random_room, tiles }
 import ./samples { kitchen_of, loose, put }
 import ./typing { gaps, order_after, unfitted, warnings_in }
 
@@ -39,11 +40,6 @@ fn inches_to_open(item: Item, row: Row) -> Int {
   }
 }
 
-fn tiles_of(room: Kitchen, spot: Spot, near: Int, far: Int) -> List<Tile> {
-  item = room.item(spot)
-  tiles(room, spot.wall, item.start / inch, item.end() / inch, far, near)
-}
-
 // Returns whether `a` and `b` are the halves of one fitting, on the left and right of its corner.
 fn are_halves(room: Kitchen, a: Spot, b: Spot, row: Row) -> Bool {
   corner = room.walls[b.wall].corner
@@ -54,32 +50,29 @@ fn are_halves(room: Kitchen, a: Spot, b: Spot, row: Row) -> Bool {
     and room.item(b).start == 0
 }
 
-// `edges` has the two tiles on either side of each inch of each wall, and `leftovers` has the tiles
-// of each wall's leftover filler.
-data Floor {
-  row: Row,
-  taken: Map<Tile, List<Spot>>,
-  edges: List<(Size, Tile, Tile)>,
-  leftovers: List<(Size, Tile)>,
-}
+// An item, a strip of leftover filler or a wall. `points` has the middle of each of its tiles, or
+// of each inch of a wall. Leftover filler only gets in the way of opening.
+data Thing { name: Text, points: List<Tile>, spot: Spot? = none, is_leftover: Bool = false }
 
 // These rooms have no open space, so each bare inch is filler. It counts if it can be reached from
-// something other than a gap.
-fn leftover_tiles(room: Kitchen, wall: Size, row: Row) -> List<Tile> {
+// something other than a gap. Returns the tiles of each strip.
+fn leftover_strips(room: Kitchen, wall: Size, row: Row) -> List<List<Tile>> {
   items = room.walls[wall].items.filter(item => item.is_in(row))
-  var found = List<Tile>()
+  var strips = List<List<Tile>>()
   for item in items.filter(item => item.kind.role is not :gap) {
     for (first, step) in [(item.start / inch - 1, -1), (item.end() / inch, 1)] {
-      var at = first
+      var at = first, strip = List<Tile>()
       while 0 <= at < room.walls[wall].length / inch
           and not items.any(other => other.start <= at * inch < other.end()) {
-        found.append(tiles(room, wall, at, at + 1, if row is :base { 24 } else { 12 }))
+        strip.append(tiles(room, wall, at, at + 1, if row is :base { 24 } else { 12 }))
         at += step
       }
+
+      strips.push(strip)
     }
   }
 
-  found
+  strips
 }
 
 fn spots_in(room: Kitchen) -> List<Spot> {
@@ -91,66 +84,81 @@ fn spots_in(room: Kitchen) -> List<Spot> {
   spots
 }
 
-fn Floor.new(room: Kitchen, row: Row) -> Floor {
-  var taken = Map<Tile, List<Spot>>(), edges = List<(Size, Tile, Tile)>()
-  for spot in spots_in(room) {
-    for tile in tiles_of(room, spot, 0, inches_out(room.item(spot), row)) {
-      taken.get_or_insert(tile, []).push(spot)
-    }
-  }
+fn things_in(room: Kitchen, row: Row) -> List<Thing> {
+  var things = spots_in(room).map(spot => {
+    item = room.item(spot)
+    points = tiles(room, spot.wall, item.start / inch, item.end() / inch, inches_out(item, row))
+    Thing { name: "the {item.kind.title} on wall {spot.wall + 1}", points, spot }
+  })
 
-  var leftovers = List<(Size, Tile)>()
   for wall in 0..room.walls.size {
-    for tile in leftover_tiles(room, wall, row) { leftovers.push((wall, tile)) }
-    for pair in tiles(room, wall, 0, room.walls[wall].length / inch, 2).chunks(2) {
-      (front, next) = (pair[0], pair[1])
-      edges.push((wall, front, (2 * front.0 - next.0, 2 * front.1 - next.1)))
+    for points in leftover_strips(room, wall, row) {
+      name = "the {row.name} filler on wall {wall + 1}"
+      things.push(Thing { name, points, is_leftover: true })
     }
+
+    var points = List<Tile>()
+    for sides in tiles(room, wall, 0, room.walls[wall].length / inch, 1, -1).chunks(2) {
+      points.push(((sides[0].0 + sides[1].0) / 2, (sides[0].1 + sides[1].1) / 2))
+    }
+
+    things.push(Thing { name: "wall {wall + 1}", points })
   }
 
-  Floor { row, taken, edges, leftovers }
+  things
 }
 
-// Names what this item meets, between these two distances from its wall. Leftover filler only gets
-// in the way of its opening.
-fn Floor.met_by(self, room: Kitchen, spot: Spot, near: Int, far: Int) -> List<Text> {
-  area = Set.of(tiles_of(room, spot, near, far))
-  var others = Set<Spot>()
-  for tile in area {
-    if @taken.get(tile) is some(spots) { others.extend(spots) }
+// Returns how far along a wall, and how far out from it, each point is, in half inches.
+fn seen_from(room: Kitchen, wall: Size, points: [Tile]) -> List<Tile> {
+  [first, next] = tiles(room, wall, 0, 2, 1) else panic("that's two tiles")
+  (dx, dy) = ((next.0 - first.0) / 2, (next.1 - first.1) / 2)
+  points.map(point => {
+    (x, y) = (point.0 - first.0, point.1 - first.1)
+    (1 + x * dx + y * dy, 1 - x * dy + y * dx)
+  })
+}
+
+// Returns whether the item's front passes one of these points, on its way from `near` to `far`.
+fn meets(item: Item, points: [Tile], near: Int, far: Int, slid_by: Int = 0) -> Bool {
+  (start, end) = (item.start / inch + slid_by, item.end() / inch + slid_by)
+  points.any(((along, out)) => 2 * start < along < 2 * end and 2 * near <= out < 2 * far)
+}
+
+// Tries an inch more each time, until the item is clear by opening that much less, or by sliding.
+fn inches_short(item: Item, row: Row, points: [Tile]) -> Int {
+  near = inches_out(item, row)
+  far = near + inches_to_open(item, row)
+  var short = 0
+  while meets(item, points, near, far - short)
+      and meets(item, points, near, far, short)
+      and meets(item, points, near, far, -short) {
+    short += 1
   }
 
-  var names = List<Text>()
-  for other in others {
-    is_same = are_halves(room, spot, other, @row) or are_halves(room, other, spot, @row)
-    if other != spot and not is_same {
-      names.push("the {room.item(other).kind.title} on wall {other.wall + 1}")
-    }
-  }
-
-  for (wall, front, back) in @edges {
-    if area.has(front) and area.has(back) { names.push_unique("wall {wall + 1}") }
-  }
-
-  for (wall, tile) in @leftovers {
-    if near > 0 and area.has(tile) {
-      names.push_unique("the {@row.name} filler on wall {wall + 1}")
-    }
-  }
-
-  names
+  short
 }
 
 fn check_against_model(room: Kitchen) {
-  floors = cabinet_rows.map(row => Floor(room, row))
+  rows = cabinet_rows.map(row => (row, things_in(room, row)))
   problems = checks.problems(room)
   for spot in spots_in(room) {
     item = room.item(spot)
-    var closed = List<Text>(), open = List<Text>()
-    for floor in floors {
-      out = inches_out(item, floor.row)
-      closed.append(floor.met_by(room, spot, 0, out))
-      open.append(floor.met_by(room, spot, out, out + inches_to_open(item, floor.row)))
+    var closed = List<Text>(), open = List<(Text, Int)>()
+    for (row, things) in rows {
+      for thing in things {
+        if thing.spot is some(other) {
+          is_half = are_halves(room, spot, other, row) or are_halves(room, other, spot, row)
+          if other == spot or is_half { continue }
+        }
+
+        points = seen_from(room, spot.wall, thing.points).filter(((_, out)) => out > 0)
+        if not thing.is_leftover and meets(item, points, 0, inches_out(item, row)) {
+          closed.push(thing.name)
+        }
+
+        short = inches_short(item, row, points)
+        if short > 0 { open.push((thing.name, short)) }
+      }
     }
 
     found = problems.filter(problem => {
@@ -162,7 +170,10 @@ fn check_against_model(room: Kitchen) {
     problem = found.first() else continue
     if closed.is_empty() {
       expect problem.severity == :warning
-      expect open.any(name => problem.message.contains(" can't open: it hits {name} by "))
+      expect open.any(((name, short)) => {
+        problem.message.ends_with(" can't open: it hits {name} by {short}\".")
+          and open.all(other => other.1 <= short)
+      })
     } else {
       expect problem.severity == :error
       expect closed.any(name => problem.message.contains(" overlaps {name} by "))
@@ -203,6 +214,30 @@ test "leftover filler near a corner is reported for just what it stops from open
   set_time_limit(120s)
   var rng = random.new(seed)
   for _ in 0..10 { check_against_model(corner_with_leftover(edit rng)) }
+}
+
+// Wall 3 faces an item on wall 1. It, or something on it, is often right at that item's front or at
+// the end of its travel. Wall 4 turns toward the item or away from it.
+fn galley(edit rng: random.Rng) -> Kitchen {
+  (own, length) = (random_item(edit rng, 60), 1 + rng.below(70))
+  other = random_item(edit rng, length)
+  travel = inches_to_open(own, if own.is_in(:base) { :base } else { :upper })
+  space = [0, travel, rng.below(travel + 1)][rng.below(3)]
+  distance = max(own.depth / inch + space + rng.below(2) * other.depth / inch, 1)
+
+  var room = kitchen_of([60, distance, length])
+  room.add_wall((1 + rng.below(12)) * inch, Corner { turn: Turn.all[rng.below(2)] })
+  put(edit room.walls[0], [own])
+  if rng.below(2) == 0 { put(edit room.walls[2], [other]) }
+
+  close_spaces(edit room, edit rng)
+  room
+}
+
+test "whatever faces a drawer or a door, the warning says how far it's short" (seed: u64) {
+  set_time_limit(120s)
+  var rng = random.new(seed)
+  for _ in 0..10 { check_against_model(galley(edit rng)) }
 }
 
 // An item fills wall 1, and wall 3 faces it from this far away.
