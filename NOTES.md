@@ -8,7 +8,7 @@
 2. A suggested combination uses only my catalog's widths, and no other combination leaves less filler.
 3. Pushing never moves something that I pinned.
 4. Pushing never slides an upper cabinet across a window on its own wall.
-5. If a drawer can't open past a corner, I'm told before I order.
+5. If a drawer or door that's checked can't open fully, I'm told before I order, and by how much.
 6. If a cabinet or appliance blocks a doorway or a window, I'm told before I order.
 7. The order lists what I drew, with nothing missing and nothing twice.
 8. My saved plan isn't lost or overwritten by mistake. When I quit, my plan is either in its file or printed.
@@ -45,6 +45,8 @@
 - With their handles, base cabinets stand 26" out, upper ones 14" and a hood 20", or as far as its stove if that's less. An appliance's depth can be typed.
 - Each item's depth is saved with it. A file in which a cabinet, an appliance or a filler has a depth of 0 is damaged.
 - Drawers clear each other if each can open fully past the other wall's *closed* fronts, handles and appliances. Leftover filler is a front too.
+- Something that touches a closed front blocks it. Touching only the side or the far end of the space that it opens into doesn't, and nor does leftover filler that's wholly behind the front.
+- A drawer or door hits a thing by the smaller of two amounts: the travel that it lacks, and how far it would have to slide along its wall to get past, whether or not there's room to. Its warning names the thing with the largest amount.
 - A blocked drawer is a warning at the top of the order. Open space, overlapping items and crossing walls stop the order. Filling goes by the least filler alone, so it can leave a drawer blocked.
 - Drawers pull out 21", an oven door 22", and a dishwasher's 27". A door needs its own width, and a cabinet over 24" has two. A refrigerator has one door.
 - A corner cabinet is selected and marked on each of its two walls, so it can get two warnings for one doorway or window.

@@ -105,7 +105,7 @@ Each of these holds whenever the program doesn't crash. That it never does isn't
 - That a slide goes as far as it can, against a model that moves 1/16" at a time.
 - That a tie between suggestions goes to the fewest cabinets, and which end the filler goes to.
 - That a suggested cabinet never stops a change or alters where anything of yours ends up, by making random changes with and without them. Their refills are compared with a model.
-- Overlaps between walls, drawers and doors that can't open, and blocked doorways and windows, in random rooms, against models that tile the floor in square inches.
+- Overlaps between walls, drawers and doors that can't open and how far they're short, and blocked doorways and windows, in random rooms, against models that tile the floor in square inches.
 - The cut-outs and warnings for pipes, behind an item or on the wall beside it, in random rooms, against such a model.
 - The check on walls that cross. A closed room gets the same cabinets whichever wall is drawn first.
 - Which of the first wall's fittings come back when a room closes, in random rooms and by each way of closing one.

@@ -46,6 +46,7 @@ pub fn reach(item: Item) -> Int {
 data Footprint {
   spot: Spot,
   item: Item,
+  line: floor.Line,
   corner: Size?,
   body: Rect,
   upper_body: Rect,
@@ -67,6 +68,7 @@ fn footprints_of(kitchen: Kitchen, lines: [floor.Line]) -> List<Footprint> {
       footprints.push(Footprint {
         spot: Spot { wall, at },
         item,
+        line,
         corner: kitchen.corner_of(lines, Spot { wall, at }),
         body: line.rect(item.start, item.end(), 0, item.depth),
         upper_body: line.rect(item.start, item.end(), 0, upper_depth),
@@ -182,15 +184,14 @@ fn worst_clash(
 
   // Leftover filler may be behind a closed item, as at a corner that has no fitting.
   for strip in leftovers {
-    amount = own.opening.overlap(strip.body)
+    amount = own.shortfall(strip.body)
     if is_open and amount > overlap and opens_in(own.item, strip.row) {
       (worst, overlap) = (:leftover(strip.wall, strip.row), amount)
     }
   }
 
-  area = if is_open { own.opening } else { own.body }
   for wall, line in lines {
-    amount = area.overlap(line.whole())
+    amount = if is_open { own.shortfall(line.whole()) } else { own.body.overlap(line.whole()) }
     if amount > overlap { (worst, overlap) = (:wall(wall), amount) }
   }
 
@@ -199,11 +200,25 @@ fn worst_clash(
 
 fn overlap_between(own: Footprint, is_open: Bool, other: Footprint) -> Int {
   if own.item.is_in(:base) and other.item.is_in(:base) {
-    return (if is_open { own.opening } else { own.body }).overlap(other.body)
+    return if is_open { own.shortfall(other.body) } else { own.body.overlap(other.body) }
   }
 
   if is_open and not opens_in(own.item, :upper) { return 0 }
-  (if is_open { own.opening } else { own.upper_body }).overlap(other.upper_body)
+  if is_open { own.shortfall(other.upper_body) } else { own.upper_body.overlap(other.upper_body) }
+}
+
+// Returns how much of its travel an item lacks because of this thing, or how far it would have to
+// slide to get past it, if that's less. It's 0 if the item opens fully.
+fn Footprint.shortfall(self, thing: Rect) -> Int {
+  if not @opening.touches(thing) { return 0 }
+
+  // Leftover filler can be wholly behind the front. A wall that's right at the front isn't.
+  (needed, taken) = (@line.extent(@opening), @line.extent(thing))
+  if taken.near < needed.near and taken.far <= needed.near { return 0 }
+
+  travel_lacked = needed.far - max(taken.near, needed.near)
+  slide = min(needed.end - taken.start, taken.end - needed.start)
+  min(travel_lacked, slide)
 }
 
 // An oven's door is below the upper cabinets.

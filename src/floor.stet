@@ -57,6 +57,22 @@ pub fn Line.rect(self, start: Int, end: Int, near: Int, far: Int) -> Rect {
   Rect { left: min(a.x, b.x), top: min(a.y, b.y), right: max(a.x, b.x), bottom: max(a.y, b.y) }
 }
 
+// A rectangle as it's measured from a wall: along it, and out into the room.
+pub data Extent { start: Int, end: Int, near: Int, far: Int }
+
+pub fn Line.extent(self, rect: Rect) -> Extent {
+  claim is_in_front(rect, self, result.start, result.end, result.near, result.far)
+
+  (left, right) = (rect.left - @origin.x, rect.right - @origin.x)
+  (top, bottom) = (rect.top - @origin.y, rect.bottom - @origin.y)
+  match @heading {
+    :east => Extent { start: left, end: right, near: top, far: bottom }
+    :south => Extent { start: top, end: bottom, near: -right, far: -left }
+    :west => Extent { start: -right, end: -left, near: -bottom, far: -top }
+    :north => Extent { start: -bottom, end: -top, near: left, far: right }
+  }
+}
+
 pub fn Line.whole(self) -> Rect { @rect(0, @length, 0, 0) }
 
 // Returns how far two overlapping rectangles run together, measured along this wall.

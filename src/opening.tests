@@ -3,7 +3,7 @@
 import random
 import ./checks
 import ./corner { Corner, Turn }
-import ./inches { inch }
+import ./inches { inch, show }
 import ./item { Item, Kind, Row, cabinet_rows }
 import ./kitchen { Kitchen, Spot }
 import ./rooms { Tile, close_spaces, meets_next, random_item, random_room, tiles }
@@ -24,18 +24,19 @@ fn inches_out(item: Item, row: Row) -> Int {
   }
 }
 
-fn inches_to_open(item: Item, row: Row) -> Int {
+// One of a pair of doors can end at a half inch.
+fn half_inches_to_open(item: Item, row: Row) -> Int {
   if not item.is_in(row) { return 0 }
 
   width = item.width / inch
-  door = if width > 24 { (width + 1) / 2 } else { width }
+  door = if width > 24 { width } else { 2 * width }
   match item.kind {
-    :drawers => 21
-    :base => max(21, door)
+    :drawers => 2 * 21
+    :base => max(2 * 21, door)
     :sink | :pantry | :upper => door
-    :refrigerator => width
-    :dishwasher => 27
-    :stove if row is :base => 22
+    :refrigerator => 2 * width
+    :dishwasher => 2 * 27
+    :stove if row is :base => 2 * 22
     else => 0
   }
 }
@@ -118,16 +119,20 @@ fn seen_from(room: Kitchen, wall: Size, points: [Tile]) -> List<Tile> {
   })
 }
 
-// Returns whether the item's front passes one of these points, on its way from `near` to `far`.
+// Returns whether the item's front runs into one of these, on its way from `near` to `far`. All is
+// in half inches, so a point at an odd number reaches one further each way.
 fn meets(item: Item, points: [Tile], near: Int, far: Int, slid_by: Int = 0) -> Bool {
-  (start, end) = (item.start / inch + slid_by, item.end() / inch + slid_by)
-  points.any(((along, out)) => 2 * start < along < 2 * end and 2 * near <= out < 2 * far)
+  (start, end) = (2 * item.start / inch + slid_by, 2 * item.end() / inch + slid_by)
+  points.any(((along, out)) => {
+    start - along.floor_mod(2) < along < end + along.floor_mod(2) and near <= out - out % 2 < far
+  })
 }
 
-// Tries an inch more each time, until the item is clear by opening that much less, or by sliding.
-fn inches_short(item: Item, row: Row, points: [Tile]) -> Int {
-  near = inches_out(item, row)
-  far = near + inches_to_open(item, row)
+// Tries half an inch more each time, until the item is clear by opening so much less, or by
+// sliding.
+fn amount_short(item: Item, row: Row, points: [Tile]) -> Int {
+  near = 2 * inches_out(item, row)
+  far = near + half_inches_to_open(item, row)
   var short = 0
   while meets(item, points, near, far - short)
       and meets(item, points, near, far, short)
@@ -135,7 +140,7 @@ fn inches_short(item: Item, row: Row, points: [Tile]) -> Int {
     short += 1
   }
 
-  short
+  short * inch / 2
 }
 
 fn check_against_model(room: Kitchen) {
@@ -152,11 +157,11 @@ fn check_against_model(room: Kitchen) {
         }
 
         points = seen_from(room, spot.wall, thing.points).filter(((_, out)) => out > 0)
-        if not thing.is_leftover and meets(item, points, 0, inches_out(item, row)) {
+        if not thing.is_leftover and meets(item, points, 0, 2 * inches_out(item, row)) {
           closed.push(thing.name)
         }
 
-        short = inches_short(item, row, points)
+        short = amount_short(item, row, points)
         if short > 0 { open.push((thing.name, short)) }
       }
     }
@@ -171,7 +176,7 @@ fn check_against_model(room: Kitchen) {
     if closed.is_empty() {
       expect problem.severity == :warning
       expect open.any(((name, short)) => {
-        problem.message.ends_with(" can't open: it hits {name} by {short}\".")
+        problem.message.ends_with(" can't open: it hits {name} by {show(short)}.")
           and open.all(other => other.1 <= short)
       })
     } else {
@@ -221,7 +226,7 @@ test "leftover filler near a corner is reported for just what it stops from open
 fn galley(edit rng: random.Rng) -> Kitchen {
   (own, length) = (random_item(edit rng, 60), 1 + rng.below(70))
   other = random_item(edit rng, length)
-  travel = inches_to_open(own, if own.is_in(:base) { :base } else { :upper })
+  travel = half_inches_to_open(own, if own.is_in(:base) { :base } else { :upper }) / 2
   space = [0, travel, rng.below(travel + 1)][rng.below(3)]
   distance = max(own.depth / inch + space + rng.below(2) * other.depth / inch, 1)
 
@@ -241,25 +246,31 @@ test "whatever faces a drawer or a door, the warning says how far it's short" (s
 }
 
 // An item fills wall 1, and wall 3 faces it from this far away.
-fn facing_wall(key: Str, width: Int, distance: Int, length: Int) -> List<Text> {
-  warnings_in(
-    order_after(width, "a{key}\raG\rw{distance}{unfitted}{gaps}w{length}{unfitted}{gaps}")
-  )
+fn facing_wall(keys: Str, width: Int, distance: Int, length: Int) -> List<Text> {
+  warnings_in(order_after(width, "{keys}w{distance}{unfitted}{gaps}w{length}{unfitted}{gaps}"))
 }
 
 test "a drawer that faces a wall is short by the travel that it lacks, or by a slide past it" {
   (distance, length, amount) =
     each((26, 24, 21), (27, 24, 20), (30, 24, 17), (46, 24, 1), (30, 10, 10))
-  expect facing_wall("d", 24, distance, length)
+  expect facing_wall("ad\raG\r", 24, distance, length)
     == ["Wall 1: the 24\" drawer base at 0\" can't open: it hits wall 3 by {amount}\"."]
 }
 
 test "a refrigerator's door that faces a wall is short by the travel that it lacks" {
   (distance, amount) = each((33, 36), (40, 29))
-  expect facing_wall("r", 36, distance, 36)
+  expect facing_wall("ar\r", 36, distance, 36)
     == ["Wall 1: the 36\" refrigerator at 0\" can't open: it hits wall 3 by {amount}\"."]
 }
 
 test "a drawer or a door may open right up to a wall" {
-  expect facing_wall("d", 24, 47, 24).is_empty() and facing_wall("r", 36, 69, 36).is_empty()
+  expect facing_wall("ad\raG\r", 24, 47, 24).is_empty()
+    and facing_wall("ar\r", 36, 69, 36).is_empty()
+}
+
+test "one of a pair of doors can be short by a half inch" {
+  var room = kitchen_of([60, 26, 60])
+  put(edit room.walls[0], [loose(:sink, 0, 27)])
+  expect checks.problems(room)[0].message
+    == `Wall 1: the 27" sink base at 0" can't open: it hits wall 3 by 13 1/2".`
 }

@@ -40,6 +40,8 @@ spec fn is_in_the_way(own: Footprint, is_open: Bool, other: Footprint) -> Bool {
     and own.corner is none
     and other.item.is_in(:base)
     and own.spot.wall != other.spot.wall
+    and a.left < a.right
+    and a.top < a.bottom
     and a.left < b.right
     and b.left < a.right
     and a.top < b.bottom
