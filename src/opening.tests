@@ -6,7 +6,7 @@ import ./corner { Corner, Turn }
 import ./inches { inch, show }
 import ./item { Item, Kind, Row, cabinet_rows }
 import ./kitchen { Kitchen, Spot }
-import ./rooms { Tile, close_spaces, meets_next, random_item, random_room, tiles }
+import ./rooms { Tile, close_spaces, meets_next, random_item, random_room, seen_from, tiles }
 import ./samples { kitchen_of, loose, put }
 import ./typing { gaps, order_after, unfitted, warnings_in }
 
@@ -107,16 +107,6 @@ fn things_in(room: Kitchen, row: Row) -> List<Thing> {
   }
 
   things
-}
-
-// Returns how far along a wall, and how far out from it, each point is, in half inches.
-fn seen_from(room: Kitchen, wall: Size, points: [Tile]) -> List<Tile> {
-  [first, next] = tiles(room, wall, 0, 2, 1) else panic("that's two tiles")
-  (dx, dy) = ((next.0 - first.0) / 2, (next.1 - first.1) / 2)
-  points.map(point => {
-    (x, y) = (point.0 - first.0, point.1 - first.1)
-    (1 + x * dx + y * dy, 1 - x * dy + y * dx)
-  })
 }
 
 // Returns whether the item's front runs into one of these, on its way from `near` to `far`. All is

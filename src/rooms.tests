@@ -8,6 +8,7 @@ import ./item { Item, Kind, cabinet_rows }
 import ./kitchen { Kitchen }
 import ./run
 import ./samples { kitchen_of, loose, put }
+import ./wall { Wall }
 
 // A tile is named by its middle, in half inches.
 pub type Tile = (Int, Int)
@@ -37,6 +38,30 @@ pub fn tiles(
   }
 
   found
+}
+
+// Returns how far along a wall, and how far out from it, each point is, in half inches.
+pub fn seen_from(room: Kitchen, wall: Size, points: [Tile]) -> List<Tile> {
+  [first, next] = tiles(room, wall, 0, 2, 1) else panic("that's two tiles")
+  (dx, dy) = ((next.0 - first.0) / 2, (next.1 - first.1) / 2)
+  points.map(point => {
+    (x, y) = (point.0 - first.0, point.1 - first.1)
+    (1 + x * dx + y * dy, 1 - x * dy + y * dx)
+  })
+}
+
+// The floor that something covers, in sixteenths. Unlike the rest here, it may end at a half inch.
+pub data Patch { wall: Size, start: Int, end: Int, depth: Int }
+
+pub const half_inch = inch / 2
+
+// Returns where each half-inch square that's in both begins, along `own`'s wall and out from it.
+pub fn shared_squares(room: Kitchen, own: Patch, other: Patch) -> List<(Int, Int)> {
+  doubled = Kitchen { ..room, walls: room.walls.map(wall => Wall(2 * wall.length, wall.corner)) }
+  (start, end, depth) = (other.start / half_inch, other.end / half_inch, other.depth / half_inch)
+  seen_from(doubled, own.wall, tiles(doubled, other.wall, start, end, depth))
+    .map(((along, out)) => (along.floor_div(2) * half_inch, out.floor_div(2) * half_inch))
+    .filter(((along, out)) => own.start <= along < own.end and 0 <= out < own.depth)
 }
 
 // Returns whether the wall at `left` meets the next one at an inside corner.

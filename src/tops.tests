@@ -1,4 +1,10 @@
 // Countertops that run into something, from the keys to the order.
+import random
+import ./checks
+import ./inches { show }
+import ./kitchen { Kitchen }
+import ./order { parts }
+import ./rooms { Patch, half_inch, random_room, shared_squares }
 import ./samples { kitchen_of, read_section }
 import ./typing { gaps, order_after, right, screen_after, unfitted, warnings_in }
 
@@ -34,4 +40,54 @@ test "a top's warning is given besides a drawer's" {
 
 test "two tops may touch" {
   expect warnings_in(order_after(101, around_chimney("25 1/2"))).is_empty()
+}
+
+fn ordered_tops(room: Kitchen) -> List<Patch> {
+  var tops = List<Patch>()
+  for cells in read_section(parts(room), `Countertops, 25 1/2" deep`) {
+    (wall, some(place)) = cells[1].trim_prefix("wall ").cut_text(", from ") else continue
+    (start, some(end)) = place.cut_text(" to ") else panic("a top has two ends")
+    tops.push(Patch {
+      wall: (wall.to_int() else panic("a wall has a number")) - 1,
+      start: inches.parse(start),
+      end: inches.parse(end),
+      depth: 51 * half_inch,
+    })
+  }
+
+  tops
+}
+
+// Lays the tops that are in the printed order on the floor, and counts the squares that they share.
+fn expected_warnings(room: Kitchen) -> List<Text> {
+  tops = ordered_tops(room)
+  var warnings = List<Text>()
+  for top in tops {
+    others = tops.filter(other => other.wall < top.wall).map(other => ("countertop", other))
+    for (name, other) in others {
+      squares = shared_squares(room, top, other)
+      if squares.is_empty() { continue }
+
+      length = Set.of(squares.map(square => square.0)).size * half_inch
+      depth = Set.of(squares.map(square => square.1)).size * half_inch
+      warnings.push(
+        "Wall {top.wall + 1}: the countertop at {show(top.start)} runs into the {name} on wall "
+          + "{other.wall + 1}, for {show(length)} of its length and {show(depth)} of its depth."
+      )
+    }
+  }
+
+  warnings
+}
+
+fn check_warnings(room: Kitchen) {
+  found = checks.problems(room).filter(problem => problem.message.contains("countertop"))
+  expect found.map(problem => problem.message).sorted() == expected_warnings(room).sorted()
+  expect found.all(problem => problem.severity is :warning)
+}
+
+test "each top in the order has one warning for each thing that it runs into" (seed: u64) {
+  set_time_limit(120s)
+  var rng = random.new(seed)
+  for _ in 0..5 { check_warnings(random_room(edit rng, fills: true)) }
 }
