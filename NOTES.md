@@ -57,6 +57,7 @@
 - A cabinet's side gets an end panel unless a wall, a dead corner or a cabinet covers it, looking past any filler. An appliance covers a base cabinet's side too. Only a wall, a pantry or a refrigerator covers a pantry's. A dishwasher gets a panel where no cabinet, wall or dead corner is beside it.
 - A side wall only covers a side if it's at least 24" long, or 12" in the upper row. Beside a shorter one there's a panel, whatever stands on the wall beyond.
 - Countertops are 25 1/2" deep and flush at their ends. Where two reach into an inside corner, fitted or not, the earlier wall's top runs through and the next butts against it. It's the other way around if just the next has more than filler to cover there. A stretch of filler alone gets no top.
+- Two tops that overlap anywhere but at an inside corner keep their lengths, and the later wall's gets a warning, with how much of its length and depth they share. Touching is fine. No item is marked for it.
 - The plan is saved within a second of each change, at Ctrl-Z and at exit. Undo lasts until exit.
 - With no file yet, accepting the first wall saves it, even at the 120" that's offered. If that dialog is canceled, there's no file until a wall is accepted or something is changed.
 - A damaged file is refused and left alone. If a save fails, or another program has changed the file, the screen says so within two seconds, and at exit the plan is printed and the exit code is 1. That's so whether or not I've changed anything. The other program's file is left alone, and the notice goes if mine is put back, byte for byte.

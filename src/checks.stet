@@ -6,6 +6,7 @@ import ./item { cabinet_rows }
 import ./kitchen { Kitchen, Spot }
 import ./plumbing { has_pipe_behind, pipes_beside }
 import ./run
+import ./takeoff { Overrun }
 
 // A plan with an error or an unfinished run gets no order. A warning is printed on the order.
 pub type Severity = error | unfinished | warning
@@ -25,6 +26,7 @@ pub fn problems(kitchen: Kitchen) -> List<Problem> {
     crossed_walls(kitchen) + clearance.clashes(kitchen).map(clash => describe(kitchen, clash))
   found.sort_by(problem => Int(problem.severity))
   found.append(blocked_openings(kitchen))
+  found.append(takeoff.overruns(kitchen).map(overrun => warn_of_top(overrun)))
   lines = floor.lay_out(kitchen.walls)
   for wall in 0..kitchen.walls.size {
     for at in 0..kitchen.walls[wall].items.size {
@@ -84,6 +86,16 @@ pub fn warn_of(kitchen: Kitchen, blockage: Blockage) -> Problem {
 
   blocked = name_of(kitchen, blockage.blocked)
   about(kitchen, blockage.spot, :warning, "blocks {blocked} by {show(blockage.covered)}")
+}
+
+pub fn warn_of_top(overrun: Overrun) -> Problem {
+  (top, solid) = (overrun.top, overrun.solid)
+  Problem {
+    severity: :warning,
+    message: "Wall {top.wall + 1}: the countertop at {show(top.start)} "
+      + "runs into the countertop on wall {solid.wall + 1}, "
+      + "for {show(overrun.length)} of its length and {show(overrun.depth)} of its depth.",
+  }
 }
 
 fn check_item(kitchen: Kitchen, lines: [floor.Line], spot: Spot, edit found: List<Problem>) {

@@ -1,5 +1,5 @@
 // The parts that follow from the layout: end panels, filler strips and countertops.
-import ./floor
+import ./floor { Rect }
 import ./inches { inch }
 import ./item { Kind, Row, box_depth, cabinet_rows }
 import ./kitchen { Kitchen }
@@ -141,6 +141,34 @@ fn later_runs_through(earlier: Wall, later: Wall) -> Bool {
   edge = earlier.length - counter_depth
   later.items.any(item => needs_top(item.kind) and item.start < counter_depth)
     and not earlier.items.any(item => needs_top(item.kind) and item.end() > edge)
+}
+
+// Something that a top can run into, and the floor that it covers.
+pub data Solid { wall: Size, body: Rect }
+
+// `top` runs into `solid`, for so much of its own length and depth.
+pub data Overrun { top: Span, solid: Solid, length: Int, depth: Int }
+
+fn top_as_solid(lines: [floor.Line], top: Span) -> Solid {
+  Solid { wall: top.wall, body: lines[top.wall].rect(top.start, top.end, 0, counter_depth) }
+}
+
+// Returns what the tops run into, as they're ordered. Of two tops, the later runs into the earlier.
+pub fn overruns(kitchen: Kitchen) -> List<Overrun> {
+  lines = floor.lay_out(kitchen.walls)
+  var solids = List<Solid>(), found = List<Overrun>()
+  for top in countertops(kitchen) {
+    for solid in solids {
+      taken = lines[top.wall].extent(solid.body)
+      length = min(taken.end, top.end) - max(taken.start, top.start)
+      depth = min(taken.far, counter_depth) - max(taken.near, 0)
+      if length > 0 and depth > 0 { found.push(Overrun { top, solid, length, depth }) }
+    }
+
+    solids.push(top_as_solid(lines, top))
+  }
+
+  found
 }
 
 // Returns each stretch of a base row that needs a top, whatever is around the corner.
