@@ -42,6 +42,35 @@ test "two tops may touch" {
   expect warnings_in(order_after(101, around_chimney("25 1/2"))).is_empty()
 }
 
+// Wall 2 has leftover filler from 26" to 33", beside a 36" item at the end of wall 1.
+fn order_beside(key: Str) -> Text {
+  order_after(120, "a{key}36\t84\rw120{unfitted}ag26\t0\raG33\t0\rab24\t33\rF")
+}
+
+test "a top over leftover filler is cut back to a refrigerator, and the strip is still ordered" {
+  order = order_beside("r")
+  expect tops_in(order)[1..] == [`87"  wall 2, from 33" to 120"`, `171"  in all`]
+  expect read_section(order, "Filler strips").has([`7"`, "base filler", `wall 2 at 26"`])
+  expect warnings_in(order) == [
+    `Wall 1: the 36" refrigerator at 84" can't open: it hits the base cabinet on wall 2 by 26".`,
+  ]
+}
+
+test "a top is cut back no further than a stove or a pantry stands out" {
+  expect tops_in(order_beside("o"))[1] == `92"  wall 2, from 28" to 120"`
+  expect tops_in(order_beside("t"))[1] == `94"  wall 2, from 26" to 120"`
+}
+
+test "a top over a filler of mine keeps its length, and has a warning" {
+  order = order_after(120, "ar\t60\rag\t96\raG\t96\rw120{unfitted}af33\t0\raG33\t0\rab24\t33\rF")
+  expect tops_in(order)[1] == `120"  wall 2, from 0" to 120"`
+  expect warnings_in(order) == [
+    `Wall 1: the 36" refrigerator at 60" can't open: it hits the base cabinet on wall 2 by 2".`,
+    `Wall 2: the countertop at 0" runs into the refrigerator on wall 1, `
+      + `for 33" of its length and 1 1/2" of its depth.`,
+  ]
+}
+
 fn ordered_tops(room: Kitchen) -> List<Patch> {
   var tops = List<Patch>()
   for cells in read_section(parts(room), `Countertops, 25 1/2" deep`) {
