@@ -6,7 +6,10 @@ import ./inches { inch, show }
 import ./item { Item, Kind, Role, Row, cabinet_rows }
 import ./kitchen { Kitchen }
 import ./order
-import ./rooms { meets_next, plumbed_room, random_room, tiles }
+import ./rooms {
+  Patch, crowded_corner, half_inch, meets_next, plumbed_room, random_room, shared_squares,
+  tall_patches, tiles,
+}
 import ./samples { read_section }
 import ./wall { Wall }
 
@@ -152,6 +155,25 @@ fn stops_short(room: Kitchen, at: Size) -> ShortTop {
   }
 }
 
+// Tries ever longer cuts from each end of a top, and takes the first that clears `other` and is all
+// over leftover filler.
+fn cut_back(room: Kitchen, top: Patch, other: Patch) -> Patch {
+  drawn = inches_taken(room.walls[top.wall], :base)
+  met = shared_squares(room, top, other).map(square => square.0)
+  for cut in 0..=top.end - top.start by half_inch {
+    for (kept, from) in [
+      (Patch { ..top, start: top.start + cut }, top.start),
+      (Patch { ..top, end: top.end - cut }, top.end - cut),
+    ] {
+      is_leftover =
+        cut == 0 or drawn[from / inch..(from + cut).ceil_div(inch)].all(kind => kind is none)
+      if is_leftover and not met.any(along => kept.start <= along < kept.end) { return kept }
+    }
+  }
+
+  top
+}
+
 // Each top has its length too.
 fn expected_tops(room: Kitchen, at: Size) -> List<(Text, Int)> {
   kinds = inches_of(room.walls[at], :base)
@@ -161,7 +183,16 @@ fn expected_tops(room: Kitchen, at: Size) -> List<(Text, Int)> {
 
   var tops = List<(Text, Int)>()
   for (start, end) in topped(kinds) {
-    (from, to) = (max(start * inch, earliest), min(end * inch, latest))
+    var top = Patch {
+      wall: at,
+      start: max(start * inch, earliest),
+      end: min(end * inch, latest),
+      depth: 51 * half_inch,
+    }
+
+    for (_, other) in tall_patches(room) { top = cut_back(room, top, other) }
+
+    (from, to) = (top.start, top.end)
     if from >= to { continue }
 
     sink = if kinds[from / inch..to.ceil_div(inch)].has(:sink) { " | with a sink" } else { "" }
@@ -284,11 +315,23 @@ test "the order lists what's drawn, with nothing missing and nothing twice" (see
       == on_each_wall(room, expected_appliances).sorted()
     expect printed(text, "Walls: cabinets + appliances + fillers + gaps")
       == on_each_wall(room, expected_sums).sorted()
+    check_tops(room, text)
+  }
+}
 
-    tops = on_each_wall(room, expected_tops)
-    var top_lines = tops.map(top => copy top.0)
-    if tops.size > 1 { top_lines.push("{show(tops.sum(top => top.1))} | in all") }
-    expect printed(text, `Countertops, 25 1/2" deep`) == top_lines.sorted()
+fn check_tops(room: Kitchen, text: Str) {
+  tops = on_each_wall(room, expected_tops)
+  var top_lines = tops.map(top => copy top.0)
+  if tops.size > 1 { top_lines.push("{show(tops.sum(top => top.1))} | in all") }
+  expect printed(text, `Countertops, 25 1/2" deep`) == top_lines.sorted()
+}
+
+test "a top loses just the leftover filler that it has to, to clear something tall" (seed: u64) {
+  set_time_limit(120s)
+  var rng = random.new(seed)
+  for _ in 0..10 {
+    room = crowded_corner(edit rng)
+    check_tops(room, order.parts(room))
   }
 }
 

@@ -55,6 +55,19 @@ pub data Patch { wall: Size, start: Int, end: Int, depth: Int }
 
 pub const half_inch = inch / 2
 
+// Returns each closed stove, refrigerator and pantry.
+pub fn tall_patches(room: Kitchen) -> List<(Kind, Patch)> {
+  var found = List<(Kind, Patch)>()
+  for wall in 0..room.walls.size {
+    for item in room.walls[wall].items {
+      if item.kind is not :stove | :refrigerator | :pantry { continue }
+      found.push((item.kind, Patch { wall, start: item.start, end: item.end(), depth: item.depth }))
+    }
+  }
+
+  found
+}
+
 // Returns where each half-inch square that's in both begins, along `own`'s wall and out from it.
 pub fn shared_squares(room: Kitchen, own: Patch, other: Patch) -> List<(Int, Int)> {
   doubled = Kitchen { ..room, walls: room.walls.map(wall => Wall(2 * wall.length, wall.corner)) }
@@ -154,6 +167,31 @@ pub fn plumbed_room(edit rng: random.Rng) -> Kitchen {
     for item in items {
       _ = wall.place(item) catch _ { 0 }
     }
+  }
+
+  close_spaces(edit room, edit rng)
+  room
+}
+
+// One wall has two things near a corner, which are mostly tall. From that corner, the other wall
+// has something of any kind, a narrow space and then a cabinet or a filler.
+pub fn crowded_corner(edit rng: random.Rng) -> Kitchen {
+  var room = kitchen_of([80, 80, 80, 80])
+  (corner, near) = (rng.below(4), rng.below(2))
+  talls: List<Kind> = [:stove, :refrigerator, :pantry, :dishwasher]
+  firsts: List<Kind> = [:base_gap, :base_gap, :base_filler, :base]
+  seconds: List<Kind> = [:base, :base, :base_filler, :base_gap]
+  (from_corner, width, first, space) =
+    (rng.below(27), 1 + rng.below(20), 18 + rng.below(16), rng.below(9))
+  for (side, kind, offset, wide) in [
+    (near, talls[rng.below(4)], from_corner, width),
+    (near, talls[rng.below(4)], from_corner + width, 12),
+    (1 - near, firsts[rng.below(4)], 0, first),
+    (1 - near, seconds[rng.below(4)], first + space, 12),
+  ] {
+    var item = loose(kind, if side == 0 { 80 - offset - wide } else { offset }, wide)
+    if kind.role is :appliance { item.depth = (first + rng.below(10)) * inch }
+    put(edit room.walls[(corner + side) % 4], [item])
   }
 
   close_spaces(edit room, edit rng)

@@ -4,7 +4,7 @@ import ./checks
 import ./inches { show }
 import ./kitchen { Kitchen }
 import ./order { parts }
-import ./rooms { Patch, half_inch, random_room, shared_squares }
+import ./rooms { Patch, crowded_corner, half_inch, random_room, shared_squares, tall_patches }
 import ./samples { kitchen_of, read_section }
 import ./typing { gaps, order_after, right, screen_after, unfitted, warnings_in }
 
@@ -93,7 +93,7 @@ fn expected_warnings(room: Kitchen) -> List<Text> {
   var warnings = List<Text>()
   for top in tops {
     others = tops.filter(other => other.wall < top.wall).map(other => ("countertop", other))
-    for (name, other) in others {
+    for (name, other) in others + tall_patches(room).map(((kind, patch)) => (kind.title, patch)) {
       squares = shared_squares(room, top, other)
       if squares.is_empty() { continue }
 
@@ -118,5 +118,8 @@ fn check_warnings(room: Kitchen) {
 test "each top in the order has one warning for each thing that it runs into" (seed: u64) {
   set_time_limit(120s)
   var rng = random.new(seed)
-  for _ in 0..5 { check_warnings(random_room(edit rng, fills: true)) }
+  for _ in 0..5 {
+    check_warnings(random_room(edit rng, fills: true))
+    check_warnings(crowded_corner(edit rng))
+  }
 }
