@@ -19,6 +19,7 @@
 13. A refilled stretch has only my catalog's widths, and the least filler possible.
 14. `n` changes nothing of mine, and nothing outside the selected cabinet's stretch.
 15. Pressing `n` again and again always comes round to the first suggestion.
+16. No top in my order runs into another top, a stove, a refrigerator or a pantry without a warning.
 
 ## Other rules
 - Lengths are inches, exact to 1/16. A length is at most 1200", and a catalog width at least 3". A length between sixteenths is refused, and never rounded.
@@ -57,6 +58,7 @@
 - A cabinet's side gets an end panel unless a wall, a dead corner or a cabinet covers it, looking past any filler. An appliance covers a base cabinet's side too. Only a wall, a pantry or a refrigerator covers a pantry's. A dishwasher gets a panel where no cabinet, wall or dead corner is beside it.
 - A side wall only covers a side if it's at least 24" long, or 12" in the upper row. Beside a shorter one there's a panel, whatever stands on the wall beyond.
 - Countertops are 25 1/2" deep and flush at their ends. Where two reach into an inside corner, fitted or not, the earlier wall's top runs through and the next butts against it. It's the other way around if just the next has more than filler to cover there. A stretch of filler alone gets no top.
+- Once the corners are settled, a top that runs into another wall's closed stove, refrigerator or pantry is cut back as little as will clear it, if it loses only length that's over leftover filler at its end. That can be all of it. The strips are ordered as before. Otherwise it gets a warning, one for each thing that it runs into as it's ordered.
 - Two tops that overlap anywhere but at an inside corner keep their lengths, and the later wall's gets a warning, with how much of its length and depth they share. Touching is fine. No item is marked for it.
 - The plan is saved within a second of each change, at Ctrl-Z and at exit. Undo lasts until exit.
 - With no file yet, accepting the first wall saves it, even at the 120" that's offered. If that dialog is canceled, there's no file until a wall is accepted or something is changed.

@@ -93,7 +93,7 @@ pub fn warn_of_top(overrun: Overrun) -> Problem {
   Problem {
     severity: :warning,
     message: "Wall {top.wall + 1}: the countertop at {show(top.start)} "
-      + "runs into the countertop on wall {solid.wall + 1}, "
+      + "runs into the {solid.kind?.title else "countertop"} on wall {solid.wall + 1}, "
       + "for {show(overrun.length)} of its length and {show(overrun.depth)} of its depth.",
   }
 }

@@ -1,5 +1,5 @@
 // The parts that follow from the layout: end panels, filler strips and countertops.
-import ./floor { Rect }
+import ./floor { Extent, Rect }
 import ./inches { inch }
 import ./item { Kind, Row, box_depth, cabinet_rows }
 import ./kitchen { Kitchen }
@@ -97,9 +97,43 @@ spec fn collide(lines: [floor.Line], left: Span, right: Span) -> Bool {
     and right.start < counter_depth
 }
 
-// Where two tops reach into a corner, one runs through, and the other butts against its front.
+// Returns the tops as they're ordered.
 pub fn countertops(kitchen: Kitchen) -> List<Span> {
   // No part of a corner is under two tops.
+  claim every left in result {
+    every right in result { not collide(floor.lay_out(kitchen.walls), left, right) }
+  }
+
+  lines = floor.lay_out(kitchen.walls)
+  talls = tall_solids(kitchen, lines)
+  settled_at_corners(kitchen)
+    .map(top => cut_back(top, kitchen.walls[top.wall], lines[top.wall], talls))
+    .filter(top => top.length() > 0)
+}
+
+// Shortens a top to clear each of these that it can, by losing only what's over leftover filler.
+fn cut_back(whole: Span, wall: Wall, line: floor.Line, solids: [Solid]) -> Span {
+  claim is_within(result, whole)
+
+  var top = whole
+  for solid in solids {
+    shared = shared_part(top, line, solid) else continue
+    var choices = List<Span>()
+    if is_leftover(wall, top.start, shared.end) { choices.push(Span { ..top, start: shared.end }) }
+    if is_leftover(wall, shared.start, top.end) { choices.push(Span { ..top, end: shared.start }) }
+    if choices.max_by(choice => choice.length()) is some(longest) { top = longest }
+  }
+
+  top
+}
+
+// This is asked of a part of a top, and whatever is under one and isn't an item is leftover filler.
+fn is_leftover(wall: Wall, start: Int, end: Int) -> Bool {
+  not wall.items.any(item => item.is_in(:base) and item.start < end and start < item.end())
+}
+
+// Where two tops reach into a corner, one runs through, and the other butts against its front.
+fn settled_at_corners(kitchen: Kitchen) -> List<Span> {
   claim every left in result {
     every right in result { not collide(floor.lay_out(kitchen.walls), left, right) }
   }
@@ -143,26 +177,49 @@ fn later_runs_through(earlier: Wall, later: Wall) -> Bool {
     and not earlier.items.any(item => needs_top(item.kind) and item.end() > edge)
 }
 
-// Something that a top can run into, and the floor that it covers.
-pub data Solid { wall: Size, body: Rect }
+// Something that a top can run into, and the floor that it covers. Another top has no `kind`.
+pub data Solid { wall: Size, kind: Kind?, body: Rect }
 
 // `top` runs into `solid`, for so much of its own length and depth.
 pub data Overrun { top: Span, solid: Solid, length: Int, depth: Int }
 
 fn top_as_solid(lines: [floor.Line], top: Span) -> Solid {
-  Solid { wall: top.wall, body: lines[top.wall].rect(top.start, top.end, 0, counter_depth) }
+  body = lines[top.wall].rect(top.start, top.end, 0, counter_depth)
+  Solid { wall: top.wall, kind: none, body }
+}
+
+// Returns the items that stand in the way of a top, and not under it.
+fn tall_solids(kitchen: Kitchen, lines: [floor.Line]) -> List<Solid> {
+  var found = List<Solid>()
+  for wall, line in lines {
+    for item in kitchen.walls[wall].items {
+      if item.kind is not :stove | :refrigerator | :pantry { continue }
+
+      body = line.rect(item.start, item.end(), 0, item.depth)
+      found.push(Solid { wall, kind: item.kind, body })
+    }
+  }
+
+  found
+}
+
+// Returns the part of a top that's in this solid. `line` is the top's wall.
+fn shared_part(top: Span, line: floor.Line, solid: Solid) -> Extent? {
+  taken = line.extent(solid.body)
+  (start, end) = (max(taken.start, top.start), min(taken.end, top.end))
+  (near, far) = (max(taken.near, 0), min(taken.far, counter_depth))
+  if start < end and near < far { Extent { start, end, near, far } } else { none }
 }
 
 // Returns what the tops run into, as they're ordered. Of two tops, the later runs into the earlier.
 pub fn overruns(kitchen: Kitchen) -> List<Overrun> {
   lines = floor.lay_out(kitchen.walls)
-  var solids = List<Solid>(), found = List<Overrun>()
+  var solids = tall_solids(kitchen, lines), found = List<Overrun>()
   for top in countertops(kitchen) {
     for solid in solids {
-      taken = lines[top.wall].extent(solid.body)
-      length = min(taken.end, top.end) - max(taken.start, top.start)
-      depth = min(taken.far, counter_depth) - max(taken.near, 0)
-      if length > 0 and depth > 0 { found.push(Overrun { top, solid, length, depth }) }
+      shared = shared_part(top, lines[top.wall], solid) else continue
+      (length, depth) = (shared.end - shared.start, shared.far - shared.near)
+      found.push(Overrun { top, solid, length, depth })
     }
 
     solids.push(top_as_solid(lines, top))
