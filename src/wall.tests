@@ -1,3 +1,4 @@
+import random
 import ./inches { inch }
 import ./item { Kind, Row }
 import ./samples { layout, loose, pinned, wall_of }
@@ -164,6 +165,67 @@ test "making room for an item takes no upper cabinet past a window" (small: List
     for window in before.filter(item => item.kind is :window) {
       expect after.count(item => item.kind is :upper and item.start < window.start)
         == before.count(item => item.kind is :upper and item.start < window.start)
+    }
+  }
+}
+
+// Nudges each thing that `item` lands on until it's clear, to the left if its index is in `lefts`.
+// One may carry another along to its own side, so the rows keep their order.
+fn parted_by_steps(before: [Item], item: Item, landed_on: [Size], lefts: [Size]) -> List<Item>? {
+  var items = copy before
+  for at in landed_on {
+    while items[at].lines_up_with(item) {
+      if not nudge(edit items, at, if lefts.has(at) { -1 } else { 1 }) { return none }
+    }
+  }
+
+  if landed_on.all(
+    at => lefts.has(at) == (items[at].start < item.start) and not items[at].lines_up_with(item)
+  ) {
+    items
+  } else {
+    none
+  }
+}
+
+// Each item's depth is different, and tells it from the others.
+fn check_placing(edit wall: Wall, item: Item) {
+  before = wall.items.sorted_by(other => other.depth)
+  var landed_on = List<Size>(), choices: List<List<Size>> = [[]]
+  for at, other in before {
+    if not other.shares_row(item) or not other.lines_up_with(item) { continue }
+
+    landed_on.push(at)
+    choices.append(choices.map(lefts => lefts + [at]))
+  }
+
+  ways = choices.filter_map(lefts => parted_by_steps(before, item, landed_on, lefts))
+  placed = wall.place(item) catch _ {
+    expect ways.is_empty()
+    return
+  }
+
+  after = (wall.items[..placed] + wall.items[placed + 1..]).sorted_by(other => other.depth)
+  expect ways.has(after)
+
+  preferred = [item.middle(), item.start, item.end()].filter_map(pivot => {
+    parted_by_steps(before, item, landed_on, landed_on.filter(at => before[at].middle() < pivot))
+  })
+
+  if preferred.first() is some(way) { expect after == way }
+}
+
+test "an item is refused only if no choice of sides fits, and pushes no further than it must" (
+  seed: u64,
+) {
+  var rng = random.new(seed)
+  kinds: List<Kind> = [:base, :base, :upper, :upper, :pantry, :pantry, :window, :pipe]
+  for _ in 0..10 {
+    var wall = Wall(small_wall)
+    for depth in 0..20 {
+      width = 1 + rng.below(12)
+      item = Item(kinds[rng.below(kinds.size)], rng.below(small_wall - width + 1), width)
+      check_placing(edit wall, Item { ..item, depth, is_pinned: rng.below(6) == 0 })
     }
   }
 }
