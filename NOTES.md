@@ -40,6 +40,7 @@
 - A file in which anything but an unpinned base cabinet or upper cabinet is suggested is damaged.
 - A pantry, a refrigerator, a doorway and a stove (for its hood) take both rows, so none goes at a window.
 - A pinned item can't be slid or carried, but `e` can give it a new place, and `+` and `-` a new width. A declared gap starts out pinned. Windows, doorways and pipes never slide.
+- A new item may push each thing that it lands on to either side, so long as each row keeps its order, and is refused only if no such way fits. Going by their middles, they part at its middle if that fits, or else at its left end, or else at its right. Otherwise each goes to its nearer side, unless only the other has room. Nothing is pushed further than it must be.
 - An item that's widened pushes its neighbors ahead of it, and is refused if they have no room on their own side. One that `e` moves off any of its old place parts what it lands on, as a new one does.
 - A window pushes its neighbors ahead unless it's moved clear of all of its old place.
 - Cabinets come only in catalog widths. Sink bases and pantries use the base widths. One whose width leaves the catalog stays, with a warning.

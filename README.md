@@ -83,7 +83,7 @@ Each of these holds whenever the program doesn't crash. That it never does isn't
 - It gives either the first suggestion, or the next larger number of cabinets that leaves as little filler, in the most even widths.
 - Which of those two it gives, when it's refused, and that pressing it again and again comes round to the first suggestion, are only tested.
 
-**Pushing.** These hold when you slide, add, edit, resize or carry an item, and when you add, change or remove a wall, even if that closes the room. They don't cover where the item that you add, edit, resize or carry ends up, or what's on a wall that you remove. Nor do they cover suggested cabinets or a corner's fittings. It isn't proved that a change which fits is accepted, and adding an item on top of others is sometimes refused when pushing could make room.
+**Pushing.** These hold when you slide, add, edit, resize or carry an item, and when you add, change or remove a wall, even if that closes the room. They don't cover where the item that you add, edit, resize or carry ends up, or what's on a wall that you remove. Nor do they cover suggested cabinets or a corner's fittings. It isn't proved that a change which fits is accepted.
 - No pinned item, window, doorway or pipe moves.
 - Nothing is lost, doubled or resized.
 - An item that you widen where it stands has the same neighbors on each side of it as before.
@@ -103,6 +103,7 @@ Each of these holds whenever the program doesn't crash. That it never does isn't
 
 ## What's only tested
 - That a slide goes as far as it can, against a model that moves 1/16" at a time.
+- That an item on top of others is refused only if no choice of sides for them fits, and that it pushes nothing further than it must, against a model that tries every choice.
 - That a tie between suggestions goes to the fewest cabinets, and which end the filler goes to.
 - That a suggested cabinet never stops a change or alters where anything of yours ends up, by making random changes with and without them. Their refills are compared with a model.
 - Overlaps between walls, drawers and doors that can't open and how far they're short, and blocked doorways and windows, in random rooms, against models that tile the floor in square inches.

@@ -3,6 +3,7 @@ import ./corner { Corner }
 import ./inches { Length, Width }
 import ./item { Item, Row }
 import ./pushing { keeps_sides, only_pushed }
+import ./sides
 
 part proofs/wall
 
@@ -110,10 +111,19 @@ pub fn Wall.place(edit self, item: Item) -> Size {
 
   if item.end() > @length { fail Obstacle.end_of_wall }
 
-  // What it lands on parts to both sides if it can. Otherwise all of that goes to one side.
-  (items, at) = inserted(@items, item, item.middle(), @length) catch first {
-    inserted(@items, item, item.start, @length) catch _ {
-      inserted(@items, item, item.end(), @length) catch _ { fail first }
+  // What it lands on parts at its middle if it can, or else at one of its ends. Otherwise each
+  // thing goes to a side that has room for it.
+  (items, at) = inserted(
+    @items,
+    item,
+    @length,
+    other => other.middle() < item.middle(),
+  ) catch first {
+    inserted(@items, item, @length, other => other.middle() < item.start) catch _ {
+      inserted(@items, item, @length, other => other.middle() < item.end()) catch _ {
+        lefts = sides.left_of(@items, item, @length)
+        inserted(@items, item, @length, other => lefts.has(other)) catch _ { fail first }
+      }
     }
   }
 
@@ -274,16 +284,31 @@ pub fn Wall.set_suggested(edit self, at: Size, is_suggested: Bool) {
   @items[at].is_suggested = is_suggested
 }
 
-// Returns the items with a new one among them, and its index. Those whose middles are before
-// `pivot` end up on its left.
-fn inserted(items: [Item], item: Item, pivot: Int, length: Width) -> (List<Item>, Size) {
+// Returns the items with a new one among them, and its index. `goes_left` says which of the others
+// end up on its left, and has to keep each row in its order.
+fn inserted(
+  items: [Item],
+  item: Item,
+  length: Width,
+  goes_left: pure fn(Item) -> Bool uses nothing,
+) -> (List<Item>, Size) {
   proved require fit_within(items, length) and are_in_order(items) and item.end() <= length
+  proved require every j in 0..items.size {
+    every i in 0..j {
+      if items[i].shares_row(items[j]) and goes_left(items[j]) { goes_left(items[i]) }
+    }
+  }
+
+  spec parts_at_middle = every other in items {
+    goes_left(other) == (other.middle() < item.middle())
+  }
+
   claim if succeeds { fit_within(result.0, length) and are_in_order(result.0) }
   claim if succeeds {
     result.0.size == items.size + 1 and result.0[result.1] == item
   }
 
-  claim if pivot == item.middle() and overlaps_none(items, item) {
+  claim if parts_at_middle and overlaps_none(items, item) {
     succeeds and is_permutation(result.0, items + [item])
   }
 
@@ -294,24 +319,24 @@ fn inserted(items: [Item], item: Item, pivot: Int, length: Width) -> (List<Item>
     }
   }
 
-  var all = items.filter(other => other.middle() < pivot)
-  at = all.size
-  all.push(item)
-  all.append(items.filter(other => other.middle() >= pivot))
+  lefts = items.filter(other => goes_left(other))
+  rights = items.filter(other => not goes_left(other))
+  prove are_in_order(lefts) and are_in_order(rights)
+  prove every left in lefts {
+    every right in rights { precedes(left, right) }
+  }
+
+  proof stands_between(lefts, item, rights)
+  spec parted = lefts + rights
+  at = lefts.size
+  var all = lefts + [item] + rights
 
   // Parting the others only reorders them, and making room only slides them.
-  spec parted = all.without(at)
-  prove parted
-    == items.filter(other => other.middle() < pivot)
-      + items.filter(other => other.middle() >= pivot)
-  proof permutation_partition(
-    items,
-    other => other.middle() < pivot,
-    other => other.middle() >= pivot,
-  )
+  prove parted == all.without(at)
+  proof permutation_partition(items, other => goes_left(other), other => not goes_left(other))
   proof pushing.order_is_ignored(items, parted)
   prove is_permutation(all, items + [item]) by { one_more(items, all, at) }
-  prove if pivot == item.middle() and overlaps_none(items, item) { are_in_order(all) }
+  prove if parts_at_middle and overlaps_none(items, item) { are_in_order(all) }
   make_room(edit all, at, length)
   proof sliding_only_pushes(parted, all.without(at))
   proof pushing.pushes_add_up(items, parted, all.without(at))
