@@ -57,6 +57,15 @@ Each item gets one warning for each doorway or window that it blocks, which says
 
 The item is marked, and the warning is in Checks and at the top of the order, which is still given. Sliding and filling don't keep the space clear for you, so declare a gap there before you fill.
 
+## Drawers, doors and countertops
+A drawer or door that can't open fully gets a warning, even if something only touches its closed front. The amount is how much of its travel it lacks, or how far it would have to slide along its wall to get past, if that's less.
+
+A countertop that runs into another wall's stove, refrigerator or pantry is cut back, if it only has to lose what's over leftover filler at its end. Otherwise it gets a warning, and so does the later of two tops that overlap away from an inside corner:
+
+    Wall 2: the countertop at 0" runs into the refrigerator on wall 1, for 33" of its length and 1 1/2" of its depth.
+
+These warnings are in Checks and at the top of the order, which is still given.
+
 ## Limits
 - A corner cabinet's doors aren't checked. One with a refrigerator on each side can't open, and is ordered with no warning.
 - A depth that's been edited in the file is believed, so a wrong one gives wrong warnings. The order doesn't show a cabinet's depth, and the countertop stays 25 1/2" deep.
@@ -92,14 +101,15 @@ Each of these holds whenever the program doesn't crash. That it never does isn't
 
 **Warnings.**
 - A base cabinet or drawer base whose drawer can't come out 21" past something on the other wall of an inside corner is always found. That goes by the depths in the plan, and leaves out filler that's only left over. Whether the last wall meets the first is only tested. So is finding doors that can't open, drawers that are blocked by leftover filler or from across the room, and blocked doorways and windows.
-- Each blocked drawer, door, doorway or window that's found has its warning among the plan's problems, and in the text of any order that's given. The warnings' wording, and their place at the top, are only tested.
+- A countertop that, as it's ordered, runs into another top, a stove, a refrigerator or a pantry is always found, whichever walls they're on. Where the walls stand, other than at an inside corner, is only tested. So are the amounts in all warnings.
+- Each such top, and each blocked drawer, door, doorway or window that's found, has its warning among the plan's problems, and in the text of any order that's given. The warnings' wording, and their place at the top, are only tested.
 - An order is refused if items are found to overlap each other or a wall, and is never refused for a warning.
 - The problems that Checks is given are always those of the current plan. Drawing them is only tested.
 
 **The order.**
 - Each kind and width of cabinet that's drawn has one line, which asks for as many as are drawn, and there's no line for one that isn't. Counting corner cabinets, and printing the lines, is only tested.
 - Each strip of leftover filler touches a cabinet, an appliance, or a filler that you or a dead corner put there. Those fillers are ordered even with nothing to fix them to. The strips' lengths, that none is left out, and printing them are only tested.
-- No two countertops overlap at an inside corner. Which walls meet at one, and that the tops cover the cabinets, are only tested. Nothing checks that a top over leftover filler keeps clear of the next wall's appliances and doorways.
+- No two countertops overlap at an inside corner. Which walls meet at one, that the tops cover the cabinets, and how far one is cut back are only tested. Nothing checks that a top over leftover filler keeps clear of the next wall's doorways.
 
 ## What's only tested
 - That a slide goes as far as it can, against a model that moves 1/16" at a time.
@@ -107,6 +117,7 @@ Each of these holds whenever the program doesn't crash. That it never does isn't
 - That a tie between suggestions goes to the fewest cabinets, and which end the filler goes to.
 - That a suggested cabinet never stops a change or alters where anything of yours ends up, by making random changes with and without them. Their refills are compared with a model.
 - Overlaps between walls, drawers and doors that can't open and how far they're short, and blocked doorways and windows, in random rooms, against models that tile the floor in square inches.
+- That each top in the order has one warning for each thing that it runs into, with the right amounts, against such a model.
 - The cut-outs and warnings for pipes, behind an item or on the wall beside it, in random rooms, against such a model.
 - The check on walls that cross. A closed room gets the same cabinets whichever wall is drawn first.
 - Which of the first wall's fittings come back when a room closes, in random rooms and by each way of closing one.

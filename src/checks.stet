@@ -22,6 +22,9 @@ pub fn problems(kitchen: Kitchen) -> List<Problem> {
   claim every clash in clearance.clashes(kitchen) { result.has(describe(kitchen, clash)) }
   claim every blockage in clearance.blockages(kitchen) { result.has(warn_of(kitchen, blockage)) }
 
+  // Nor does a countertop that runs into something.
+  claim every overrun in takeoff.overruns(kitchen) { result.has(warn_of_top(overrun)) }
+
   var found =
     crossed_walls(kitchen) + clearance.clashes(kitchen).map(clash => describe(kitchen, clash))
   found.sort_by(problem => Int(problem.severity))
@@ -89,6 +92,8 @@ pub fn warn_of(kitchen: Kitchen, blockage: Blockage) -> Problem {
 }
 
 pub fn warn_of_top(overrun: Overrun) -> Problem {
+  claim not result.stops_order()
+
   (top, solid) = (overrun.top, overrun.solid)
   Problem {
     severity: :warning,

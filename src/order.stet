@@ -39,6 +39,12 @@ pub fn write(kitchen: Kitchen) -> Text {
     }
   }
 
+  claim if succeeds {
+    every overrun in takeoff.overruns(kitchen) {
+      result.contains(checks.warn_of_top(overrun).message)
+    }
+  }
+
   problems = checks.problems(kitchen)
   reasons = problems.filter(problem => problem.stops_order()).map(problem => problem.message)
   if not reasons.is_empty() { fail NotReady { reasons } }

@@ -99,6 +99,8 @@ spec fn collide(lines: [floor.Line], left: Span, right: Span) -> Bool {
 
 // Returns the tops as they're ordered.
 pub fn countertops(kitchen: Kitchen) -> List<Span> {
+  claim every top in result { top.wall < kitchen.walls.size and top.start < top.end }
+
   // No part of a corner is under two tops.
   claim every left in result {
     every right in result { not collide(floor.lay_out(kitchen.walls), left, right) }
@@ -184,12 +186,24 @@ pub data Solid { wall: Size, kind: Kind?, body: Rect }
 pub data Overrun { top: Span, solid: Solid, length: Int, depth: Int }
 
 fn top_as_solid(lines: [floor.Line], top: Span) -> Solid {
+  claim floor.is_in_front(result.body, lines[top.wall], top.start, top.end, 0, 51 * inch / 2)
+    or top.start > top.end
+
   body = lines[top.wall].rect(top.start, top.end, 0, counter_depth)
   Solid { wall: top.wall, kind: none, body }
 }
 
 // Returns the items that stand in the way of a top, and not under it.
 fn tall_solids(kitchen: Kitchen, lines: [floor.Line]) -> List<Solid> {
+  require lines.size == kitchen.walls.size
+  claim every wall, line in lines {
+    every item in kitchen.walls[wall].items {
+      body = line.rect(item.start, item.end(), 0, item.depth)
+      item.kind is not :stove | :refrigerator | :pantry
+        or result.has(Solid { wall, kind: item.kind, body })
+    }
+  }
+
   var found = List<Solid>()
   for wall, line in lines {
     for item in kitchen.walls[wall].items {
@@ -203,29 +217,78 @@ fn tall_solids(kitchen: Kitchen, lines: [floor.Line]) -> List<Solid> {
   found
 }
 
+// Some of the floor is under both, so they do more than touch.
+spec fn runs_into(top: Span, line: floor.Line, solid: Solid) -> Bool {
+  (a, b) = (line.rect(top.start, top.end, 0, 51 * inch / 2), solid.body)
+  top.start < top.end
+    and max(a.left, b.left) < min(a.right, b.right)
+    and max(a.top, b.top) < min(a.bottom, b.bottom)
+}
+
 // Returns the part of a top that's in this solid. `line` is the top's wall.
 fn shared_part(top: Span, line: floor.Line, solid: Solid) -> Extent? {
+  claim (result is not none) == runs_into(top, line, solid)
+
   taken = line.extent(solid.body)
   (start, end) = (max(taken.start, top.start), min(taken.end, top.end))
   (near, far) = (max(taken.near, 0), min(taken.far, counter_depth))
   if start < end and near < far { Extent { start, end, near, far } } else { none }
 }
 
+spec fn is_checked(found: [Overrun], top: Span, line: floor.Line, solid: Solid) -> Bool {
+  not runs_into(top, line, solid)
+    or any overrun in found { overrun.top == top and overrun.solid == solid }
+}
+
 // Returns what the tops run into, as they're ordered. Of two tops, the later runs into the earlier.
 pub fn overruns(kitchen: Kitchen) -> List<Overrun> {
+  spec layout = floor.lay_out(kitchen.walls)
+  spec ordered = countertops(kitchen)
+
+  // No two tops that overlap are missed, whichever walls they're on.
+  claim every at, top in ordered {
+    every earlier in 0..at {
+      is_checked(result, top, layout[top.wall], top_as_solid(layout, ordered[earlier]))
+    }
+  }
+
+  // Nor is a top that's in a stove, a refrigerator or a pantry.
+  claim every top in ordered {
+    every solid in tall_solids(kitchen, layout) { is_checked(result, top, layout[top.wall], solid) }
+  }
+
   lines = floor.lay_out(kitchen.walls)
-  var solids = tall_solids(kitchen, lines), found = List<Overrun>()
-  for top in countertops(kitchen) {
-    for solid in solids {
-      shared = shared_part(top, lines[top.wall], solid) else continue
-      (length, depth) = (shared.end - shared.start, shared.far - shared.near)
-      found.push(Overrun { top, solid, length, depth })
+  tops = countertops(kitchen)
+  talls = tall_solids(kitchen, lines)
+  slabs = tops.map(top => top_as_solid(lines, top))
+  var found = List<Overrun>()
+  for at, top in tops {
+    invariant every done in 0..at {
+      every solid in talls { is_checked(found, tops[done], lines[tops[done].wall], solid) }
     }
 
-    solids.push(top_as_solid(lines, top))
+    invariant every done in 0..at {
+      every earlier in 0..done {
+        is_checked(found, tops[done], lines[tops[done].wall], slabs[earlier])
+      }
+    }
+
+    check_top(top, lines[top.wall], talls, edit found)
+    check_top(top, lines[top.wall], slabs[..at], edit found)
   }
 
   found
+}
+
+fn check_top(top: Span, line: floor.Line, solids: [Solid], edit found: List<Overrun>) {
+  claim every solid in solids { is_checked(found, top, line, solid) }
+  claim every overrun in old found { found.has(overrun) }
+
+  for solid in solids {
+    shared = shared_part(top, line, solid) else continue
+    (length, depth) = (shared.end - shared.start, shared.far - shared.near)
+    found.push(Overrun { top, solid, length, depth })
+  }
 }
 
 // Returns each stretch of a base row that needs a top, whatever is around the corner.
