@@ -18,7 +18,6 @@ pub fn left_of(items: [Item], item: Item, length: Int) -> List<Item> {
   (ends, starts) = (earliest_ends(items), latest_starts(items, length))
   var lefts = List<Item>()
   for at, other in items {
-    invariant every left in lefts { items[..at].has(left) }
     invariant if wall.are_in_order(items) {
       every i in 0..items.size {
         lefts.has(items[i]) == (i < at and goes_left(items[i], item, ends[i], starts[i]))
