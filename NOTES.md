@@ -1,7 +1,7 @@
 # Notes
 
 ## Open questions
-- Should `n` offer a number of cabinets that leaves more filler than `f` does? The ticket has them take up as much "as that many cabinets can", but SPEC.md and rule 2 say that a suggestion leaves the least filler possible, so such a number is skipped. With only 9" and 21" widths, 42" is offered 21 + 21, and never 21 + 9 + 9. The standard catalog has no such case.
+- Should a window that's moved only partly off its old place send cabinets to either side, as any other item does? That would slide an upper cabinet across it, against rule 4. So it pushes them ahead, and is refused if they have no room there.
 
 ## Rules that must always hold
 1. My cabinets, appliances, fillers, declared gaps and bare wall add up exactly to each wall's length, and nothing overlaps. No space that a cabinet would fit passes as filler or bare wall.
@@ -33,7 +33,7 @@
 - An end of a space is exposed if, in its row, it's at a window, a doorway, a declared gap, a stove's hood, or a wall's end with no inside corner. If just one end is exposed, the filler goes at the other. Otherwise it goes toward the nearer end of the wall.
 - A suggested cabinet that I change is mine before the change begins. So the stretches on each side of it are compared separately, and if it was its row's last suggested cabinet, that change refills nothing. Accepting its `e` dialog as it is makes it mine too.
 - With a suggested cabinet selected, a new item is offered the free place nearest the left end of that stretch, as it would be if the stretch were empty.
-- `n` gives the next larger number of cabinets that can leave the least filler. As for `f`, the most even widths are those with the smallest sum of squares.
+- `n` gives the next larger number of cabinets that can leave the least filler, and skips any that would leave more. As for `f`, the most even widths are those with the smallest sum of squares.
 - If `k` has made a cabinet suggested in a stretch that no catalog width fits, the first suggestion has no cabinets, so `n` removes it.
 - `g` declares just the selected space a gap, and not its whole stretch.
 - Listing a row's same catalog widths in another order refills nothing.
