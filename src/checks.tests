@@ -4,6 +4,7 @@ import ./item { Item }
 import ./samples {
   dead_corner, doorway_by_corner, filled, kitchen_of, loose, put, window_by_corner,
 }
+import ./typing { order_after, unfitted, warnings_in }
 
 fn messages(kitchen: Kitchen, severity: Severity) -> List<Text> {
   problems(kitchen).filter(problem => problem.severity == severity).map(problem => problem.message)
@@ -184,5 +185,22 @@ test "each half of a corner cabinet is warned of on its own wall" {
   expect messages(room, :warning) == [
     `Wall 1: the 36" base corner cabinet at 84" blocks the doorway on wall 3 by 32".`,
     `Wall 2: the 36" base corner cabinet at 0" blocks the doorway on wall 3 by 24".`,
+  ]
+}
+
+test "the order warns of doors, then of doorways, then of countertops, and then of pipes" {
+  walls = [
+    "ar\t60\rag\t96\raG\t96\r",
+    "w120{unfitted}af33\t0\raG33\t0\rad24\t33\rap\t40\r",
+    "w36{unfitted}ay\t2\r",
+  ]
+  expect warnings_in(order_after(120, "{walls.join("")}F")) == [
+    `Wall 1: the 36" refrigerator at 60" can't open: it hits the drawer base on wall 2 by 2".`,
+    `Wall 2: the 30" upper cabinet at 63" blocks the doorway on wall 3 by 12".`,
+    `Wall 2: the 30" base cabinet at 90" blocks the doorway on wall 3 by 24".`,
+    `Wall 2: the 27" upper cabinet at 93" blocks the doorway on wall 3 by 12".`,
+    `Wall 2: the countertop at 0" runs into the refrigerator on wall 1, `
+      + `for 33" of its length and 1 1/2" of its depth.`,
+    `Wall 2: the 24" drawer base at 33" has no room for the pipe behind it.`,
   ]
 }

@@ -6,6 +6,7 @@ import ./rooms { close_spaces }
 import ./samples {
   corner_cabinets, doorway_by_corner, filled, kitchen_of, l_shape, loose, put, read_section,
 }
+import ./typing { order_after }
 import ./wall { Wall }
 
 test "the whole order for an L" {
@@ -88,6 +89,17 @@ test "a corner cabinet is ordered once, and so is a pantry" {
 
 fn section_of(order: Str, title: Str) -> List<Text> {
   read_section(order, title).map(cells => cells.join("  "))
+}
+
+test "two dishwashers side by side get a panel on each side of each, and one top" {
+  order = order_after(48, "ah\rah\rF")
+  expect section_of(order, "End panels").filter(line => line.starts_with("base")) == [
+    `base panel  wall 1 at 0"  left of the dishwasher`,
+    `base panel  wall 1 at 24"  right of the dishwasher`,
+    `base panel  wall 1 at 24"  left of the dishwasher`,
+    `base panel  wall 1 at 48"  right of the dishwasher`,
+  ]
+  expect section_of(order, `Countertops, 25 1/2" deep`) == [`48"  wall 1, from 0" to 48"`]
 }
 
 fn sums_of(order: Str) -> List<Text> {

@@ -26,3 +26,16 @@ test "a stove sends a base cabinet one way and an upper one the other, as one st
     == "window@0 base@16 stove@40 upper@70 dishwasher@74"
   expect after(160, "{before}ao\t40\ru") == after(160, before)
 }
+
+const cabinet_and_window = "au12\t66\raw\t30\r"
+
+test "a window pushes a cabinet ahead of it, unless it's moved clear of its old place" {
+  (start, expected) = each((54, "window@54 upper@90"), (66, "upper@54 window@66"))
+  expect layout(after(102, "{cabinet_and_window}e\t{start}\r").walls[0]) == expected
+}
+
+test "a window that's moved partly off its old place is refused if there's no room ahead" {
+  (screen, _) = type_keys(kitchen_of([102]), "{cabinet_and_window}e\t55\r")
+  expect screen.notice == "No room: the end of the wall is in the way."
+  expect screen.app.plan.value == after(102, cabinet_and_window)
+}

@@ -56,6 +56,15 @@ test "a top over leftover filler is cut back to a refrigerator, and the strip is
   ]
 }
 
+test "a top is cut back at its right end too" {
+  order = order_after(120, "ag26\t94\raG33\t87\rab24\t63\rw120{unfitted}ar\t0\rF")
+  expect tops_in(order)
+    == [`87"  wall 1, from 0" to 87"`, `84"  wall 2, from 36" to 120"`, `171"  in all`]
+  expect read_section(order, "Filler strips").has([`7"`, "base filler", `wall 1 at 87"`])
+  expect warnings_in(order)
+    == [`Wall 2: the 36" refrigerator at 0" can't open: it hits the base cabinet on wall 1 by 26".`]
+}
+
 test "a top is cut back no further than a stove or a pantry stands out" {
   expect tops_in(order_beside("o"))[1] == `92"  wall 2, from 28" to 120"`
   expect tops_in(order_beside("t"))[1] == `94"  wall 2, from 26" to 120"`

@@ -14,6 +14,13 @@ test "an open space shows its suggestion, and f takes it" {
   expect screen_after(l_shape(), "f").contains(`21" base cabinet from 0" to 21"`)
 }
 
+test "a suggestion counts three or more cabinets that are alike, and says if there's no filler" {
+  expect screen_after(kitchen_of([142]), "")
+    .contains(`142" open. Suggested: 3 x 36" + 33", with 1" of filler`)
+  expect screen_after(kitchen_of([150]), "")
+    .contains(`150" open. Suggested: 5 x 30", with no filler`)
+}
+
 test "the front shows each piece to scale" {
   screen = screen_after(filled(l_shape()), "")
   expect screen.contains(
@@ -81,6 +88,36 @@ test plan_after {
   "\x1b[Cg"    => "[24 base@24, 48 base_gap@48*] []"
   "ag\t60\r"   => "[24 base@24, 24 base_gap@60*] []"
   "aG\t60\r"   => "[24 base@24, 24 upper_gap@60*] []"
+}
+
+test "= widens, Enter edits and Delete removes" {
+  (keys, shown) = each(
+    ("=", `27" base cabinet from 24" to 51"`),
+    ("=\r\t30\r", `27" base cabinet from 30" to 57"`),
+    ("=\r\t30\r\x1b[3~", `base: 96" open = 96"`),
+  )
+  expect screen_after(kitchen_of([96]), "ab\t24\r{keys}").contains(shown)
+}
+
+test "Shift-Tab selects the wall before" {
+  expect screen_after(kitchen_of([96]), "w100\rw90\r\x1b[Z").contains("Wall 2 of 3 from the front")
+}
+
+test "a key that's refused says why, and changes nothing" {
+  (before, key, notice) = each(
+    ("aw\r", ".", "A window doesn't slide. Press e to say where it is."),
+    ("aw\r", "p", "A window always stays where it is."),
+    ("aw\r", "d", "Only a base cabinet can have drawers."),
+    ("aw\r", "m", `No other wall has 36" free.`),
+    ("ap\r-", "-", "That's as far as it goes."),
+  )
+  (screen, text) = type_keys(kitchen_of([96]), "{before}{key}")
+  expect text.contains(notice)
+  expect screen.app.plan.value == type_keys(kitchen_of([96]), before).0.app.plan.value
+}
+
+test "a pipe narrows by an inch" {
+  expect screen_after(kitchen_of([96]), "ap\r-").contains(`1" pipe from 0" to 1"`)
 }
 
 test "a suggested cabinet is marked however narrow it's drawn, even if it has a problem" {
