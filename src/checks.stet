@@ -4,9 +4,9 @@ import ./floor
 import ./inches { show }
 import ./item { cabinet_rows }
 import ./kitchen { Kitchen, Spot }
+import ./overruns { Overrun }
 import ./plumbing { has_pipe_behind, pipes_beside }
 import ./run
-import ./takeoff { Overrun }
 
 // A plan with an error or an unfinished run gets no order. A warning is printed on the order.
 pub type Severity = error | unfinished | warning
@@ -23,13 +23,13 @@ pub fn problems(kitchen: Kitchen) -> List<Problem> {
   claim every blockage in clearance.blockages(kitchen) { result.has(warn_of(kitchen, blockage)) }
 
   // Nor does a countertop that runs into something.
-  claim every overrun in takeoff.overruns(kitchen) { result.has(warn_of_top(overrun)) }
+  claim every overrun in overruns.find_all(kitchen) { result.has(warn_of_top(overrun)) }
 
   var found =
     crossed_walls(kitchen) + clearance.clashes(kitchen).map(clash => describe(kitchen, clash))
   found.sort_by(problem => Int(problem.severity))
   found.append(blocked_openings(kitchen))
-  found.append(takeoff.overruns(kitchen).map(overrun => warn_of_top(overrun)))
+  found.append(overruns.find_all(kitchen).map(overrun => warn_of_top(overrun)))
   lines = floor.lay_out(kitchen.walls)
   for wall in 0..kitchen.walls.size {
     for at in 0..kitchen.walls[wall].items.size {

@@ -1,12 +1,12 @@
 // Draws the current wall as it looks from the front.
 import extra/tui { Frame, Style }
 import ./app { App }
+import ./countertops
 import ./inches { inch, plain }
 import ./item { Item, Row }
 import ./kitchen { Spot }
 import ./looks
 import ./run { Piece }
-import ./takeoff
 import ./wall { Wall }
 
 // A wall that would need more than this to fit scrolls instead.
@@ -55,7 +55,7 @@ pub fn draw(edit frame: Frame, app: App) {
   middle = (columns[current.start] + columns[current.end()]) / 2
   shift = if spare >= 0 { spare / 2 } else { (frame.columns / 2 - middle).clamp(spare, 0) }
 
-  for top in takeoff.under_counter(app.plan.value) {
+  for top in countertops.under_counter(app.plan.value) {
     if top.wall != app.cursor.wall { continue }
 
     left = columns[top.start]

@@ -3,10 +3,12 @@ import unicode
 import ./cabinets
 import ./checks { Problem }
 import ./clearance
+import ./countertops
 import ./floor
 import ./inches { show }
 import ./item { cabinet_rows }
 import ./kitchen { Kitchen }
+import ./overruns
 import ./plumbing
 import ./run
 import ./takeoff
@@ -40,7 +42,7 @@ pub fn write(kitchen: Kitchen) -> Text {
   }
 
   claim if succeeds {
-    every overrun in takeoff.overruns(kitchen) {
+    every overrun in overruns.find_all(kitchen) {
       result.contains(checks.warn_of_top(overrun).message)
     }
   }
@@ -69,7 +71,7 @@ pub fn parts(kitchen: Kitchen) -> Text {
     section("Cabinets", cabinet_lines(kitchen)),
     section("End panels", panel_lines(kitchen)),
     section("Filler strips", filler_lines(kitchen)),
-    section("Countertops, {show(takeoff.counter_depth)} deep", countertop_lines(kitchen)),
+    section("Countertops, {show(countertops.counter_depth)} deep", countertop_lines(kitchen)),
     section("Cut-outs for pipes", cut_out_lines(kitchen)),
     section("Appliances, not part of this order", appliance_lines(kitchen)),
     section("Walls: cabinets + appliances + fillers + gaps", sum_lines(kitchen)),
@@ -106,7 +108,7 @@ fn filler_lines(kitchen: Kitchen) -> Lines {
 }
 
 fn countertop_lines(kitchen: Kitchen) -> Lines {
-  tops = takeoff.countertops(kitchen)
+  tops = countertops.as_ordered(kitchen)
   var lines: Lines = tops.map(top => {
     has_sink = kitchen.walls[top.wall].items.any(
       item => item.kind is :sink and top.start < item.end() and item.start < top.end

@@ -5,6 +5,7 @@ import ./inches { inch }
 import ./item { Item, Kind }
 import ./kitchen { Kitchen }
 import ./run
+import ./takeoff { Span }
 import ./wall { Wall }
 
 pub fn loose(kind: Kind, start: Int, width: Int) -> Item { Item(kind, start * inch, width * inch) }
@@ -30,6 +31,12 @@ pub fn kitchen_of(lengths: [Int], corner: Corner = Corner {}) -> Kitchen {
   }
 
   made
+}
+
+pub fn one_wall(length: Int, items: [Item]) -> Kitchen {
+  var room = kitchen_of([length])
+  put(edit room.walls[0], items)
+  room
 }
 
 pub fn put(edit wall: Wall, items: [Item]) {
@@ -78,6 +85,13 @@ pub fn filled(take made: Kitchen) -> Kitchen {
 pub fn layout(wall: Wall) -> Text {
   items = wall.items.sorted_by(item => (item.start, Int(item.kind)))
   items.map(item => "{item.kind.name}@{inches.plain(item.start)}").join(" ")
+}
+
+// Lists each one's wall and its ends, as in "1:0-57, 2:24-27".
+pub fn span_list(spans: [Span]) -> Text {
+  spans
+    .map(span => "{span.wall + 1}:{inches.plain(span.start)}-{inches.plain(span.end)}")
+    .join(", ")
 }
 
 // The lines of a section that's in the order, each split into its columns.
