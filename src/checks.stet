@@ -95,10 +95,15 @@ pub fn warn_of_top(overrun: Overrun) -> Problem {
   claim not result.stops_order()
 
   (top, solid) = (overrun.top, overrun.solid)
+  name = match solid.thing {
+    :countertop => "countertop"
+    :item(kind) => kind.title
+  }
+
   Problem {
     severity: :warning,
     message: "Wall {top.wall + 1}: the countertop at {show(top.start)} "
-      + "runs into the {solid.kind?.title else "countertop"} on wall {solid.wall + 1}, "
+      + "runs into the {name} on wall {solid.wall + 1}, "
       + "for {show(overrun.length)} of its length and {show(overrun.depth)} of its depth.",
   }
 }

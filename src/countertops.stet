@@ -10,12 +10,16 @@ import ./wall { Wall }
 
 pub const counter_depth = 25 * inch + inch / 2
 
+// The claims measure with their own copy of the depth, so that a slip in the one above fails a
+// proof.
+pub const claimed_depth = 51 * inch / 2
+
 // These two are on either side of an inside corner, and both come within a top's depth of it.
 spec fn collide(lines: [floor.Line], left: Span, right: Span) -> Bool {
   0 <= left.wall < lines.size
     and floor.right_neighbor(lines, left.wall) == right.wall
-    and lines[left.wall].length - left.end < counter_depth
-    and right.start < counter_depth
+    and lines[left.wall].length - left.end < claimed_depth
+    and right.start < claimed_depth
 }
 
 // Returns the tops as they're ordered.
@@ -121,8 +125,11 @@ fn is_leftover(wall: Wall, start: Int, end: Int) -> Bool {
   not wall.items.any(item => item.is_in(:base) and item.start < end and start < item.end())
 }
 
-// Something that a top can run into, and the floor that it covers. Another top has no `kind`.
-pub data Solid { wall: Size, kind: Kind?, body: Rect }
+// What a top can run into.
+pub type Thing = countertop | item(Kind)
+
+// A thing on a wall, and the floor that it covers.
+pub data Solid { wall: Size, thing: Thing, body: Rect }
 
 // Returns the items that stand in the way of a top, and not under it.
 pub fn tall_solids(kitchen: Kitchen, lines: [floor.Line]) -> List<Solid> {
@@ -131,7 +138,7 @@ pub fn tall_solids(kitchen: Kitchen, lines: [floor.Line]) -> List<Solid> {
     every item in kitchen.walls[wall].items {
       body = line.rect(item.start, item.end(), 0, item.depth)
       item.kind is not :stove | :refrigerator | :pantry
-        or result.has(Solid { wall, kind: item.kind, body })
+        or result.has(Solid { wall, thing: :item(item.kind), body })
     }
   }
 
@@ -141,7 +148,7 @@ pub fn tall_solids(kitchen: Kitchen, lines: [floor.Line]) -> List<Solid> {
       if item.kind is not :stove | :refrigerator | :pantry { continue }
 
       body = line.rect(item.start, item.end(), 0, item.depth)
-      found.push(Solid { wall, kind: item.kind, body })
+      found.push(Solid { wall, thing: :item(item.kind), body })
     }
   }
 
@@ -150,7 +157,7 @@ pub fn tall_solids(kitchen: Kitchen, lines: [floor.Line]) -> List<Solid> {
 
 // Some of the floor is under both, so they do more than touch.
 pub spec fn runs_into(top: Span, line: floor.Line, solid: Solid) -> Bool {
-  (a, b) = (line.rect(top.start, top.end, 0, 51 * inch / 2), solid.body)
+  (a, b) = (line.rect(top.start, top.end, 0, claimed_depth), solid.body)
   top.start < top.end
     and max(a.left, b.left) < min(a.right, b.right)
     and max(a.top, b.top) < min(a.bottom, b.bottom)

@@ -1,8 +1,7 @@
 // Finds what the ordered countertops still run into: each other, or another wall's stove,
 // refrigerator or pantry.
-import ./countertops { Solid, counter_depth, runs_into, shared_part, tall_solids }
+import ./countertops { Solid, claimed_depth, counter_depth, runs_into, shared_part, tall_solids }
 import ./floor
-import ./inches { inch }
 import ./kitchen { Kitchen }
 import ./takeoff { Span }
 
@@ -10,11 +9,11 @@ import ./takeoff { Span }
 pub data Overrun { top: Span, solid: Solid, length: Int, depth: Int }
 
 fn top_as_solid(lines: [floor.Line], top: Span) -> Solid {
-  claim floor.is_in_front(result.body, lines[top.wall], top.start, top.end, 0, 51 * inch / 2)
+  claim floor.is_in_front(result.body, lines[top.wall], top.start, top.end, 0, claimed_depth)
     or top.start > top.end
 
   body = lines[top.wall].rect(top.start, top.end, 0, counter_depth)
-  Solid { wall: top.wall, kind: none, body }
+  Solid { wall: top.wall, thing: :countertop, body }
 }
 
 spec fn is_checked(found: [Overrun], top: Span, line: floor.Line, solid: Solid) -> Bool {
