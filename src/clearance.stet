@@ -1,6 +1,6 @@
 // Finds the items that stand in each other's way, can't open, or block a doorway or a window,
 // across different walls.
-import ./floor { Rect, is_in_front, meet_inside }
+import ./floor { Extent, Rect, is_in_front, meet_inside }
 import ./inches { inch }
 import ./item { Item, Kind, Row, box_depth, cabinet_rows }
 import ./kitchen { Kitchen, Spot }
@@ -250,16 +250,18 @@ pub fn blockages(kitchen: Kitchen) -> List<Blockage> {
   for wall, line in lines {
     for at, item in kitchen.walls[wall].items {
       depth = kept_clear(item.kind) else continue
-      space = line.rect(item.start, item.end(), 0, depth)
+      space = Extent { start: item.start, end: item.end(), near: 0, far: depth }
       for other in footprints {
         if other.spot.wall == wall or not can_block(other.item, item) { continue }
 
         // A hood stands out no further than its stove, so the stove decides for a doorway.
         body = if item.is_in(:base) { other.body } else { other.upper_body }
-        if space.overlap(body) > 0 {
-          covered = line.shared_length(space, body)
-          found.push(Blockage { spot: other.spot, blocked: Spot { wall, at }, covered })
-        }
+        shared = line.shared_floor(space, body) else continue
+        found.push(Blockage {
+          spot: other.spot,
+          blocked: Spot { wall, at },
+          covered: shared.length(),
+        })
       }
     }
   }

@@ -167,8 +167,6 @@ pub spec fn runs_into(top: Span, line: floor.Line, solid: Solid) -> Bool {
 pub fn shared_part(top: Span, line: floor.Line, solid: Solid) -> Extent? {
   claim (result is not none) == runs_into(top, line, solid)
 
-  taken = line.extent(solid.body)
-  (start, end) = (max(taken.start, top.start), min(taken.end, top.end))
-  (near, far) = (max(taken.near, 0), min(taken.far, counter_depth))
-  if start < end and near < far { Extent { start, end, near, far } } else { none }
+  covered = Extent { start: top.start, end: top.end, near: 0, far: counter_depth }
+  line.shared_floor(covered, solid.body)
 }

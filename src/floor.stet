@@ -60,6 +60,10 @@ pub fn Line.rect(self, start: Int, end: Int, near: Int, far: Int) -> Rect {
 // A rectangle as it's measured from a wall: along it, and out into the room.
 pub data Extent { start: Int, end: Int, near: Int, far: Int }
 
+pub fn Extent.length(self) -> Int { @end - @start }
+
+pub fn Extent.depth(self) -> Int { @far - @near }
+
 pub fn Line.extent(self, rect: Rect) -> Extent {
   claim is_in_front(rect, self, result.start, result.end, result.near, result.far)
 
@@ -75,12 +79,13 @@ pub fn Line.extent(self, rect: Rect) -> Extent {
 
 pub fn Line.whole(self) -> Rect { @rect(0, @length, 0, 0) }
 
-// Returns how far two overlapping rectangles run together, measured along this wall.
-pub fn Line.shared_length(self, a: Rect, b: Rect) -> Int {
-  match @heading {
-    :east | :west => min(a.right, b.right) - max(a.left, b.left)
-    :south | :north => min(a.bottom, b.bottom) - max(a.top, b.top)
-  }
+// Returns the part of `own`, which is measured from this wall, that `other` covers too. It's none
+// if they only touch.
+pub fn Line.shared_floor(self, own: Extent, other: Rect) -> Extent? {
+  taken = @extent(other)
+  (start, end) = (max(taken.start, own.start), min(taken.end, own.end))
+  (near, far) = (max(taken.near, own.near), min(taken.far, own.far))
+  if start < end and near < far { Extent { start, end, near, far } } else { none }
 }
 
 // `right` begins where `left` ends, and turns a quarter clockwise from it.

@@ -67,7 +67,6 @@ fn check_top(top: Span, line: floor.Line, solids: [Solid], edit found: List<Over
 
   for solid in solids {
     shared = shared_part(top, line, solid) else continue
-    (length, depth) = (shared.end - shared.start, shared.far - shared.near)
-    found.push(Overrun { top, solid, length, depth })
+    found.push(Overrun { top, solid, length: shared.length(), depth: shared.depth() })
   }
 }
