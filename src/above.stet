@@ -98,11 +98,11 @@ pub fn draw(edit frame: Frame, app: App) {
 // Also shows the floor that the item needs to open.
 fn draw_selected(edit frame: Frame, scale: Scale, line: Line, app: App, spot: Spot) {
   item = app.plan.item(spot)
-  opening = line.rect(item.start, item.end(), item.depth, item.depth + clearance.reach(item))
+  swing = line.rect(item.start, item.end(), item.depth, item.depth + clearance.reach(item))
   style = if looks.has_problem(app, spot) { looks.style_of(app, spot) } else { looks.selected }
   paint(
     edit frame,
-    scale.cells(opening),
+    scale.cells(swing),
     if line.heading is :east | :west { "╎" } else { "╌" },
     style,
   )

@@ -33,17 +33,17 @@ fn taken_tiles(room: Kitchen, row: Row) -> Map<Tile, List<Spot>> {
   taken
 }
 
-// Walks straight out from each inch of each opening, and notes the items that it meets.
+// Walks straight out from each inch of each doorway or window, and notes the items that it meets.
 fn expected_warnings(room: Kitchen) -> List<(Spot, Text)> {
   rows = cabinet_rows.map(row => (row, taken_tiles(room, row)))
   var warnings = List<(Spot, Text)>()
   for wall in 0..room.walls.size {
-    for opening in room.walls[wall].items {
+    for blocked in room.walls[wall].items {
       var inches_covered = Map<Spot, Int>()
-      for along in opening.start / inch..opening.end() / inch {
+      for along in blocked.start / inch..blocked.end() / inch {
         var met = Set<Spot>()
         for (row, taken) in rows {
-          for tile in tiles(room, wall, along, along + 1, inches_kept_clear(opening.kind, row)) {
+          for tile in tiles(room, wall, along, along + 1, inches_kept_clear(blocked.kind, row)) {
             if taken.get(tile) is some(spots) { met.extend(spots) }
           }
         }
@@ -54,7 +54,7 @@ fn expected_warnings(room: Kitchen) -> List<(Spot, Text)> {
       }
 
       for spot, covered in inches_covered {
-        complaint = "blocks the {opening.kind.title} on wall {wall + 1} by {covered}\""
+        complaint = "blocks the {blocked.kind.title} on wall {wall + 1} by {covered}\""
         warnings.push((spot, "Wall {spot.wall + 1}: the {room.item(spot).label()} {complaint}."))
       }
     }

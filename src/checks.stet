@@ -28,7 +28,7 @@ pub fn problems(kitchen: Kitchen) -> List<Problem> {
   var found =
     crossed_walls(kitchen) + clearance.clashes(kitchen).map(clash => describe(kitchen, clash))
   found.sort_by(problem => Int(problem.severity))
-  found.append(blocked_openings(kitchen))
+  found.append(blockage_warnings(kitchen))
   found.append(overruns.find_all(kitchen).map(overrun => warn_of_top(overrun)))
   lines = floor.lay_out(kitchen.walls)
   for wall in 0..kitchen.walls.size {
@@ -59,7 +59,7 @@ fn crossed_walls(kitchen: Kitchen) -> List<Problem> {
 }
 
 pub fn describe(kitchen: Kitchen, clash: Clash) -> Problem {
-  claim result.spot == clash.spot and result.stops_order() == not clash.only_when_open
+  claim result.spot == clash.spot and result.stops_order() == (clash.fault is :overlap(_))
 
   blocker = match clash.blocker {
     :item(spot) => name_of(kitchen, spot)
@@ -67,15 +67,16 @@ pub fn describe(kitchen: Kitchen, clash: Clash) -> Problem {
     :wall(wall) => "wall {wall + 1}"
   }
 
-  if clash.only_when_open {
-    about(kitchen, clash.spot, :warning, "can't open: it hits {blocker} by {show(clash.overlap)}")
-  } else {
-    about(kitchen, clash.spot, :error, "overlaps {blocker} by {show(clash.overlap)}")
+  (severity, complaint) = match clash.fault {
+    :overlap(amount) => (Severity.error, "overlaps {blocker} by {show(amount)}")
+    :shortfall(amount) => (Severity.warning, "can't open: it hits {blocker} by {show(amount)}")
   }
+
+  about(kitchen, clash.spot, severity, complaint)
 }
 
 // Returns each wall's warnings from left to right, with a base cabinet's before the upper one's.
-fn blocked_openings(kitchen: Kitchen) -> List<Problem> {
+fn blockage_warnings(kitchen: Kitchen) -> List<Problem> {
   clearance.blockages(kitchen)
     .sorted_by(blockage => {
       item = kitchen.item(blockage.spot)

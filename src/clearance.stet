@@ -18,8 +18,13 @@ const widest_door = 24 * inch
 
 pub type Blocker = item(Spot) | leftover(wall: Size, Row) | wall(Size)
 
-// Unless `only_when_open`, the item can't even stand where it is.
-pub data Clash { spot: Spot, blocker: Blocker, overlap: Int, only_when_open: Bool }
+pub type Fault =
+  // The item can't stand where it is, and would have to move this far to be clear.
+  | overlap(Int)
+  // It can stand there, but its drawer or door is this much short of opening fully.
+  | shortfall(Int)
+
+pub data Clash { spot: Spot, blocker: Blocker, fault: Fault }
 
 // Returns how far past its closed front an item reaches when it's fully open.
 pub fn reach(item: Item) -> Int {
@@ -40,7 +45,7 @@ pub fn reach(item: Item) -> Int {
   }
 }
 
-// The floor that an item covers when it's closed, and the floor in front that it needs to open.
+// `body` is the floor that an item covers when it's closed, and `swing` is what it needs to open.
 // `upper_body` is what an upper cabinet would meet, which over a stove is only the hood.
 // `corner` says which corner's fitting it's part of, if any.
 data Footprint {
@@ -50,7 +55,7 @@ data Footprint {
   corner: Size?,
   body: Rect,
   upper_body: Rect,
-  opening: Rect,
+  swing: Rect,
 }
 
 fn footprints_of(kitchen: Kitchen, lines: [floor.Line]) -> List<Footprint> {
@@ -72,7 +77,7 @@ fn footprints_of(kitchen: Kitchen, lines: [floor.Line]) -> List<Footprint> {
         corner: kitchen.corner_of(lines, Spot { wall, at }),
         body: line.rect(item.start, item.end(), 0, item.depth),
         upper_body: line.rect(item.start, item.end(), 0, upper_depth),
-        opening: line.rect(item.start, item.end(), item.depth, item.depth + reach(item)),
+        swing: line.rect(item.start, item.end(), item.depth, item.depth + reach(item)),
       })
     }
   }
@@ -126,7 +131,7 @@ spec fn has_clash(found: [Clash], spot: Spot) -> Bool {
   any clash in found { clash.spot == spot }
 }
 
-// Returns the worst clash of each item that has one.
+// Returns the worst clash of each item that has one. Any overlap is worse than any shortfall.
 pub fn clashes(kitchen: Kitchen) -> List<Clash> {
   // No drawer that can't open past a corner is missed.
   claim every at in 1..kitchen.walls.size {
@@ -145,8 +150,7 @@ pub fn clashes(kitchen: Kitchen) -> List<Clash> {
   footprints = footprints_of(kitchen, lines)
   leftovers = leftovers_of(kitchen, lines)
   found = footprints.filter_map(own => {
-    worst_clash(own, false, footprints, leftovers, lines)
-      else worst_clash(own, true, footprints, leftovers, lines)
+    worst_overlap(own, footprints, lines) else worst_shortfall(own, footprints, leftovers, lines)
   })
 
   prove every left in 0..lines.size {
@@ -160,60 +164,82 @@ pub fn clashes(kitchen: Kitchen) -> List<Clash> {
   found
 }
 
-fn worst_clash(
+// Leftover filler doesn't count here. It may be behind a closed item, as at an unfitted corner.
+fn worst_overlap(own: Footprint, footprints: [Footprint], lines: [floor.Line]) -> Clash? {
+  claim if result is some(clash) { clash.spot == own.spot }
+  claim every other in footprints {
+    if is_in_the_way(own, own.body, other) { result is not none }
+  }
+
+  var worst: Blocker? = none, most = 0
+  for other in footprints {
+    invariant most >= 0 and (most > 0) == (worst is not none)
+
+    amount = overlap_with(own, other)
+    if amount > most and can_meet(own, other) { (worst, most) = (:item(other.spot), amount) }
+  }
+
+  for wall, line in lines {
+    amount = own.body.overlap(line.whole())
+    if amount > most { (worst, most) = (:wall(wall), amount) }
+  }
+
+  Clash { spot: own.spot, blocker: try worst, fault: :overlap(most) }
+}
+
+fn overlap_with(own: Footprint, other: Footprint) -> Int {
+  if own.item.is_in(:base) and other.item.is_in(:base) { return own.body.overlap(other.body) }
+  own.upper_body.overlap(other.upper_body)
+}
+
+fn worst_shortfall(
   own: Footprint,
-  is_open: Bool,
   footprints: [Footprint],
   leftovers: [Leftover],
   lines: [floor.Line],
 ) -> Clash? {
   claim if result is some(clash) { clash.spot == own.spot }
   claim every other in footprints {
-    if is_in_the_way(own, is_open, other) { result is not none }
+    if is_in_the_way(own, own.swing, other) { result is not none }
   }
 
-  if is_open and reach(own.item) == 0 { return none }
+  if reach(own.item) == 0 { return none }
 
-  var worst: Blocker? = none, overlap = 0
+  var worst: Blocker? = none, most = 0
   for other in footprints {
-    invariant overlap >= 0 and (overlap > 0) == (worst is not none)
+    invariant most >= 0 and (most > 0) == (worst is not none)
 
-    amount = overlap_between(own, is_open, other)
-    if amount > overlap and can_meet(own, other) { (worst, overlap) = (:item(other.spot), amount) }
+    amount = shortfall_with(own, other)
+    if amount > most and can_meet(own, other) { (worst, most) = (:item(other.spot), amount) }
   }
 
-  // Leftover filler may be behind a closed item, as at a corner that has no fitting.
   for strip in leftovers {
     amount = own.shortfall(strip.body)
-    if is_open and amount > overlap and opens_in(own.item, strip.row) {
-      (worst, overlap) = (:leftover(strip.wall, strip.row), amount)
+    if amount > most and opens_in(own.item, strip.row) {
+      (worst, most) = (:leftover(strip.wall, strip.row), amount)
     }
   }
 
   for wall, line in lines {
-    amount = if is_open { own.shortfall(line.whole()) } else { own.body.overlap(line.whole()) }
-    if amount > overlap { (worst, overlap) = (:wall(wall), amount) }
+    amount = own.shortfall(line.whole())
+    if amount > most { (worst, most) = (:wall(wall), amount) }
   }
 
-  Clash { spot: own.spot, blocker: try worst, overlap, only_when_open: is_open }
+  Clash { spot: own.spot, blocker: try worst, fault: :shortfall(most) }
 }
 
-fn overlap_between(own: Footprint, is_open: Bool, other: Footprint) -> Int {
-  if own.item.is_in(:base) and other.item.is_in(:base) {
-    return if is_open { own.shortfall(other.body) } else { own.body.overlap(other.body) }
-  }
-
-  if is_open and not opens_in(own.item, :upper) { return 0 }
-  if is_open { own.shortfall(other.upper_body) } else { own.upper_body.overlap(other.upper_body) }
+fn shortfall_with(own: Footprint, other: Footprint) -> Int {
+  if own.item.is_in(:base) and other.item.is_in(:base) { return own.shortfall(other.body) }
+  if opens_in(own.item, :upper) { own.shortfall(other.upper_body) } else { 0 }
 }
 
 // Returns how much of its travel an item lacks because of this thing, or how far it would have to
 // slide to get past it, if that's less. It's 0 if the item opens fully.
 fn Footprint.shortfall(self, thing: Rect) -> Int {
-  if not @opening.touches(thing) { return 0 }
+  if not @swing.touches(thing) { return 0 }
 
   // Leftover filler can be wholly behind the front. A wall that's right at the front isn't.
-  (needed, taken) = (@line.extent(@opening), @line.extent(thing))
+  (needed, taken) = (@line.extent(@swing), @line.extent(thing))
   if taken.near < needed.near and taken.far <= needed.near { return 0 }
 
   travel_lacked = needed.far - max(taken.near, needed.near)

@@ -20,7 +20,7 @@ test "a drawer hits a stove that stands out past the corner's filler" {
   put(edit room.walls[0], [loose(:drawers, 75, 18)])
   put(edit room.walls[1], [loose(:stove, 27, 30)])
   [clash] = clashes(room) else panic("there should be one clash")
-  expect room.item(clash.spot).kind == :drawers and clash.only_when_open and clash.overlap == inch
+  expect room.item(clash.spot).kind == :drawers and clash.fault == :shortfall(inch)
   expect clash.blocker is :item(spot) and room.item(spot).kind == :stove
 
   _ = room.walls[0].push(clash.spot.at, :left, inch - 1)
@@ -43,20 +43,14 @@ test "an upper door only has to clear a stove's hood" {
   expect clashes(room).is_empty()
 
   _ = room.walls[0].push(0, :right, inch)
-  expect clashes(room).map(clash => (clash.spot.wall, clash.overlap)) == [(0, inch)]
+  expect clashes(room).map(clash => (clash.spot.wall, clash.fault)) == [(0, :shortfall(inch))]
 }
 
 test "a narrow galley stops a dishwasher's door" {
   var room = kitchen_of([120, 50, 120])
   put(edit room.walls[0], [loose(:dishwasher, 30, 24)])
-  expect clashes(room) == [
-    Clash {
-      spot: Spot { wall: 0, at: 0 },
-      blocker: :wall(2),
-      overlap: 4 * inch,
-      only_when_open: true,
-    },
-  ]
+  expect clashes(room)
+    == [Clash { spot: Spot { wall: 0, at: 0 }, blocker: :wall(2), fault: :shortfall(4 * inch) }]
 }
 
 fn inches_reached(kind: Kind, width: Int) -> Text { inches.plain(reach(loose(kind, 0, width))) }
@@ -96,7 +90,7 @@ test "each corner of a room agrees with a tape measure" (
     if a >= depth or b >= 26 + 21 {
       expect found is none
     } else {
-      expect found?.only_when_open == (b >= 26)
+      expect found.map(clash => clash.fault is :shortfall(_)) == (b >= 26)
     }
   }
 }

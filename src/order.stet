@@ -31,7 +31,7 @@ pub fn write(kitchen: Kitchen) -> Text {
 
   claim if succeeds {
     every clash in clearance.clashes(kitchen) {
-      clash.only_when_open and result.contains(checks.describe(kitchen, clash).message)
+      clash.fault is :shortfall(_) and result.contains(checks.describe(kitchen, clash).message)
     }
   }
 

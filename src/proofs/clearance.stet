@@ -24,7 +24,7 @@ spec fn is_footprint(
     and (item.kind.is_corner_part() or footprint.corner is none)
     and is_in_front(footprint.body, line, item.start, item.end(), 0, item.depth)
     and is_in_front(
-      footprint.opening,
+      footprint.swing,
       line,
       item.start,
       item.end(),
@@ -33,9 +33,10 @@ spec fn is_footprint(
     )
 }
 
-// This only covers a drawer and something in the base row.
-spec fn is_in_the_way(own: Footprint, is_open: Bool, other: Footprint) -> Bool {
-  (a, b) = (if is_open { own.opening } else { own.body }, other.body)
+// `other` stands on floor that `own` needs. This only covers a drawer and something in the base
+// row.
+spec fn is_in_the_way(own: Footprint, needed: Rect, other: Footprint) -> Bool {
+  (a, b) = (needed, other.body)
   own.item.kind is :base | :drawers
     and own.corner is none
     and other.item.is_in(:base)
@@ -49,7 +50,7 @@ spec fn is_in_the_way(own: Footprint, is_open: Bool, other: Footprint) -> Bool {
 }
 
 spec fn is_ever_in_the_way(own: Footprint, other: Footprint) -> Bool {
-  is_in_the_way(own, false, other) or is_in_the_way(own, true, other)
+  is_in_the_way(own, own.body, other) or is_in_the_way(own, own.swing, other)
 }
 
 proof fn corner_is_checked(
