@@ -1,13 +1,67 @@
-// Chooses a side of a new item for each of the others on its wall, by where they have room.
+// Chooses a side of a new item for each of the others on its wall.
 import ./item { Item }
-import ./wall
+import ./wall { are_in_order, precedes }
+
+// The ways to part the others, in order of preference. The first three divide them at that point of
+// the new item, going by their middles. The last is slower, but fits if any way does.
+pub type Parting = at_middle | at_left_end | at_right_end | by_room
+
+// Returns the items that are to go on the left of `item`, and those for its right.
+pub fn part_around(
+  items: [Item],
+  item: Item,
+  length: Int,
+  parting: Parting,
+) -> (List<Item>, List<Item>) {
+  proved require are_in_order(items)
+  claim are_parted(items, result.0, result.1)
+  claim if parting is :at_middle {
+    every left in result.0 { left.middle() < item.middle() }
+      and every right in result.1 { right.middle() >= item.middle() }
+  }
+
+  match parting {
+    :at_middle => divide(items, other => other.middle() < item.middle())
+    :at_left_end => divide(items, other => other.middle() < item.start)
+    :at_right_end => divide(items, other => other.middle() < item.end())
+    :by_room => {
+      lefts = lefts_by_room(items, item, length)
+      divide(items, other => lefts.has(other))
+    }
+  }
+}
+
+// Each item is on one side, and none has passed a neighbor in its row.
+pub spec fn are_parted(items: [Item], lefts: [Item], rights: [Item]) -> Bool {
+  is_permutation(items, lefts + rights)
+    and are_in_order(lefts)
+    and are_in_order(rights)
+    and every left in lefts {
+      every right in rights { precedes(left, right) }
+    }
+}
+
+fn divide(items: [Item], is_left: pure fn(Item) -> Bool uses nothing) -> (List<Item>, List<Item>) {
+  proved require are_in_order(items)
+  proved require every j in 0..items.size {
+    every i in 0..j {
+      if items[i].shares_row(items[j]) and is_left(items[j]) { is_left(items[i]) }
+    }
+  }
+
+  claim are_parted(items, result.0, result.1)
+  claim every left in result.0 { is_left(left) } and every right in result.1 { not is_left(right) }
+
+  proof permutation_partition(items, other => is_left(other), other => not is_left(other))
+  (items.filter(other => is_left(other)), items.filter(other => not is_left(other)))
+}
 
 // Returns the items that are to go on the left of `item`. Each goes to its nearer side, unless only
 // the other has room for it and for all that it would push. The two sides don't take room from each
 // other, so if any choice fits, this one does.
-pub fn left_of(items: [Item], item: Item, length: Int) -> List<Item> {
+fn lefts_by_room(items: [Item], item: Item, length: Int) -> List<Item> {
   // Nothing is sent past a neighbor in its row.
-  claim if wall.are_in_order(items) {
+  claim if are_in_order(items) {
     every j in 0..items.size {
       every i in 0..j {
         if items[i].shares_row(items[j]) and result.has(items[j]) { result.has(items[i]) }
@@ -18,7 +72,7 @@ pub fn left_of(items: [Item], item: Item, length: Int) -> List<Item> {
   (ends, starts) = (earliest_ends(items), latest_starts(items, length))
   var lefts = List<Item>()
   for at, other in items {
-    invariant if wall.are_in_order(items) {
+    invariant if are_in_order(items) {
       every i in 0..items.size {
         lefts.has(items[i]) == (i < at and goes_left(items[i], item, ends[i], starts[i]))
       }

@@ -3,7 +3,7 @@ import ./corner { Corner }
 import ./inches { Length, Width }
 import ./item { Item, Row }
 import ./pushing { keeps_sides, only_pushed }
-import ./sides
+import ./sides { Parting }
 
 part proofs/wall
 
@@ -43,7 +43,7 @@ spec fn are_in_order_without(items: [Item], at: Int) -> Bool {
   }
 }
 
-spec fn precedes(left: Item, right: Item) -> Bool {
+pub spec fn precedes(left: Item, right: Item) -> Bool {
   not left.shares_row(right) or left.end() <= right.start
 }
 
@@ -111,24 +111,20 @@ pub fn Wall.place(edit self, item: Item) -> Size {
 
   if item.end() > @length { fail Obstacle.end_of_wall }
 
-  // What it lands on parts at its middle if it can, or else at one of its ends. Otherwise each
-  // thing goes to a side that has room for it.
-  (items, at) = inserted(
-    @items,
-    item,
-    @length,
-    other => other.middle() < item.middle(),
-  ) catch first {
-    inserted(@items, item, @length, other => other.middle() < item.start) catch _ {
-      inserted(@items, item, @length, other => other.middle() < item.end()) catch _ {
-        lefts = sides.left_of(@items, item, @length)
-        inserted(@items, item, @length, other => lefts.has(other)) catch _ { fail first }
-      }
+  var obstacles = List<Obstacle>()
+  for parting in Parting.all {
+    (items, at) = inserted(@items, item, @length, parting) catch obstacle {
+      obstacles.push(obstacle)
+      continue
     }
+
+    @items = items
+    return at
   }
 
-  @items = items
-  at
+  // The first way is the one that the user expects. A later one may be stopped by something on a
+  // side that she never meant to push toward.
+  fail obstacles[0]
 }
 
 // Adds a suggested cabinet at a free place. Unlike `place`, this leaves the others in their order,
@@ -284,31 +280,15 @@ pub fn Wall.set_suggested(edit self, at: Size, is_suggested: Bool) {
   @items[at].is_suggested = is_suggested
 }
 
-// Returns the items with a new one among them, and its index. `goes_left` says which of the others
-// end up on its left, and has to keep each row in its order.
-fn inserted(
-  items: [Item],
-  item: Item,
-  length: Width,
-  goes_left: pure fn(Item) -> Bool uses nothing,
-) -> (List<Item>, Size) {
+// Returns the items with a new one among them, and its index.
+fn inserted(items: [Item], item: Item, length: Width, parting: Parting) -> (List<Item>, Size) {
   proved require fit_within(items, length) and are_in_order(items) and item.end() <= length
-  proved require every j in 0..items.size {
-    every i in 0..j {
-      if items[i].shares_row(items[j]) and goes_left(items[j]) { goes_left(items[i]) }
-    }
-  }
-
-  spec parts_at_middle = every other in items {
-    goes_left(other) == (other.middle() < item.middle())
-  }
-
   claim if succeeds { fit_within(result.0, length) and are_in_order(result.0) }
   claim if succeeds {
     result.0.size == items.size + 1 and result.0[result.1] == item
   }
 
-  claim if parts_at_middle and overlaps_none(items, item) {
+  claim if parting is :at_middle and overlaps_none(items, item) {
     succeeds and is_permutation(result.0, items + [item])
   }
 
@@ -319,13 +299,7 @@ fn inserted(
     }
   }
 
-  lefts = items.filter(other => goes_left(other))
-  rights = items.filter(other => not goes_left(other))
-  prove are_in_order(lefts) and are_in_order(rights)
-  prove every left in lefts {
-    every right in rights { precedes(left, right) }
-  }
-
+  (lefts, rights) = sides.part_around(items, item, length, parting)
   proof stands_between(lefts, item, rights)
   spec parted = lefts + rights
   at = lefts.size
@@ -333,10 +307,9 @@ fn inserted(
 
   // Parting the others only reorders them, and making room only slides them.
   prove parted == all.without(at)
-  proof permutation_partition(items, other => goes_left(other), other => not goes_left(other))
   proof pushing.order_is_ignored(items, parted)
   prove is_permutation(all, items + [item]) by { one_more(items, all, at) }
-  prove if parts_at_middle and overlaps_none(items, item) { are_in_order(all) }
+  prove if parting is :at_middle and overlaps_none(items, item) { are_in_order(all) }
   make_room(edit all, at, length)
   proof sliding_only_pushes(parted, all.without(at))
   proof pushing.pushes_add_up(items, parted, all.without(at))
