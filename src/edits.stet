@@ -2,6 +2,7 @@
 // fails with a Refusal has changed nothing.
 import ./app { App, Cursor, Refusal }
 import ./catalog { suggest }
+import ./filling
 import ./floor
 import ./inches { Length, Width, inch, show }
 import ./item { Item, Kind, can_be_suggested }
@@ -298,7 +299,13 @@ pub fn fill(edit app: App) {
   claim if succeeds {
     (plan, cursor, space) = (old app.plan.value, old app.cursor, (old app).piece())
     widths = suggest(space.width, run.stock_of(plan.catalog, cursor.row))
-    run.is_filled(plan.walls[cursor.wall], app.plan.walls[cursor.wall], cursor.row, space, widths)
+    filling.is_filled(
+      plan.walls[cursor.wall],
+      app.plan.walls[cursor.wall],
+      cursor.row,
+      space,
+      widths,
+    )
   }
 
   piece = app.piece()
@@ -308,7 +315,7 @@ pub fn fill(edit app: App) {
 
   var plan = copy app.plan.value
   corners = floor.inside_corners(floor.lay_out(plan.walls), app.cursor.wall)
-  run.fill(edit plan.walls[app.cursor.wall], app.cursor.row, piece, plan.catalog, corners)
+  filling.fill(edit plan.walls[app.cursor.wall], app.cursor.row, piece, plan.catalog, corners)
   app.commit(plan, app.cursor)
 }
 
@@ -337,7 +344,7 @@ pub fn fill_next(edit app: App) {
   claim if succeeds {
     (cursor, space) = (old app.cursor, (old app).piece_among_mine())
     widths = refill.next_widths((old app).wall(), cursor.row, space, app.plan.catalog)
-    refill.has_just(app.plan.walls[cursor.wall], cursor.row, space, widths)
+    filling.has_just(app.plan.walls[cursor.wall], cursor.row, space, widths)
   }
 
   if app.selected() is not some(spot) or not app.plan.item(spot).is_suggested {
@@ -361,7 +368,7 @@ pub fn fill_next(edit app: App) {
 pub fn fill_all(edit app: App) {
   claim app.plan.walls.size == (old app.plan.walls).size
   claim every at, wall in app.plan.walls {
-    run.only_stock_added((old app.plan.walls)[at], wall, app.plan.catalog)
+    filling.only_stock_added((old app.plan.walls)[at], wall, app.plan.catalog)
       and run.is_full(wall, :base, app.plan.catalog)
       and run.is_full(wall, :upper, app.plan.catalog)
   }
@@ -369,7 +376,7 @@ pub fn fill_all(edit app: App) {
   var plan = copy app.plan.value
   lines = floor.lay_out(plan.walls)
   for at, edit wall in plan.walls {
-    run.fill_all(edit wall, plan.catalog, floor.inside_corners(lines, at))
+    filling.fill_all(edit wall, plan.catalog, floor.inside_corners(lines, at))
   }
 
   if plan == app.plan.value { fail refusal("There's no open space to fill.") }

@@ -4,6 +4,7 @@
 // A stretch is all of a row from one thing of mine, or the wall's end, to the next.
 import ./alternatives { suggest_after }
 import ./catalog { Catalog, StockWidth, suggest }
+import ./filling { has_just, reaches }
 import ./floor { InsideCorners }
 import ./item { Item, Row, cabinet_rows }
 import ./kitchen { Kitchen }
@@ -61,19 +62,6 @@ spec fn has_suggestion(wall: Wall, row: Row, stretch: Piece, catalog: Catalog) -
   opaque
 
   has_just(wall, row, stretch, suggest(stretch.width, run.stock_of(catalog, row)))
-}
-
-// The stretch has suggested cabinets of these widths, side by side, and nothing else.
-pub spec fn has_just(wall: Wall, row: Row, stretch: Piece, widths: [StockWidth]) -> Bool {
-  any cabinets: List<Item> {
-    run.are_laid_in(cabinets, row, stretch, widths)
-      and every cabinet in cabinets { wall.items.has(cabinet) }
-      and every item in wall.items { cabinets.has(item) or not reaches(item, row, stretch) }
-  }
-}
-
-spec fn reaches(item: Item, row: Row, stretch: Piece) -> Bool {
-  item.is_in(row) and item.start < stretch.end() and stretch.start < item.end()
 }
 
 // Nothing has moved or gone, and whatever is new is a suggested cabinet in this part of the row.
@@ -179,7 +167,7 @@ fn fill_afresh(
   claim only_added(old wall, wall, row, stretch.start, stretch.end())
   claim has_suggestion(wall, row, stretch, catalog)
 
-  run.fill(edit wall, row, stretch, catalog, corners)
+  filling.fill(edit wall, row, stretch, catalog, corners)
 }
 
 fn put_back(edit wall: Wall, was: Wall, row: Row, stretch: Piece) {
@@ -218,7 +206,7 @@ pub fn fill_next(
 
   widths = next_widths(wall, row, stretch, catalog)
   wall.remove_suggested(row, stretch.start, stretch.end())
-  run.lay(edit wall, row, stretch, widths, corners)
+  filling.lay(edit wall, row, stretch, widths, corners)
 }
 
 pub fn next_widths(wall: Wall, row: Row, stretch: Piece, catalog: Catalog) -> List<StockWidth> {

@@ -2,6 +2,7 @@
 // their lengths are whole inches.
 import random
 import ./corner { Corner, Fitting }
+import ./filling
 import ./floor
 import ./inches { inch }
 import ./item { Item, Kind, cabinet_rows }
@@ -205,7 +206,7 @@ pub fn close_spaces(edit room: Kitchen, edit rng: random.Rng, fills: Bool = fals
     for row in cabinet_rows {
       for space in run.pieces(wall, row, room.catalog).filter(piece => piece.content is :open) {
         if fills and rng.below(4) > 0 {
-          run.fill(edit wall, row, space, room.catalog, floor.inside_corners(lines, at))
+          filling.fill(edit wall, row, space, room.catalog, floor.inside_corners(lines, at))
         } else {
           put(edit wall, [
             Item(if row is :upper { :upper_gap } else { :base_gap }, space.start, space.width),

@@ -1,10 +1,10 @@
 // Short ways to build things in tests. All lengths here are whole inches.
 import ./corner { Corner }
+import ./filling
 import ./floor
 import ./inches { inch }
 import ./item { Item, Kind }
 import ./kitchen { Kitchen }
-import ./run
 import ./takeoff { Span }
 import ./wall { Wall }
 
@@ -75,7 +75,7 @@ pub fn window_by_corner() -> Kitchen {
 pub fn filled(take made: Kitchen) -> Kitchen {
   lines = floor.lay_out(made.walls)
   for at, edit wall in made.walls {
-    run.fill_all(edit wall, made.catalog, floor.inside_corners(lines, at))
+    filling.fill_all(edit wall, made.catalog, floor.inside_corners(lines, at))
   }
 
   made
