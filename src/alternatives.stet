@@ -1,12 +1,62 @@
-// The other ways to fill a gap, which have more cabinets than its first suggestion.
-import ./catalog { StockWidth, narrowest, suggest }
+// What `n` does: it steps a stretch through the other ways to fill it, which have more cabinets
+// than its first suggestion.
+import ./catalog { Catalog, StockWidth, narrowest, suggest }
+import ./filling { has_just, reaches }
+import ./floor { InsideCorners }
 import ./inches { Length }
+import ./item { Item, Row }
+import ./run { Piece }
+import ./wall { Wall }
 
 part proofs/alternatives
 
-// For one number of cabinets, this has the smallest sum of squared widths that makes each total, or
-// none if that many can't make it. The smallest sum has the most even widths.
-type Layer = List<u32?>
+// Fills a stretch with the suggestion that follows the cabinets that it has now.
+pub fn fill_next(
+  edit wall: Wall,
+  row: Row,
+  stretch: Piece,
+  catalog: Catalog,
+  corners: InsideCorners,
+) {
+  require row is not :pipes
+  proved require run.is_free(wall.mine(), row, stretch.start, stretch.end())
+  proved require every item in wall.items {
+    if reaches(item, row, stretch) { item.is_suggested_in(row, stretch.start, stretch.end()) }
+  }
+
+  claim wall.mine() == (old wall).mine()
+  claim every item: Item {
+    wall.items.has(item) == (old wall).items.has(item)
+      or item.is_suggested_in(row, stretch.start, stretch.end())
+  }
+
+  claim has_just(wall, row, stretch, next_widths(old wall, row, stretch, catalog))
+
+  widths = next_widths(wall, row, stretch, catalog)
+  wall.remove_suggested(row, stretch.start, stretch.end())
+  filling.lay(edit wall, row, stretch, widths, corners)
+}
+
+pub fn next_widths(wall: Wall, row: Row, stretch: Piece, catalog: Catalog) -> List<StockWidth> {
+  require row is not :pipes
+  claim result == suggest(stretch.width, run.stock_of(catalog, row))
+    or result == suggest_after(
+      suggested_in(wall, row, stretch).size,
+      stretch.width,
+      run.stock_of(catalog, row),
+    )
+
+  has_open_space = run.pieces(wall, row, catalog)
+    .any(piece => piece.content is :open and stretch.start <= piece.start < stretch.end())
+  if has_open_space { return suggest(stretch.width, catalog.for_row(row)) }
+
+  suggest_after(suggested_in(wall, row, stretch).size, stretch.width, catalog.for_row(row))
+}
+
+// Returns a stretch's cabinets from left to right.
+pub fn suggested_in(wall: Wall, row: Row, stretch: Piece) -> List<Item> {
+  wall.items.filter(item => item.is_suggested_in(row, stretch.start, stretch.end()))
+}
 
 // Returns the suggestion that follows one of `count` cabinets, widest first. A number of cabinets
 // that would leave more filler than the first suggestion is skipped.
@@ -50,6 +100,10 @@ spec fn is_as_good(chosen: [StockWidth], other: [StockWidth]) -> Bool {
   chosen.size < other.size
     or (chosen.size == other.size and squares_of(chosen) <= squares_of(other))
 }
+
+// For one number of cabinets, this has the smallest sum of squared widths that makes each total, or
+// none if that many can't make it. The smallest sum has the most even widths.
+type Layer = List<u32?>
 
 // Returns the most even of the shortest combinations that have more than this many cabinets, and
 // make exactly `total`.

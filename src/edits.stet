@@ -1,5 +1,6 @@
 // The changes that the user can make to what's selected. Each is one step of undo, and one that
 // fails with a Refusal has changed nothing.
+import ./alternatives
 import ./app { App, Cursor, Refusal }
 import ./catalog { suggest }
 import ./filling
@@ -343,7 +344,7 @@ pub fn fill_next(edit app: App) {
 
   claim if succeeds {
     (cursor, space) = (old app.cursor, (old app).piece_among_mine())
-    widths = refill.next_widths((old app).wall(), cursor.row, space, app.plan.catalog)
+    widths = alternatives.next_widths((old app).wall(), cursor.row, space, app.plan.catalog)
     filling.has_just(app.plan.walls[cursor.wall], cursor.row, space, widths)
   }
 
@@ -354,11 +355,11 @@ pub fn fill_next(edit app: App) {
   (wall, row, stretch) = (app.cursor.wall, app.cursor.row, app.piece_among_mine())
   var plan = copy app.plan.value
   corners = floor.inside_corners(floor.lay_out(plan.walls), wall)
-  refill.fill_next(edit plan.walls[wall], row, stretch, plan.catalog, corners)
+  alternatives.fill_next(edit plan.walls[wall], row, stretch, plan.catalog, corners)
 
   // The same cabinets can come back elsewhere in the wall's list, so the plans can't be compared.
-  cabinets = refill.suggested_in(plan.walls[wall], row, stretch)
-  if cabinets == refill.suggested_in(app.wall(), row, stretch) {
+  cabinets = alternatives.suggested_in(plan.walls[wall], row, stretch)
+  if cabinets == alternatives.suggested_in(app.wall(), row, stretch) {
     fail refusal("There's no other way to fill this stretch.")
   }
 

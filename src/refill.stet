@@ -2,7 +2,6 @@
 // then this module puts suggested cabinets back around that.
 //
 // A stretch is all of a row from one thing of mine, or the wall's end, to the next.
-import ./alternatives { suggest_after }
 import ./catalog { Catalog, StockWidth, suggest }
 import ./filling { has_just, reaches }
 import ./floor { InsideCorners }
@@ -149,7 +148,8 @@ fn refill_row(
 fn is_due(was: Wall, row: Row, stretch: Piece, catalog: Catalog, has_new_widths: Bool) -> Bool {
   earlier = stretches(was.mine(), row, catalog)
   if earlier.any(other => other.start == stretch.start and other.end() == stretch.end()) {
-    has_new_widths and was.items.any(item => is_suggested_in(item, row, stretch))
+    has_new_widths
+      and was.items.any(item => item.is_suggested_in(row, stretch.start, stretch.end()))
   } else {
     has_suggested(was, row)
   }
@@ -179,55 +179,8 @@ fn put_back(edit wall: Wall, was: Wall, row: Row, stretch: Piece) {
       (old wall).items.has(other) or was.items[..at].has(other)
     }
 
-    if is_suggested_in(item, row, stretch) { wall.add_suggested(item) }
+    if item.is_suggested_in(row, stretch.start, stretch.end()) { wall.add_suggested(item) }
   }
-}
-
-// Fills a stretch with the suggestion that follows the cabinets that it has now.
-pub fn fill_next(
-  edit wall: Wall,
-  row: Row,
-  stretch: Piece,
-  catalog: Catalog,
-  corners: InsideCorners,
-) {
-  require row is not :pipes
-  proved require run.is_free(wall.mine(), row, stretch.start, stretch.end())
-  proved require every item in wall.items {
-    if reaches(item, row, stretch) { is_suggested_in(item, row, stretch) }
-  }
-
-  claim wall.mine() == (old wall).mine()
-  claim every item: Item {
-    wall.items.has(item) == (old wall).items.has(item) or is_suggested_in(item, row, stretch)
-  }
-
-  claim has_just(wall, row, stretch, next_widths(old wall, row, stretch, catalog))
-
-  widths = next_widths(wall, row, stretch, catalog)
-  wall.remove_suggested(row, stretch.start, stretch.end())
-  filling.lay(edit wall, row, stretch, widths, corners)
-}
-
-pub fn next_widths(wall: Wall, row: Row, stretch: Piece, catalog: Catalog) -> List<StockWidth> {
-  require row is not :pipes
-  claim result == suggest(stretch.width, run.stock_of(catalog, row))
-    or result == suggest_after(
-      suggested_in(wall, row, stretch).size,
-      stretch.width,
-      run.stock_of(catalog, row),
-    )
-
-  has_open_space = run.pieces(wall, row, catalog)
-    .any(piece => piece.content is :open and stretch.start <= piece.start < stretch.end())
-  if has_open_space { return suggest(stretch.width, catalog.for_row(row)) }
-
-  suggest_after(suggested_in(wall, row, stretch).size, stretch.width, catalog.for_row(row))
-}
-
-// Returns a stretch's cabinets from left to right.
-pub fn suggested_in(wall: Wall, row: Row, stretch: Piece) -> List<Item> {
-  wall.items.filter(item => is_suggested_in(item, row, stretch))
 }
 
 // `mine` is a wall without its suggested cabinets.
@@ -242,10 +195,6 @@ fn stretches(mine: Wall, row: Row, catalog: Catalog) -> List<Piece> {
 
 fn has_suggested(wall: Wall, row: Row) -> Bool {
   wall.items.any(item => item.is_suggested and item.is_in(row))
-}
-
-fn is_suggested_in(item: Item, row: Row, stretch: Piece) -> Bool {
-  item.is_suggested_in(row, stretch.start, stretch.end())
 }
 
 proof fn suggestion_stays(before: Wall, after: Wall, row: Row, stretch: Piece, catalog: Catalog) {
