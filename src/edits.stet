@@ -4,7 +4,6 @@ import ./alternatives
 import ./app { App, Cursor, Refusal }
 import ./catalog { suggest }
 import ./filling
-import ./floor
 import ./inches { Length, Width, inch, show }
 import ./item { Item, Kind, can_be_suggested }
 import ./kitchen { Kitchen, Spot, all_only_pushed }
@@ -315,7 +314,7 @@ pub fn fill(edit app: App) {
   }
 
   var plan = copy app.plan.value
-  corners = floor.inside_corners(floor.lay_out(plan.walls), app.cursor.wall)
+  corners = plan.inside_corners()[app.cursor.wall]
   filling.fill(edit plan.walls[app.cursor.wall], app.cursor.row, piece, plan.catalog, corners)
   app.commit(plan, app.cursor)
 }
@@ -354,7 +353,7 @@ pub fn fill_next(edit app: App) {
 
   (wall, row, stretch) = (app.cursor.wall, app.cursor.row, app.piece_among_mine())
   var plan = copy app.plan.value
-  corners = floor.inside_corners(floor.lay_out(plan.walls), wall)
+  corners = plan.inside_corners()[wall]
   alternatives.fill_next(edit plan.walls[wall], row, stretch, plan.catalog, corners)
 
   // The same cabinets can come back elsewhere in the wall's list, so the plans can't be compared.
@@ -375,10 +374,8 @@ pub fn fill_all(edit app: App) {
   }
 
   var plan = copy app.plan.value
-  lines = floor.lay_out(plan.walls)
-  for at, edit wall in plan.walls {
-    filling.fill_all(edit wall, plan.catalog, floor.inside_corners(lines, at))
-  }
+  corners = plan.inside_corners()
+  for at, edit wall in plan.walls { filling.fill_all(edit wall, plan.catalog, corners[at]) }
 
   if plan == app.plan.value { fail refusal("There's no open space to fill.") }
   app.commit(plan, app.cursor)

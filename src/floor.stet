@@ -154,10 +154,3 @@ pub fn left_neighbor(lines: [Line], at: Size) -> Size? {
 
 // Which of a wall's ends are at an inside corner, fitted or not.
 pub data InsideCorners { on_left: Bool, on_right: Bool }
-
-pub fn inside_corners(lines: [Line], at: Size) -> InsideCorners {
-  InsideCorners {
-    on_left: left_neighbor(lines, at) is not none,
-    on_right: right_neighbor(lines, at) is not none,
-  }
-}

@@ -1,7 +1,7 @@
 // The whole plan: a chain of walls, and the catalog that they're filled from.
 import ./catalog { Catalog }
 import ./corner { Corner }
-import ./floor
+import ./floor { InsideCorners }
 import ./inches { Length, Width }
 import ./item { Item }
 import ./pushing { only_pushed }
@@ -52,6 +52,15 @@ pub fn Kitchen.keeping(self, kept: Spot?) -> Kitchen {
   var plan = copy self
   if kept is some(spot) { plan.walls[spot.wall].set_suggested(spot.at, false) }
   plan
+}
+
+// Returns which ends of each wall are at an inside corner.
+pub fn Kitchen.inside_corners(self) -> List<InsideCorners> {
+  lines = floor.lay_out(@walls)
+  List.filled_by(lines.size, at => InsideCorners {
+    on_left: floor.left_neighbor(lines, at) is not none,
+    on_right: floor.right_neighbor(lines, at) is not none,
+  })
 }
 
 // If the item is part of a corner's fitting, returns the wall that has that corner at its left end.

@@ -21,11 +21,11 @@ pub fn refilled(plan: Kitchen, before: Kitchen) -> Kitchen {
     at >= plan.walls.size or is_refilled(result.walls[at], was, plan.catalog, before.catalog)
   }
 
-  lines = floor.lay_out(plan.walls)
+  corners = plan.inside_corners()
   var walls = copy plan.walls
   for at in 0..walls.size {
     was = before.walls.get(at) else continue
-    refill_wall(edit walls[at], was, plan.catalog, before.catalog, floor.inside_corners(lines, at))
+    refill_wall(edit walls[at], was, plan.catalog, before.catalog, corners[at])
   }
 
   Kitchen { walls, catalog: plan.catalog }

@@ -3,7 +3,6 @@
 import random
 import ./corner { Corner, Fitting }
 import ./filling
-import ./floor
 import ./inches { inch }
 import ./item { Item, Kind, cabinet_rows }
 import ./kitchen { Kitchen }
@@ -201,12 +200,12 @@ pub fn crowded_corner(edit rng: random.Rng) -> Kitchen {
 
 // Declares each open space a gap. With `fills`, most are filled instead.
 pub fn close_spaces(edit room: Kitchen, edit rng: random.Rng, fills: Bool = false) {
-  lines = floor.lay_out(room.walls)
+  corners = room.inside_corners()
   for at, edit wall in room.walls {
     for row in cabinet_rows {
       for space in run.pieces(wall, row, room.catalog).filter(piece => piece.content is :open) {
         if fills and rng.below(4) > 0 {
-          filling.fill(edit wall, row, space, room.catalog, floor.inside_corners(lines, at))
+          filling.fill(edit wall, row, space, room.catalog, corners[at])
         } else {
           put(edit wall, [
             Item(if row is :upper { :upper_gap } else { :base_gap }, space.start, space.width),

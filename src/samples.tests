@@ -1,7 +1,6 @@
 // Short ways to build things in tests. All lengths here are whole inches.
 import ./corner { Corner }
 import ./filling
-import ./floor
 import ./inches { inch }
 import ./item { Item, Kind }
 import ./kitchen { Kitchen }
@@ -73,10 +72,8 @@ pub fn window_by_corner() -> Kitchen {
 }
 
 pub fn filled(take made: Kitchen) -> Kitchen {
-  lines = floor.lay_out(made.walls)
-  for at, edit wall in made.walls {
-    filling.fill_all(edit wall, made.catalog, floor.inside_corners(lines, at))
-  }
+  corners = made.inside_corners()
+  for at, edit wall in made.walls { filling.fill_all(edit wall, made.catalog, corners[at]) }
 
   made
 }
