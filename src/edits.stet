@@ -12,6 +12,8 @@ import ./refill { refilled }
 import ./run
 import ./wall { Direction, Obstacle, Pushed, Wall }
 
+part proofs/edits
+
 pub fn refusal(message: Str) -> Refusal { Refusal { message } }
 
 // Such as "the pinned stove".
@@ -30,6 +32,12 @@ pub fn own_item(app: App) -> (Spot, Item) {
   }
 
   (spot, item.kept())
+}
+
+fn refuse_if_pinned(item: Item) {
+  if item.is_pinned {
+    fail refusal("The {item.kind.title} is pinned. Press p to unpin it.")
+  }
 }
 
 pub fn slide(edit app: App, direction: Direction, distance: Length) {
@@ -62,9 +70,7 @@ fn push_with(edit app: App, push: fn(edit Wall, Size) -> Pushed) {
     fail refusal("A {item.kind.title} doesn't slide. Press e to say where it is.")
   }
 
-  if item.is_pinned {
-    fail refusal("The {item.kind.title} is pinned. Press p to unpin it.")
-  }
+  refuse_if_pinned(item)
 
   before = app.plan.keeping(spot)
   own = before.among_mine(spot)
@@ -109,66 +115,6 @@ pub fn remove(edit app: App) {
   app.commit(refilled(plan.mine(), app.plan.value), app.cursor)
 }
 
-// As `is_put`, where only what's mine counts. That includes the item that it's `replacing`.
-pub spec fn is_put_among_mine(
-  before: Kitchen,
-  after: Kitchen,
-  wall: Size,
-  item: Item,
-  replacing: Spot?,
-) -> Bool {
-  spot = replacing else return is_put(before.mine(), after.mine(), wall, item, none)
-  if spot.wall >= before.walls.size or spot.at >= before.walls[spot.wall].items.size {
-    return false
-  }
-
-  kept = before.keeping(spot)
-  is_put(kept.mine(), after.mine(), wall, item, kept.among_mine(spot))
-}
-
-// `item` is on its wall just as it's given, and the one that it's `replacing` has gone. The rest of
-// that wall has been pushed at most, and nothing on another wall has moved.
-spec fn is_put(before: Kitchen, after: Kitchen, wall: Size, item: Item, replacing: Spot?) -> Bool {
-  if wall >= before.walls.size or after.walls.size != before.walls.size { return false }
-
-  every other in 0..before.walls.size {
-    other == wall or after.walls[other].items == items_left(before, other, replacing)
-  }
-    and any at, placed in after.walls[wall].items {
-      (left, pushed) = (items_left(before, wall, replacing), after.walls[wall].items.without(at))
-      placed == item
-        and only_pushed(left, pushed)
-        and if changed_in_place(before, wall, item, replacing) is some(was) {
-          keeps_sides(left, was, pushed, item)
-        }
-    }
-}
-
-spec fn items_left(plan: Kitchen, wall: Size, replacing: Spot?) -> [Item] {
-  require wall < plan.walls.size
-
-  items = plan.walls[wall].items
-  if replacing is some(spot) and spot.wall == wall and spot.at < items.size {
-    items.without(spot.at)
-  } else {
-    items
-  }
-}
-
-// Returns the item as it was, if `item` is that one and still covers all of its old place. For a
-// window, any of its old place is enough.
-spec fn changed_in_place(plan: Kitchen, wall: Size, item: Item, replacing: Spot?) -> Item? {
-  spot = try replacing
-  was = try (try plan.walls.get(spot.wall)).items.get(spot.at)
-  covers = if was.kind is :window {
-    was.start < item.end() and item.start < was.end()
-  } else {
-    item.start <= was.start and was.end() <= item.end()
-  }
-
-  if spot.wall == wall and was.kind.level == item.kind.level and covers { was } else { none }
-}
-
 // Puts an item on a wall and selects it. If it's `replacing` another, that one goes first.
 pub fn put(edit app: App, wall: Size, item: Item, replacing: Spot? = none) {
   require not item.is_suggested
@@ -199,14 +145,6 @@ fn put_in(edit plan: Kitchen, wall: Size, item: Item, replacing: Spot?) {
   }
 
   _ = plan.walls[wall].place(item)
-}
-
-// Its width has changed that way, and one of its ends hasn't moved. That's the left if it's pinned.
-spec fn is_resized(was: Item, item: Item, step: Int) -> Bool {
-  item == Item { ..was, start: item.start, width: item.width }
-    and (item.width - was.width).sign() == step.sign()
-    and (item.start == was.start
-      or (item.end() == was.end() and not (was.is_pinned or was.kind.is_fixed)))
 }
 
 // A cabinet takes the catalog's next width, and anything else changes by an inch.
@@ -267,9 +205,7 @@ pub fn move_to_next_wall(edit app: App) {
   }
 
   (spot, item) = own_item(app)
-  if item.is_pinned {
-    fail refusal("The {item.kind.title} is pinned. Press p to unpin it.")
-  }
+  refuse_if_pinned(item)
 
   count = app.plan.walls.size
   for step in 1..count {
@@ -317,16 +253,6 @@ pub fn fill(edit app: App) {
   corners = plan.inside_corners()[app.cursor.wall]
   filling.fill(edit plan.walls[app.cursor.wall], app.cursor.row, piece, plan.catalog, corners)
   app.commit(plan, app.cursor)
-}
-
-// Whatever has come or gone is in the cursor's row, with nothing of mine between it and the cursor.
-spec fn only_changed_around(before: Wall, after: Wall, cursor: Cursor) -> Bool {
-  every item: Item {
-    if before.items.has(item) != after.items.has(item) {
-      (start, end) = (min(item.start, cursor.position), max(item.end(), cursor.position + 1))
-      item.is_in(cursor.row) and run.is_free(before.mine(), cursor.row, start, end)
-    }
-  }
 }
 
 // Fills the selected cabinet's stretch the next way, and selects the leftmost of the new cabinets.
