@@ -10,7 +10,7 @@ import ./keys
 import ./kitchen { Kitchen }
 import ./looks
 import ./order
-import ./view { Screen, alert }
+import ./view { Screen }
 
 pub type Dialog =
   | add
@@ -24,7 +24,7 @@ pub type Dialog =
 pub data OrderPage { lines: Frozen<List<Text>>, is_ready: Bool }
 
 // What a dialog wants after this pass.
-type Outcome = stay | close | close_with(notice: Text) | open(Dialog) | print_order
+type Outcome = stay | close | open(Dialog) | print_order
 
 const menu: [(Char, Kind)] = [
   ('b', :base),
@@ -59,8 +59,7 @@ pub fn show(edit screen: Screen) {
 
   match outcome {
     :stay => {}
-    :close => (screen.dialog, screen.notice) = (none, "")
-    :close_with(notice) => (screen.dialog, screen.notice) = (none, notice)
+    :close => screen.dialog = none
     :open(next) => screen.dialog = next
     :print_order => {
       screen.wants_order = true
@@ -106,7 +105,10 @@ fn item_dialog(edit form: ItemForm, edit app: App, edit notice: Text) -> Outcome
     is_entered
   })
 
-  settle(answer, edit notice, () => form.submit(edit app))
+  settle(answer, edit notice, () => {
+    form.submit(edit app)
+    ""
+  })
 }
 
 fn wall_dialog(edit form: WallForm, edit app: App, edit notice: Text) -> Outcome {
@@ -134,9 +136,7 @@ fn wall_dialog(edit form: WallForm, edit app: App, edit notice: Text) -> Outcome
     is_entered
   })
 
-  var remark = ""
-  outcome = settle(answer, edit notice, () => { remark = form.submit(edit app) })
-  if outcome is :close { :close_with(remark) } else { outcome }
+  settle(answer, edit notice, () => form.submit(edit app))
 }
 
 fn catalog_dialog(edit form: CatalogForm, edit app: App, edit notice: Text) -> Outcome {
@@ -145,7 +145,10 @@ fn catalog_dialog(edit form: CatalogForm, edit app: App, edit notice: Text) -> O
     text_field("Upper", edit form.upper, "") or is_entered
   })
 
-  settle(answer, edit notice, () => form.submit(edit app))
+  settle(answer, edit notice, () => {
+    form.submit(edit app)
+    ""
+  })
 }
 
 fn help_dialog() -> Outcome {
@@ -168,14 +171,15 @@ pub fn OrderPage.new(plan: Kitchen) -> OrderPage {
   OrderPage { lines: Frozen.of(text.lines().map(line => "{line}")), is_ready: true }
 }
 
-// This covers the line on which the planner shows `save_error`.
+// The user must always be able to see that her plan isn't saved. This dialog is so large that it
+// hides the line on which the planner says so, and so it shows `save_error` itself.
 fn order_dialog(page: OrderPage, save_error: Text?) -> Outcome {
   var outcome = Outcome.stay
   title = if page.is_ready { "Order" } else { "Not ready to order" }
   ui.dialog("order", title, width: :percent(96), height: :percent(92), () => {
     lines = page.lines.value
     ui.scroll_list("lines", lines.size, at => ui.text(lines[at]))
-    if save_error is some(message) { ui.label(message, style: alert) }
+    if save_error is some(message) { ui.label(message, style: looks.alert) }
     ui.label(
       "Arrows scroll  {if page.is_ready { "p print and quit  " } else { "" }}Esc back",
       style: looks.faint,
@@ -197,27 +201,26 @@ fn ask(name: Str, title: Str, notice: Str, fields: fn() -> Bool) -> Answer {
   ui.dialog(name, title, width: :fixed(66), () => {
     if fields() or ui.is_pressed(:enter) { answer = :accepted }
     if ui.is_pressed(:escape) { answer = :canceled }
-    if not notice.is_empty() { ui.text(notice, style: Style { color: :red, bold: true }) }
+    if not notice.is_empty() { ui.text(notice, style: looks.alert) }
     ui.label("Tab next field  Enter accept  Esc cancel", style: looks.faint)
   })
 
   answer
 }
 
-// A form that's refused stays open, and shows why.
-fn settle(answer: Answer, edit notice: Text, submit: fn() fails Refusal) -> Outcome {
-  match answer {
-    :waiting => :stay
-    :canceled => :close
-    :accepted => {
-      submit() catch refusal {
-        notice = refusal.message
-        return :stay
-      }
-
-      :close
+// A form that's refused stays open, and its notice says why. Otherwise `submit` returns the notice
+// that the planner is to show once the form has closed, which is usually empty.
+fn settle(answer: Answer, edit notice: Text, submit: fn() -> Text fails Refusal) -> Outcome {
+  notice = match answer {
+    :waiting => return :stay
+    :canceled => ""
+    :accepted => submit() catch refusal {
+      notice = refusal.message
+      return :stay
     }
   }
+
+  :close
 }
 
 fn length_field(name: Str, edit typed: Text, offered: Int) -> Bool {

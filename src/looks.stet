@@ -1,4 +1,4 @@
-// The colors and short names that both drawings use.
+// The styles of the screen, and the colors and short names that both drawings use.
 import extra/tui { Color, Style }
 import ./app { App }
 import ./item { Kind }
@@ -6,6 +6,7 @@ import ./kitchen { Spot }
 
 pub const selected = Style { color: :cyan, bold: true }
 pub const faint = Style { dim: true }
+pub const alert = Style { color: :red, bold: true }
 pub const filler = Style { color: :yellow }
 
 table color_of(kind: Kind) -> Color {
@@ -41,6 +42,6 @@ pub fn has_problem(app: App, spot: Spot) -> Bool {
 
 pub fn style_of(app: App, spot: Spot) -> Style {
   kind = app.plan.item(spot).kind
-  if has_problem(app, spot) { return Style { color: :red, bold: true } }
+  if has_problem(app, spot) { return alert }
   Style { color: color_of(kind), dim: kind.role is :gap and kind is not :window }
 }

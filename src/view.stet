@@ -9,16 +9,17 @@ import ./front
 import ./inches { show }
 import ./item { Row }
 import ./keys
+import ./looks
 import ./run
 
 // More than any panel has rows for.
 const most_problems_shown = 100
-pub const alert = Style { color: :red, bold: true }
 
 // Which drawings are shown. A small terminal gives more detail to one at a time.
 pub type Layout = both | above | front
 
-// `notice` says why the last key did nothing, or less than was asked.
+// `notice` says why the last key did nothing, or less than was asked. A dialog opens with none, and
+// a form shows its own until it closes.
 pub data Screen {
   app: App,
   dialog: Dialog? = none,
@@ -42,9 +43,9 @@ pub fn show_screen(edit screen: Screen) {
 
   ui.label(selection_line(screen.app), style: Style { bold: true })
   has_notice = screen.dialog is none and not screen.notice.is_empty()
-  if has_notice { ui.label(screen.notice, style: alert) }
+  if has_notice { ui.label(screen.notice, style: looks.alert) }
   if screen.save_error is some(message) {
-    ui.label(message, style: alert)
+    ui.label(message, style: looks.alert)
   } else if not has_notice {
     ui.label(tally_line(screen.app), style: Style { dim: true })
   }
