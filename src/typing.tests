@@ -6,14 +6,24 @@ import ./order
 import ./samples { kitchen_of, read_section }
 import ./view { Screen, show_screen }
 
-// Returns the state, and the text on the screen, after these keys are typed.
-pub fn type_keys(plan: Kitchen, keys: Str, size: (Int, Int) = (80, 24)) -> (Screen, Text) {
-  var screen = Screen { app: App(plan) }, session = ui.Session.new(size)
+// Returns the text on the screen after these keys are typed into a session that's under way.
+pub fn type_into(edit screen: Screen, edit session: ui.Session, keys: Str) -> Text {
   session.send_keys(keys, uses_alt: false)
   frame =
     session.render((edit provider) => with ui.View = edit provider { show_screen(edit screen) })
-  (screen, frame.text())
+  frame.text()
 }
+
+// Returns the state, and the text on the screen, after these keys are typed.
+pub fn type_keys(plan: Kitchen, keys: Str, size: (Int, Int) = (80, 24)) -> (Screen, Text) {
+  var screen = Screen { app: App(plan) }, session = ui.Session.new(size)
+  text = type_into(edit screen, edit session, keys)
+  (screen, text)
+}
+
+pub fn plan_after(plan: Kitchen, keys: Str) -> Kitchen { type_keys(plan, keys).0.app.plan.value }
+
+pub fn notice_after(plan: Kitchen, keys: Str) -> Text { type_keys(plan, keys).0.notice }
 
 pub fn screen_after(plan: Kitchen, keys: Str, size: (Int, Int) = (80, 24)) -> Text {
   type_keys(plan, keys, size).1
@@ -21,7 +31,7 @@ pub fn screen_after(plan: Kitchen, keys: Str, size: (Int, Int) = (80, 24)) -> Te
 
 // Returns the order after these keys are typed on a first wall of so many inches.
 pub fn order_after(length: Int, keys: Str) -> Text {
-  order.write(type_keys(kitchen_of([length]), keys).0.app.plan.value)
+  order.write(plan_after(kitchen_of([length]), keys))
 }
 
 pub fn warnings_in(text: Str) -> List<Text> {

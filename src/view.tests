@@ -7,7 +7,7 @@ import ./samples {
   window_by_corner,
 }
 import ./storage
-import ./typing { right, screen_after, type_keys, up }
+import ./typing { plan_after, right, screen_after, type_into, type_keys, up }
 
 test "an open space shows its suggestion, and f takes it" {
   expect screen_after(l_shape(), "").contains(`40" open. Suggested: 21" + 18", with 1" of filler`)
@@ -40,14 +40,10 @@ test "keys slide a cabinet, and the screen says what stops it" {
 
 // Types these keys with a 24" cabinet selected, which is 24" along the first of two walls. Lists
 // the items of each wall after that, with their widths, and a star on those that are pinned.
-fn plan_after(keys: Str) -> Text {
+fn items_after(keys: Str) -> Text {
   var room = kitchen_of([96, 96])
   put(edit room.walls[0], [loose(:base, 24, 24)])
-  var screen = Screen { app: App(room) }, session = ui.Session.new((80, 24))
-  session.send_keys("{right}{keys}", uses_alt: false)
-  _ = session.render((edit provider) => with ui.View = edit provider { show_screen(edit screen) })
-
-  screen.app.plan.walls
+  plan_after(room, "{right}{keys}").walls
     .map(wall => {
       items = wall.items.sorted_by(item => item.start).map(item => {
         "{inches.plain(item.width)} {item.kind.name}@{inches.plain(item.start)}{if item.is_pinned { "*" } else { "" }}"
@@ -58,7 +54,7 @@ fn plan_after(keys: Str) -> Text {
     .join(" ")
 }
 
-test plan_after {
+test items_after {
   ","          => "[24 base@23] []"
   "."          => "[24 base@25] []"
   "\x1b[1;2D"  => "[24 base@23] []"
@@ -113,7 +109,7 @@ test "a key that's refused says why, and changes nothing" {
   )
   (screen, text) = type_keys(kitchen_of([96]), "{before}{key}")
   expect text.contains(notice)
-  expect screen.app.plan.value == type_keys(kitchen_of([96]), before).0.app.plan.value
+  expect screen.app.plan.value == plan_after(kitchen_of([96]), before)
 }
 
 test "a pipe narrows by an inch" {
@@ -246,7 +242,7 @@ test "a room closes with those of the first wall's fittings that have room, and 
   expect layout(walls[0]) == "{first_wall} base_corner@108 upper_corner@120"
   expect walls[3].items.size == 2 + corner.items().size
   expect screen.notice == notice and text.contains(notice)
-  expect type_keys(room, "w120\ru").0.app.plan.value == room
+  expect plan_after(room, "w120\ru") == room
 }
 
 test "however a room is closed, the screen says which fitting had no room" {
@@ -312,8 +308,7 @@ test "no keys break the plan, and a push never moves what's pinned or fixed" (ch
   for choice in choices {
     step = steps[choice % steps.size]
     before = screen.app.plan
-    session.send_keys(step, uses_alt: false)
-    _ = session.render((edit provider) => with ui.View = edit provider { show_screen(edit screen) })
+    _ = type_into(edit screen, edit session, step)
 
     plan = screen.app.plan.value
     expect storage.encode(storage.decode(storage.encode(plan))) == storage.encode(plan)
