@@ -2,9 +2,9 @@ import ./corner { Corner }
 import ./inches { inch }
 import ./item { Item }
 import ./samples {
-  dead_corner, doorway_by_corner, filled, kitchen_of, loose, put, window_by_corner,
+  dead_corner, doorway_by_corner, filled, kitchen_of, loose, put, section_lines, window_by_corner,
 }
-import ./typing { order_after, unfitted, warnings_in }
+import ./typing { order_after, unfitted }
 
 fn messages(kitchen: Kitchen, severity: Severity) -> List<Text> {
   problems(kitchen).filter(problem => problem.severity == severity).map(problem => problem.message)
@@ -194,7 +194,7 @@ test "the order warns of doors, then of doorways, then of countertops, and then 
     "w120{unfitted}af33\t0\raG33\t0\rad24\t33\rap\t40\r",
     "w36{unfitted}ay\t2\r",
   ]
-  expect warnings_in(order_after(120, "{walls.join("")}F")) == [
+  expect section_lines(order_after(120, "{walls.join("")}F"), "Warnings") == [
     `Wall 1: the 36" refrigerator at 60" can't open: it hits the drawer base on wall 2 by 2".`,
     `Wall 2: the 30" upper cabinet at 63" blocks the doorway on wall 3 by 12".`,
     `Wall 2: the 30" base cabinet at 90" blocks the doorway on wall 3 by 24".`,

@@ -10,7 +10,7 @@ import ./rooms {
   Patch, crowded_corner, half_inch, meets_next, plumbed_room, random_room, shared_squares,
   tall_patches, tiles,
 }
-import ./samples { read_section }
+import ./samples { section_lines, tops_title }
 import ./wall { Wall }
 
 fn inches_taken(wall: Wall, row: Row) -> List<Kind?> {
@@ -61,7 +61,7 @@ fn expected_cabinets(room: Kitchen) -> List<Text> {
   var halves = Map<Text, Int>()
   for wall in room.walls {
     for item in wall.items {
-      halves.get_or_insert("{show(item.width)} | {item.kind.title}", 0) += match item.kind {
+      halves.get_or_insert("{show(item.width)}  {item.kind.title}", 0) += match item.kind {
         :base | :drawers | :sink | :upper | :pantry => 2
         :base_corner | :upper_corner => 1
         else => 0
@@ -70,7 +70,7 @@ fn expected_cabinets(room: Kitchen) -> List<Text> {
   }
 
   halves.retain((_, count) => count > 0)
-  halves.map((name, count) => "{F64(count) / 2.0} x | {name}")
+  halves.map((name, count) => "{F64(count) / 2.0} x  {name}")
 }
 
 // Returns whether the next wall on this side runs along every inch of something that's so deep.
@@ -113,7 +113,7 @@ fn expected_panels(room: Kitchen, at: Size) -> List<Text> {
       if is_covered { continue }
 
       place = "wall {at + 1} at {show(position)}"
-      lines.push("{item.kind.level.name} panel | {place} | {side} of the {item.kind.title}")
+      lines.push("{item.kind.level.name} panel  {place}  {side} of the {item.kind.title}")
     }
   }
 
@@ -123,7 +123,7 @@ fn expected_panels(room: Kitchen, at: Size) -> List<Text> {
 fn expected_fillers(room: Kitchen, at: Size) -> List<Text> {
   cabinet_rows.flat_map(row => {
     stretches(inches_of(room.walls[at], row), kind => kind is none).map(((start, end)) => {
-      "{end - start}\" | {row.name} filler | wall {at + 1} at {start}\""
+      "{end - start}\"  {row.name} filler  wall {at + 1} at {start}\""
     })
   })
 }
@@ -195,9 +195,9 @@ fn expected_tops(room: Kitchen, at: Size) -> List<(Text, Int)> {
     (from, to) = (top.start, top.end)
     if from >= to { continue }
 
-    sink = if kinds[from / inch..to.ceil_div(inch)].has(:sink) { " | with a sink" } else { "" }
+    sink = if kinds[from / inch..to.ceil_div(inch)].has(:sink) { "  with a sink" } else { "" }
     tops.push(
-      ("{show(to - from)} | wall {at + 1}, from {show(from)} to {show(to)}{sink}", to - from)
+      ("{show(to - from)}  wall {at + 1}, from {show(from)} to {show(to)}{sink}", to - from)
     )
   }
 
@@ -239,13 +239,13 @@ fn expected_cut_outs(room: Kitchen, at: Size) -> List<Text> {
         .filled_by(item.width / inch, along => along)
         .filter(along => pipe.start <= item.start + along * inch < pipe.end())
       if (behind.first(), behind.last()) is (some(from), some(to)) {
-        lines.push("wall {at + 1} | {item.label()} | {from}\" to {to + 1}\" from its left side")
+        lines.push("wall {at + 1}  {item.label()}  {from}\" to {to + 1}\" from its left side")
       }
     }
 
     for (side, from, to) in pipes_at_sides(room, at, item) {
       lines.push(
-        "wall {at + 1} | {item.label()} | in its {side} side, {from}\" to {to}\" from the back"
+        "wall {at + 1}  {item.label()}  in its {side} side, {from}\" to {to}\" from the back"
       )
     }
   }
@@ -277,7 +277,7 @@ fn expected_pipe_warnings(room: Kitchen, at: Size) -> List<Text> {
 fn expected_appliances(room: Kitchen, at: Size) -> List<Text> {
   room.walls[at].items
     .filter(item => item.kind is :stove | :refrigerator | :dishwasher)
-    .map(item => "wall {at + 1} | {item.label()} | {show(item.depth)} deep")
+    .map(item => "wall {at + 1}  {item.label()}  {show(item.depth)} deep")
 }
 
 fn expected_sums(room: Kitchen, at: Size) -> List<Text> {
@@ -285,7 +285,7 @@ fn expected_sums(room: Kitchen, at: Size) -> List<Text> {
     roles = inches_of(room.walls[at], row).map(kind => kind?.role else :filler)
     terms =
       [Role.cabinet, :appliance, :filler, :gap].map(role => "{roles.count(each => each == role)}\"")
-    "wall {at + 1} {row.name} | {terms.join(" + ")} | = {roles.size}\""
+    "wall {at + 1} {row.name}  {terms.join(" + ")}  = {roles.size}\""
   })
 }
 
@@ -293,10 +293,6 @@ fn on_each_wall<T: Copy>(room: Kitchen, lines_of: fn(Kitchen, Size) -> List<T>) 
   var lines = List<T>()
   for at in 0..room.walls.size { lines.append(lines_of(room, at)) }
   lines
-}
-
-fn printed(text: Str, title: Str) -> List<Text> {
-  read_section(text, title).map(cells => cells.join(" | ")).sorted()
 }
 
 test "the order lists what's drawn, with nothing missing and nothing twice" (seed: u64) {
@@ -307,13 +303,16 @@ test "the order lists what's drawn, with nothing missing and nothing twice" (see
 
     // Many of these rooms have overlaps and get no order, but their parts are still worth checking.
     text = order.write(room) catch _ { order.parts(room) }
-    expect printed(text, "Cabinets") == expected_cabinets(room).sorted()
-    expect printed(text, "End panels") == on_each_wall(room, expected_panels).sorted()
-    expect printed(text, "Filler strips") == on_each_wall(room, expected_fillers).sorted()
-    expect printed(text, "Cut-outs for pipes") == on_each_wall(room, expected_cut_outs).sorted()
-    expect printed(text, "Appliances, not part of this order")
+    expect section_lines(text, "Cabinets").sorted() == expected_cabinets(room).sorted()
+    expect section_lines(text, "End panels").sorted()
+      == on_each_wall(room, expected_panels).sorted()
+    expect section_lines(text, "Filler strips").sorted()
+      == on_each_wall(room, expected_fillers).sorted()
+    expect section_lines(text, "Cut-outs for pipes").sorted()
+      == on_each_wall(room, expected_cut_outs).sorted()
+    expect section_lines(text, "Appliances, not part of this order").sorted()
       == on_each_wall(room, expected_appliances).sorted()
-    expect printed(text, "Walls: cabinets + appliances + fillers + gaps")
+    expect section_lines(text, "Walls: cabinets + appliances + fillers + gaps").sorted()
       == on_each_wall(room, expected_sums).sorted()
     check_tops(room, text)
   }
@@ -322,8 +321,8 @@ test "the order lists what's drawn, with nothing missing and nothing twice" (see
 fn check_tops(room: Kitchen, text: Str) {
   tops = on_each_wall(room, expected_tops)
   var top_lines = tops.map(top => copy top.0)
-  if tops.size > 1 { top_lines.push("{show(tops.sum(top => top.1))} | in all") }
-  expect printed(text, `Countertops, 25 1/2" deep`) == top_lines.sorted()
+  if tops.size > 1 { top_lines.push("{show(tops.sum(top => top.1))}  in all") }
+  expect section_lines(text, tops_title).sorted() == top_lines.sorted()
 }
 
 test "a top loses just the leftover filler that it has to, to clear something tall" (seed: u64) {
@@ -340,7 +339,7 @@ test "each pipe has its cut-outs and warnings, whichever wall it's on" (seed: u6
   var rng = random.new(seed)
   for _ in 0..10 {
     room = plumbed_room(edit rng)
-    expect printed(order.parts(room), "Cut-outs for pipes")
+    expect section_lines(order.parts(room), "Cut-outs for pipes").sorted()
       == on_each_wall(room, expected_cut_outs).sorted()
 
     messages = checks.problems(room).map(problem => problem.message)

@@ -7,8 +7,8 @@ import ./inches { inch, show }
 import ./item { Item, Kind, Row, cabinet_rows }
 import ./kitchen { Kitchen, Spot }
 import ./rooms { Tile, close_spaces, meets_next, random_item, random_room, seen_from, tiles }
-import ./samples { kitchen_of, loose, put }
-import ./typing { gaps, order_after, unfitted, warnings_in }
+import ./samples { kitchen_of, loose, put, section_lines }
+import ./typing { gaps, order_after, unfitted }
 
 fn inches_out(item: Item, row: Row) -> Int {
   if not item.is_in(row) { return 0 }
@@ -237,7 +237,8 @@ test "whatever faces a drawer or a door, the warning says how far it's short" (s
 
 // An item fills wall 1, and wall 3 faces it from this far away.
 fn facing_wall(keys: Str, width: Int, distance: Int, length: Int) -> List<Text> {
-  warnings_in(order_after(width, "{keys}w{distance}{unfitted}{gaps}w{length}{unfitted}{gaps}"))
+  order = order_after(width, "{keys}w{distance}{unfitted}{gaps}w{length}{unfitted}{gaps}")
+  section_lines(order, "Warnings")
 }
 
 test "a drawer that faces a wall is short by the travel that it lacks, or by a slide past it" {

@@ -5,6 +5,7 @@ import ./item { Item, Kind, Row }
 import ./rooms { close_spaces }
 import ./samples {
   corner_cabinets, doorway_by_corner, filled, kitchen_of, l_shape, loose, put, read_section,
+  section_lines, tops_title,
 }
 import ./typing { order_after }
 import ./wall { Wall }
@@ -87,19 +88,15 @@ test "a corner cabinet is ordered once, and so is a pantry" {
     and order.contains(`2 x  24"  upper corner cabinet`)
 }
 
-fn section_of(order: Str, title: Str) -> List<Text> {
-  read_section(order, title).map(cells => cells.join("  "))
-}
-
 test "two dishwashers side by side get a panel on each side of each, and one top" {
   order = order_after(48, "ah\rah\rF")
-  expect section_of(order, "End panels").filter(line => line.starts_with("base")) == [
+  expect section_lines(order, "End panels").filter(line => line.starts_with("base")) == [
     `base panel  wall 1 at 0"  left of the dishwasher`,
     `base panel  wall 1 at 24"  right of the dishwasher`,
     `base panel  wall 1 at 24"  left of the dishwasher`,
     `base panel  wall 1 at 48"  right of the dishwasher`,
   ]
-  expect section_of(order, `Countertops, 25 1/2" deep`) == [`48"  wall 1, from 0" to 48"`]
+  expect section_lines(order, tops_title) == [`48"  wall 1, from 0" to 48"`]
 }
 
 fn sums_of(order: Str) -> List<Text> {
@@ -125,11 +122,11 @@ test "no filler is ordered between two windows, until some is put there" {
   var room = kitchen_of([120])
   put(edit room.walls[0], [loose(:window, 10, 30), loose(:window, 44, 30)])
   room = filled(room)
-  expect section_of(write(room), "Filler strips") == [`1"  upper filler  wall 1 at 119"`]
+  expect section_lines(write(room), "Filler strips") == [`1"  upper filler  wall 1 at 119"`]
   expect sums_of(write(room))[1] == `45" + 0" + 1" + 74" = 120"`
 
   put(edit room.walls[0], [loose(:upper_filler, 40, 3)])
-  expect section_of(write(room), "Filler strips")
+  expect section_lines(write(room), "Filler strips")
     == [`4"  upper filler  wall 1 at 40"`, `1"  upper filler  wall 1 at 119"`]
   expect sums_of(write(room))[1] == `45" + 0" + 5" + 70" = 120"`
 }
@@ -164,7 +161,7 @@ fn plumbing(corner: Corner, first: [Item], second: [Item]) -> List<Text> {
   put(edit room.walls[1], second)
   close_spaces(edit room, edit rng)
   order = write(room)
-  section_of(order, "Warnings") + section_of(order, "Cut-outs for pipes")
+  section_lines(order, "Warnings") + section_lines(order, "Cut-outs for pipes")
 }
 
 test "a drawer base in a corner gets a cut-out and a warning for a pipe on the side wall" {

@@ -98,3 +98,10 @@ pub fn read_section(order: Str, title: Str) -> List<List<Text>> {
     if cell.is_blank() { none } else { "{cell.trim()}" }
   }))
 }
+
+// The same lines, each with two spaces between its columns.
+pub fn section_lines(order: Str, title: Str) -> List<Text> {
+  read_section(order, title).map(cells => cells.join("  "))
+}
+
+pub const tops_title = `Countertops, 25 1/2" deep`

@@ -5,12 +5,8 @@ import ./inches { show }
 import ./kitchen { Kitchen }
 import ./order { parts }
 import ./rooms { Patch, crowded_corner, half_inch, random_room, shared_squares, tall_patches }
-import ./samples { kitchen_of, read_section }
-import ./typing { gaps, order_after, right, screen_after, unfitted, warnings_in }
-
-fn tops_in(order: Str) -> List<Text> {
-  read_section(order, `Countertops, 25 1/2" deep`).map(cells => cells.join("  "))
-}
+import ./samples { kitchen_of, read_section, section_lines, tops_title }
+import ./typing { gaps, order_after, right, screen_after, unfitted }
 
 // On a 101" wall, these keys make and fill an L with a chimney in its corner.
 fn around_chimney(depth: Str) -> Text {
@@ -24,22 +20,22 @@ fn overlap_of(length: Str) -> Text {
 
 test "two tops that overlap around a chimney keep their lengths, and the later has a warning" {
   order = order_after(101, around_chimney("24"))
-  expect tops_in(order)
+  expect section_lines(order, tops_title)
     == [`101"  wall 1, from 0" to 101"`, `101"  wall 4, from 0" to 101"`, `202"  in all`]
-  expect warnings_in(order) == [overlap_of("1 1/2")]
+  expect section_lines(order, "Warnings") == [overlap_of("1 1/2")]
   expect screen_after(kitchen_of([101]), around_chimney("24"), (320, 24))
     .contains(overlap_of("1 1/2"))
 }
 
 test "a top's warning is given besides a drawer's" {
-  expect warnings_in(order_after(101, around_chimney("18"))) == [
+  expect section_lines(order_after(101, around_chimney("18")), "Warnings") == [
     `Wall 4: the 33" base cabinet at 2" can't open: it hits the base cabinet on wall 1 by 6".`,
     overlap_of("7 1/2"),
   ]
 }
 
 test "two tops may touch" {
-  expect warnings_in(order_after(101, around_chimney("25 1/2"))).is_empty()
+  expect section_lines(order_after(101, around_chimney("25 1/2")), "Warnings").is_empty()
 }
 
 // Wall 2 has leftover filler from 26" to 33", beside a 36" item at the end of wall 1.
@@ -49,31 +45,31 @@ fn order_beside(key: Str) -> Text {
 
 test "a top over leftover filler is cut back to a refrigerator, and the strip is still ordered" {
   order = order_beside("r")
-  expect tops_in(order)[1..] == [`87"  wall 2, from 33" to 120"`, `171"  in all`]
+  expect section_lines(order, tops_title)[1..] == [`87"  wall 2, from 33" to 120"`, `171"  in all`]
   expect read_section(order, "Filler strips").has([`7"`, "base filler", `wall 2 at 26"`])
-  expect warnings_in(order) == [
+  expect section_lines(order, "Warnings") == [
     `Wall 1: the 36" refrigerator at 84" can't open: it hits the base cabinet on wall 2 by 26".`,
   ]
 }
 
 test "a top is cut back at its right end too" {
   order = order_after(120, "ag26\t94\raG33\t87\rab24\t63\rw120{unfitted}ar\t0\rF")
-  expect tops_in(order)
+  expect section_lines(order, tops_title)
     == [`87"  wall 1, from 0" to 87"`, `84"  wall 2, from 36" to 120"`, `171"  in all`]
   expect read_section(order, "Filler strips").has([`7"`, "base filler", `wall 1 at 87"`])
-  expect warnings_in(order)
+  expect section_lines(order, "Warnings")
     == [`Wall 2: the 36" refrigerator at 0" can't open: it hits the base cabinet on wall 1 by 26".`]
 }
 
 test "a top is cut back no further than a stove or a pantry stands out" {
-  expect tops_in(order_beside("o"))[1] == `92"  wall 2, from 28" to 120"`
-  expect tops_in(order_beside("t"))[1] == `94"  wall 2, from 26" to 120"`
+  expect section_lines(order_beside("o"), tops_title)[1] == `92"  wall 2, from 28" to 120"`
+  expect section_lines(order_beside("t"), tops_title)[1] == `94"  wall 2, from 26" to 120"`
 }
 
 test "a top over a filler of mine keeps its length, and has a warning" {
   order = order_after(120, "ar\t60\rag\t96\raG\t96\rw120{unfitted}af33\t0\raG33\t0\rab24\t33\rF")
-  expect tops_in(order)[1] == `120"  wall 2, from 0" to 120"`
-  expect warnings_in(order) == [
+  expect section_lines(order, tops_title)[1] == `120"  wall 2, from 0" to 120"`
+  expect section_lines(order, "Warnings") == [
     `Wall 1: the 36" refrigerator at 60" can't open: it hits the base cabinet on wall 2 by 2".`,
     `Wall 2: the countertop at 0" runs into the refrigerator on wall 1, `
       + `for 33" of its length and 1 1/2" of its depth.`,
@@ -82,7 +78,7 @@ test "a top over a filler of mine keeps its length, and has a warning" {
 
 fn ordered_tops(room: Kitchen) -> List<Patch> {
   var tops = List<Patch>()
-  for cells in read_section(parts(room), `Countertops, 25 1/2" deep`) {
+  for cells in read_section(parts(room), tops_title) {
     (wall, some(place)) = cells[1].trim_prefix("wall ").cut_text(", from ") else continue
     (start, some(end)) = place.cut_text(" to ") else panic("a top has two ends")
     tops.push(Patch {

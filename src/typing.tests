@@ -3,7 +3,7 @@ import extra/term_ui as ui
 import ./app { App }
 import ./kitchen { Kitchen }
 import ./order
-import ./samples { kitchen_of, read_section }
+import ./samples { kitchen_of }
 import ./view { Screen, show_screen }
 
 // Returns the text on the screen after these keys are typed into a session that's under way.
@@ -32,10 +32,6 @@ pub fn screen_after(plan: Kitchen, keys: Str, size: (Int, Int) = (80, 24)) -> Te
 // Returns the order after these keys are typed on a first wall of so many inches.
 pub fn order_after(length: Int, keys: Str) -> Text {
   order.write(plan_after(kitchen_of([length]), keys))
-}
-
-pub fn warnings_in(text: Str) -> List<Text> {
-  read_section(text, "Warnings").map(cells => cells.join("  "))
 }
 
 pub const right = "\x1b[C"
