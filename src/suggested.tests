@@ -6,7 +6,9 @@ import ./order
 import ./run
 import ./samples { kitchen_of }
 import ./storage
-import ./typing { notice_after, plan_after, right, screen_after, type_keys, up }
+import ./typing {
+  first_kitchen_keys, first_order, notice_after, plan_after, right, screen_after, type_keys, up,
+}
 
 // Gives a wall's base row and then its upper row. "~21" is a suggested cabinet, and "21" is mine.
 fn rows(plan: Kitchen, number: Int) -> Text {
@@ -27,10 +29,8 @@ fn rows(plan: Kitchen, number: Int) -> Text {
     .join(" | ")
 }
 
-// README.md's first kitchen, just after F.
-fn first_kitchen() -> Kitchen {
-  plan_after(kitchen_of([144]), "aw\t42\ras\t42\rpw126\rao\t48\rpar\r]pF")
-}
+// README.md's first kitchen, just after F. W opens the dialog that the program starts with.
+fn first_kitchen() -> Kitchen { plan_after(kitchen_of([120]), "W{first_kitchen_keys}") }
 
 const to_sink = "{right}{right}"
 const to_stove = "\t{right}{right}"
@@ -199,14 +199,13 @@ test "the same widths in another order refill nothing" {
   expect rows(plan_after(plan, "c\r"), 1) == rows(plan, 1)
 }
 
-// The first kitchen and its order, as they were written before cabinets could be suggested.
+// The first kitchen, as it was saved before cabinets could be suggested.
 const older_file: [u8] = embed "older/first_kitchen.json"
-const older_order: [u8] = embed "older/first_order.txt"
 
 test "in an older file every cabinet is mine, and the order is the same either way" {
   plan = storage.decode(older_file)
   expect not screen_after(plan, each("", "\t")).contains("~")
-  expect order.write(plan) == older_order and order.write(first_kitchen()) == older_order
+  expect order.write(plan) == first_order and order.write(first_kitchen()) == first_order
 }
 
 test "an older file's cabinets are in the way until k makes them suggested" {

@@ -42,3 +42,9 @@ pub const unfitted = "\t\t{right}{right}\t{right}{right}\r"
 
 // These declare both rows of an empty wall as gaps.
 pub const gaps = "g{up}g"
+
+// In an empty folder, these make and fill README.md's first kitchen.
+pub const first_kitchen_keys = "144\raw\t42\ras\t42\rpw126\rao\t48\rpar\r]pF"
+
+// Its order, which is the same as before cabinets could be suggested.
+pub const first_order: [u8] = embed "older/first_order.txt"

@@ -5,6 +5,7 @@ import server/scenarios { HostProcess, read_file, remove_file, start_command, wr
 import ./main
 import ./samples { kitchen_of, l_shape }
 import ./storage
+import ./typing { first_kitchen_keys }
 
 const file = "kitchen.json"
 const alarm = "another program has changed the file"
@@ -41,10 +42,7 @@ fn with_saved_kitchen(origin: Origin) -> (HostProcess, Text) {
   if origin is :opened { write_file(file, storage.encode(l_shape())) }
 
   process = start_planner()
-  if origin is :typed {
-    process.type_text("144\raw\t42\ras\t42\rpw126\rao\t48\rpar\r]pF")
-  }
-
+  if origin is :typed { process.type_text(first_kitchen_keys) }
   pause(1s)
   (process, read_file(file) else panic("the plan wasn't saved"))
 }
