@@ -1,5 +1,6 @@
 // Reads the printed order of random rooms back, and checks each line against what's drawn. The
-// model follows NOTES.md an inch at a time, and uses none of run, floor, takeoff or cabinets.
+// model follows NOTES.md and README.md an inch at a time, and uses none of run, floor, takeoff,
+// countertops or cabinets.
 import random
 import ./checks
 import ./inches { inch, show }
