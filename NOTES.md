@@ -9,8 +9,8 @@
 6. The order lists what I drew, with nothing missing and nothing twice.
 7. Every strip of leftover filler in my order has a cabinet, an appliance or a filler beside it.
 8. My saved plan isn't lost or overwritten by mistake. When I quit, my plan is either in its file or printed.
-9. A suggested cabinet never stops a change, or alters where anything of mine ends up. Neither refilling nor `n` moves, resizes or removes anything of mine.
-10. `n` changes nothing outside the selected cabinet's stretch, and pressing it again and again always comes round to the first suggestion.
+9. A suggested cabinet never stops a change, or alters where anything of mine ends up. Refilling never moves, resizes or removes anything of mine.
+10. `n` changes nothing of mine, and nothing outside the selected cabinet's stretch. Pressing it again and again always comes round to the first suggestion.
 
 ## Other rules
 

@@ -2,8 +2,8 @@
 import sockets { FakeSignals }
 import system { FakeDisk, FakeEnv, FakeLog, FakeStdin, FakeStdout }
 import unix { FakeTerminal }
-import ./samples { doorway_by_corner, filled, l_shape }
-import ./typing { first_kitchen_keys, first_order }
+import ./samples { doorway_by_corner, filled, kitchen_of, l_shape }
+import ./typing { first_kitchen_keys, first_order, screen_after }
 
 with Env = FakeEnv.new(),
   Fs, Disk, FileInfo, FileControl = FakeDisk.new(),
@@ -139,6 +139,13 @@ test "cabinets across a doorway are ordered, with a warning for each" {
 
 test "the first kitchen in README.md is ordered with no warning" {
   run_as_written()
-  Stdin.after(1s, "{first_kitchen_keys}op")
+  Stdin.after(1s, "{first_kitchen_keys}{each("", "\t")}op")
   expect main() == 0 and Stdout.out.ends_with(first_order)
+}
+
+const readme: [u8] = embed "../README.md"
+
+test "README.md shows the first kitchen's screen and order as they are" {
+  expect readme.contains(screen_after(kitchen_of([120]), "W{first_kitchen_keys}\t"))
+  expect readme.contains(first_order)
 }
