@@ -52,7 +52,6 @@ fn divide(items: [Item], is_left: pure fn(Item) -> Bool uses nothing) -> (List<I
   claim are_parted(items, result.0, result.1)
   claim every left in result.0 { is_left(left) } and every right in result.1 { not is_left(right) }
 
-  proof permutation_partition(items, other => is_left(other), other => not is_left(other))
   (items.filter(other => is_left(other)), items.filter(other => not is_left(other)))
 }
 

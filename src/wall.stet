@@ -300,7 +300,6 @@ fn inserted(items: [Item], item: Item, length: Width, parting: Parting) -> (List
   }
 
   (lefts, rights) = sides.part_around(items, item, length, parting)
-  proof stands_between(lefts, item, rights)
   spec parted = lefts + rights
   at = lefts.size
   var all = lefts + [item] + rights
@@ -308,7 +307,7 @@ fn inserted(items: [Item], item: Item, length: Width, parting: Parting) -> (List
   // Parting the others only reorders them, and making room only slides them.
   prove parted == all.without(at)
   proof pushing.order_is_ignored(items, parted)
-  prove is_permutation(all, items + [item]) by { one_more(items, all, at) }
+  prove is_permutation(all, items + [item])
   prove if parting is :at_middle and overlaps_none(items, item) { are_in_order(all) }
   make_room(edit all, at, length)
   proof sliding_only_pushes(parted, all.without(at))

@@ -24,23 +24,6 @@ proof fn order_keeps_sides(before: [Item], was: Item, after: [Item], now: Item) 
   claim keeps_sides(before, was, after, now)
 }
 
-proof fn stands_between(lefts: [Item], item: Item, rights: [Item]) {
-  require are_in_order(lefts) and are_in_order(rights)
-  require every left in lefts {
-    every right in rights { precedes(left, right) }
-  }
-
-  claim are_in_order(lefts + rights) and are_in_order_without(lefts + [item] + rights, lefts.size)
-  claim if lefts.all(left => precedes(left, item)) and rights.all(right => precedes(item, right)) {
-    are_in_order(lefts + [item] + rights)
-  }
-}
-
-proof fn one_more(items: [Item], all: [Item], at: Int) {
-  require 0 <= at < all.size and is_permutation(all.without(at), items)
-  claim is_permutation(all, items + [all[at]])
-}
-
 proof fn mine_are_left(items: [Item], row: Row, start: Int, end: Int) {
   claim items
       .filter(item => not item.is_suggested_in(row, start, end))
